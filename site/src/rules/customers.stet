@@ -1,0 +1,34 @@
+// A customer's month before any clause is applied: what they do, and what the teams want to send.
+import json { Json }
+import ./calendar { Hour }
+import ./campaigns { Campaign }
+
+pub table Segment | label: Str | plural: Str {
+  vip             | "VIP"      | "VIPs"
+  regular         | "Regular"  | "regulars"
+  newcomer        | "Newcomer" | "newcomers"
+  lapsed          | "Lapsed"   | "lapsed customers"
+}
+
+pub table Activity | noun: Str             | past: Str {
+  purchase         | "a purchase"          | "made a purchase"
+  visit            | "a visit to the shop" | "visited the shop"
+  complaint        | "a complaint"         | "made a complaint"
+}
+
+pub Segment is Json
+pub Activity is Json
+
+pub data Event { activity: Activity, at: Hour }
+
+// A marketing email. Its team wants it sent at `due`, and its offer is over from `expires` on.
+pub data Email { id: Int, campaign: Campaign, subject: Text, due: Hour, expires: Hour }
+  where due < expires
+
+pub data Customer {
+  name: Text,
+  segment: Segment,
+  emails: List<Email> = [],
+  events: List<Event> = [],
+  unsubscribed_at: Hour? = none,
+}
