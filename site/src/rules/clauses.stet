@@ -1,0 +1,56 @@
+// The clauses that a coordinator builds. Each is a rule, for some campaigns and some customers.
+import json { Json }
+import ./calendar { HourOfDay, week_hours }
+import ./campaigns { Campaign, Team }
+import ./customers { Activity, Segment }
+
+pub const longest_gap = 2 * week_hours
+pub const highest_cap = 21
+
+pub type GapHours = Int where 1 <= it <= longest_gap, "A gap is from 1 to 336 hours."
+pub type WeeklyCap = Int where 0 <= it <= highest_cap, "A cap is from 0 to 21 emails."
+
+pub type Rule =
+  | priority  // Its strength is its place among the rulebook's other priorities.
+  | gap(hours: GapHours)
+  | cap(most: WeeklyCap)
+  | quiet(from: HourOfDay, until: HourOfDay)
+  | cancel(by: Activity)
+
+pub type Sender = team(Team) | campaign(Campaign)
+
+pub data Clause {
+  key id: Int,
+  rule: Rule,
+  senders: List<Sender> = [],  // With no senders, the clause is about all marketing.
+  audience: Segment? = none,   // With no audience, it's for everyone.
+  is_on: Bool = true,
+}
+
+pub Rule is Json
+pub Sender is Json
+pub Clause is Json
+
+pub fn Clause.covers(self, campaign: Campaign) -> Bool {
+  spec is_named = @senders.has(:campaign(campaign)) or @senders.has(:team(campaign.team))
+  claim result == (@senders.is_empty() or is_named)
+
+  @senders.is_empty() or @senders.any(sender => match sender {
+    :team(team) => team == campaign.team
+    :campaign(named) => named == campaign
+  })
+}
+
+pub fn Clause.is_for(self, segment: Segment) -> Bool {
+  @is_on and (@audience is none or @audience == segment)
+}
+
+pub fn Clause.applies(self, segment: Segment, campaign: Campaign) -> Bool {
+  @is_for(segment) and @covers(campaign)
+}
+
+// A lower rank goes first. The first priority that applies decides, and the rest share last place.
+pub fn rank(clauses: [Clause], segment: Segment, campaign: Campaign) -> Int {
+  clauses.find_where(clause => clause.rule is :priority and clause.applies(segment, campaign))
+    else clauses.size
+}
