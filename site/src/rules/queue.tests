@@ -1,0 +1,89 @@
+import ./campaigns { Campaign }
+import ./clauses { Rule }
+import ./customers { Email, Event }
+import ./trips { Fate, Hold, Obstacle }
+
+// A regular who is owed these emails, each given as its campaign, its due hour and its expiry.
+fn owed(emails: [(Campaign, Hour, Hour)]) -> Customer {
+  var customer = Customer { name: "Ann", segment: :regular }
+  for id, (campaign, due, expires) in emails {
+    customer.emails.push(Email { id, campaign, subject: "", due, expires })
+  }
+
+  customer
+}
+
+fn for_all(rules: [Rule]) -> List<Clause> {
+  List.filled_by(rules.size, id => Clause { id, rule: rules[id] })
+}
+
+fn fates(clauses: [Clause], customer: Customer) -> List<Fate> {
+  play(clauses, customer).sorted_by(trip => trip.email.id).map(trip => trip.fate)
+}
+
+test "with no clauses, everything is sent when it's due" {
+  customer = owed([(:newsletter, 9, 10), (:flash_sale, 9, 24), (:win_back, 743, 744)])
+  expect fates([], customer) == [:sent(9), :sent(9), :sent(743)]
+  expect fates(for_all([:cap(1)]), owed([])).is_empty()
+}
+
+test "a priority goes first, and the rest go in the order that they were due" {
+  customer =
+    owed([(:newsletter, 0, 99), (:win_back, 2, 99), (:price_drop, 1, 99), (:flash_sale, 3, 99)])
+  first = Clause { id: 9, rule: :priority, senders: [:team(:promotions)] }
+  expect fates(for_all([:gap(10)]), customer) == [:sent(0), :sent(20), :sent(10), :sent(30)]
+  expect fates(for_all([:gap(10)]) + [first], customer)
+    == [:sent(0), :sent(30), :sent(20), :sent(10)]
+}
+
+test "a cap counts any seven days, and doesn't start again on Monday" {
+  customer = owed([(:newsletter, 150, 400), (:newsletter, 160, 400), (:newsletter, 170, 400)])
+  expect fates(for_all([:cap(2)]), customer) == [:sent(150), :sent(160), :sent(318)]
+}
+
+test "a cap of nothing lets nothing through" {
+  expect fates(for_all([:cap(0)]), owed([(:newsletter, 0, 744)])) == [:dropped(744, :expired)]
+}
+
+test "a cap neither counts nor holds what it doesn't cover" {
+  customer =
+    owed([(:flash_sale, 0, 9), (:newsletter, 1, 9), (:growing_guide, 2, 9), (:win_back, 3, 9)])
+  cap = Clause { id: 1, rule: :cap(1), senders: [:team(:editorial)] }
+  expect fates([cap], customer) == [:sent(0), :sent(1), :dropped(9, :expired), :sent(3)]
+  expect fates([Clause { ..cap, audience: :vip }], customer)[2] == :sent(2)
+}
+
+test "an email whose turn comes just as its offer ends is dropped" {
+  gap = for_all([:gap(10)])
+  expect fates(gap, owed([(:newsletter, 0, 9), (:flash_sale, 1, 10)]))[1] == :dropped(10, :expired)
+  expect fates(gap, owed([(:newsletter, 0, 9), (:flash_sale, 1, 11)]))[1] == :sent(10)
+}
+
+test "quiet hours may run past midnight" {
+  customer = owed([(:newsletter, 7, 99), (:newsletter, 20, 99), (:newsletter, 21, 99)])
+  expect fates(for_all([:quiet(21, 8)]), customer) == [:sent(8), :sent(20), :sent(32)]
+  expect fates(for_all([:quiet(8, 21)]), customer) == [:sent(7), :sent(21), :sent(21)]
+}
+
+test "unsubscribing drops what's waiting, even in the hour that it would have gone" {
+  customer = owed([(:newsletter, 0, 99), (:win_back, 1, 99), (:flash_sale, 50, 99)])
+  expect fates(for_all([:gap(10)]), Customer { ..customer, unsubscribed_at: 10 })
+    == [:sent(0), :dropped(10, :unsubscribed), :dropped(50, :unsubscribed)]
+}
+
+test "a purchase cancels what's waiting, but not what comes due afterward" {
+  var customer = owed([(:newsletter, 0, 99), (:cart_reminder, 1, 99), (:cart_reminder, 6, 99)])
+  customer.events = [Event { activity: :purchase, at: 5 }, Event { activity: :visit, at: 3 }]
+  expect fates(for_all([:gap(10), :cancel(:purchase)]), customer)
+    == [:sent(0), :dropped(5, :canceled(1, :purchase)), :sent(10)]
+}
+
+test "a trip records each obstacle that it waited at, taking the longest where two overlap" {
+  customer = owed([(:newsletter, 0, 200), (:win_back, 0, 200), (:flash_sale, 2, 200)])
+  last = play(for_all([:gap(10), :cap(2)]), customer)[2]
+  expect last.fate == :sent(168)
+  expect last.holds == [
+    Hold { obstacle: Obstacle { clause_id: 0, behind: 0, lifts_at: 10 }, from: 2, hours: 8 },
+    Hold { obstacle: Obstacle { clause_id: 1, behind: 1, lifts_at: 168 }, from: 10, hours: 158 },
+  ]
+}

@@ -1,0 +1,37 @@
+// One email's trip through a customer's queue.
+import ./calendar { Hour }
+import ./customers { Activity, Email }
+
+pub type Loss = unsubscribed | expired | canceled(clause_id: Int, by: Activity)
+pub type Fate = waiting | sent(at: Hour) | dropped(at: Hour, why: Loss)
+
+// What a clause holds against an email. `behind` is the id of the email that took the last slot,
+// and `lifts_at` is when the clause will let go, unless something else is sent first.
+pub data Obstacle { clause_id: Int, behind: Int?, lifts_at: Int }
+
+// A run of hours for which an email waited at the same obstacle.
+pub data Hold { obstacle: Obstacle, from: Hour, hours: Int }
+
+pub data Trip { email: Email, rank: Int, fate: Fate = :waiting, holds: List<Hold> = [] }
+
+pub fn Trip.sent_at(self) -> Hour? {
+  if @fate is :sent(at) { at } else { none }
+}
+
+// The hour at which the email left the queue, one way or the other.
+pub fn Trip.ended_at(self) -> Hour {
+  match @fate {
+    :sent(at) | :dropped(at, _) => at
+    :waiting => @email.expires
+  }
+}
+
+pub fn Trip.is_waiting_at(self, hour: Int) -> Bool { @email.due <= hour < @ended_at() }
+
+pub fn Trip.wait_an_hour(edit self, obstacle: Obstacle, now: Hour) {
+  if edit @holds.last() is some(hold) and hold.obstacle == obstacle {
+    hold.hours += 1
+  } else {
+    @holds.push(Hold { obstacle, from: now, hours: 1 })
+  }
+}
