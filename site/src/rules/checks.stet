@@ -4,11 +4,23 @@ import ./calendar { Hour, HourOfDay, day_hours, month_hours, week_hours }
 import ./campaigns { Campaign }
 import ./clauses { Clause }
 import ./customers { Customer, Email, Segment }
+import ./promises { cancels, has_unsubscribed, is_quiet, sent_between }
 import ./trips { Loss, Obstacle, Trip }
 
 // Why the email has to be dropped, if it has. What a customer does in an hour comes before that
 // hour's sending.
 pub fn find_loss(clauses: [Clause], customer: Customer, email: Email, now: Hour) -> Loss? {
+  claim match result {
+    none => now < email.expires
+      and not has_unsubscribed(customer, now)
+      and every clause in clauses { not cancels(clause, customer, email, now) }
+    some(:unsubscribed) => has_unsubscribed(customer, now)
+    some(:expired) => now >= email.expires
+    some(:canceled(id, by)) => any clause in clauses {
+      clause.id == id and clause.rule == :cancel(by) and cancels(clause, customer, email, now)
+    }
+  }
+
   if customer.unsubscribed_at is some(at) and at <= now { return :unsubscribed }
   if now >= email.expires { return :expired }
   for clause in clauses {
@@ -22,6 +34,14 @@ pub fn find_loss(clauses: [Clause], customer: Customer, email: Email, now: Hour)
   none
 }
 
+pub spec fn is_in_the_way(clause: Clause, trips: [Trip], now: Int) -> Bool {
+  match clause.rule {
+    :gap(hours) => sent_between(clause, trips, now - hours + 1, now) >= 1
+    :cap(most) => sent_between(clause, trips, now - 167, now) >= most
+    else => is_quiet(clause, now)
+  }
+}
+
 // Of the clauses that forbid sending now, this finds the one that will do so for longest.
 pub fn find_obstacle(
   clauses: [Clause],
@@ -30,6 +50,10 @@ pub fn find_obstacle(
   trips: [Trip],
   now: Hour,
 ) -> Obstacle? {
+  claim (result is none) == every clause in clauses {
+    not (clause.applies(segment, campaign) and is_in_the_way(clause, trips, now))
+  }
+
   var longest: Obstacle? = none
   for clause in clauses {
     if not clause.applies(segment, campaign) { continue }
@@ -42,6 +66,8 @@ pub fn find_obstacle(
 }
 
 fn obstacle_of(clause: Clause, trips: [Trip], now: Hour) -> Obstacle? {
+  claim (result is not none) == is_in_the_way(clause, trips, now)
+
   match clause.rule {
     :gap(hours) => full_window(clause, 1, hours, trips, now)
     :cap(most) => full_window(clause, most, week_hours, trips, now)
@@ -52,9 +78,13 @@ fn obstacle_of(clause: Clause, trips: [Trip], now: Hour) -> Obstacle? {
 
 // A gap and a cap are the same rule at two sizes: at most so many emails in so many hours.
 fn full_window(clause: Clause, most: Int, hours: Hour, trips: [Trip], now: Hour) -> Obstacle? {
+  claim (result is none) == (sent_between(clause, trips, now - hours + 1, now) < most)
+
   var count = 0, oldest = month_hours, newest = 0
   var behind: Int? = none
-  for trip in trips {
+  for place, trip in trips {
+    invariant count == sent_between(clause, trips[..place], now - hours + 1, now)
+
     if trip.fate is :sent(at) and now - hours < at <= now and clause.covers(trip.email.campaign) {
       count += 1
       oldest = min(oldest, at)

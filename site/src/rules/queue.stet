@@ -3,17 +3,52 @@ import ./calendar { Hour, month_hours }
 import ./checks { find_loss, find_obstacle }
 import ./clauses { Clause, rank }
 import ./customers { Customer }
+import ./promises { had_to_wait, has_fair_fate, keeps_caps, keeps_gaps }
 import ./trips { Trip }
+
+part proofs/queue
 
 // Returns what became of each of the customer's emails, in the order that they stood in line.
 pub fn play(clauses: [Clause], customer: Customer) -> List<Trip> {
+  claim is_permutation(result.map(trip => trip.email), customer.emails)
+  claim every trip in result {
+    trip.rank == rank(clauses, customer.segment, trip.email.campaign)
+  }
+
+  claim every trip in result {
+    trip.fate != :waiting and has_fair_fate(clauses, customer, trip)
+  }
+
+  claim keeps_caps(clauses, customer.segment, result)
+  claim keeps_gaps(clauses, customer.segment, result)
+  claim every trip in result {
+    every hour in trip.email.due..trip.ended_at() {
+      had_to_wait(clauses, customer.segment, result, trip, hour)
+    }
+  }
+
   var trips = line_up(clauses, customer)
-  for now in 0..=month_hours { play_hour(clauses, customer, edit trips, now) }
+  spec line = trips
+  for now in 0..=month_hours {
+    invariant is_same_line(line, trips) and is_played_to(clauses, customer, trips, now, 0)
+
+    play_hour(clauses, customer, edit trips, now)
+  }
+
+  prove trips.map(trip => trip.email) == line.map(trip => trip.email)
   trips
 }
 
 // Among emails of the same rank, the one that has waited longest goes first.
 fn line_up(clauses: [Clause], customer: Customer) -> List<Trip> {
+  claim is_permutation(result.map(trip => trip.email), customer.emails)
+  claim every trip in result {
+    trip.rank == rank(clauses, customer.segment, trip.email.campaign)
+  }
+
+  claim every trip in result { trip.fate is :waiting }
+  claim is_ranked(result)
+
   var trips = customer.emails.map(email => Trip {
     email,
     rank: rank(clauses, customer.segment, email.campaign),
@@ -24,9 +59,16 @@ fn line_up(clauses: [Clause], customer: Customer) -> List<Trip> {
 }
 
 fn play_hour(clauses: [Clause], customer: Customer, edit trips: List<Trip>, now: Hour) {
+  proved require is_played_to(clauses, customer, trips, now, 0)
+  claim is_same_line(old trips, trips) and is_played_to(clauses, customer, trips, now + 1, 0)
+
   for place in 0..trips.size {
+    invariant is_same_line(old trips, trips) and is_played_to(clauses, customer, trips, now, place)
+
     if trips[place].email.due <= now and trips[place].fate is :waiting {
+      spec before = trips
       take_turn(clauses, customer, edit trips, place, now)
+      proof turn_keeps_promises(clauses, customer, before, trips, place, now)
     }
   }
 }
@@ -39,6 +81,11 @@ fn take_turn(
   place: Size,
   now: Hour,
 ) {
+  proved require place < trips.size
+    and trips[place].fate is :waiting
+    and trips[place].email.due <= now
+  claim is_turn(clauses, customer, old trips, trips, place, now)
+
   (segment, campaign) = (customer.segment, trips[place].email.campaign)
   if find_loss(clauses, customer, trips[place].email, now) is some(loss) {
     trips[place].fate = :dropped(now, loss)

@@ -1,0 +1,106 @@
+// What the queue promises, worded from the customer's side. `queue.play` claims each of these. They
+// are kept apart from checks.stet on purpose, so that one slip can't change both.
+import ./calendar { Hour, month_hours }
+import ./clauses { Clause }
+import ./customers { Activity, Customer, Email, Segment }
+import ./trips { Trip }
+
+pub spec fn has_unsubscribed(customer: Customer, hour: Int) -> Bool {
+  customer.unsubscribed_at is some(at) and at <= hour
+}
+
+pub spec fn cancels(clause: Clause, customer: Customer, email: Email, hour: Int) -> Bool {
+  clause.applies(customer.segment, email.campaign) and any event in customer.events {
+    clause.rule == :cancel(event.activity) and email.due <= event.at <= hour
+  }
+}
+
+pub spec fn is_quiet(clause: Clause, hour: Int) -> Bool {
+  :quiet(from, until) = clause.rule else return false
+  time = hour % 24
+  if from <= until { from <= time < until } else { time >= from or time < until }
+}
+
+// An email is sent only while it's wanted, and dropped only for a reason that's true.
+pub spec fn has_fair_fate(clauses: [Clause], customer: Customer, trip: Trip) -> Bool {
+  email = trip.email
+  match trip.fate {
+    :waiting => true
+    :sent(at) => email.due <= at < email.expires
+      and not has_unsubscribed(customer, at)
+      and every clause in clauses {
+        not cancels(clause, customer, email, at)
+          and not (clause.applies(customer.segment, email.campaign) and is_quiet(clause, at))
+      }
+    :dropped(at, :unsubscribed) => has_unsubscribed(customer, at)
+    :dropped(at, :expired) => at >= email.expires
+    :dropped(at, :canceled(id, by)) => any clause in clauses {
+      clause.id == id and clause.rule == :cancel(by) and cancels(clause, customer, email, at)
+    }
+  }
+}
+
+pub spec fn is_sent_between(clause: Clause, trip: Trip, first: Int, last: Int) -> Bool {
+  trip.fate is :sent(at) and first <= at <= last and clause.covers(trip.email.campaign)
+}
+
+pub spec fn sent_between(clause: Clause, trips: [Trip], first: Int, last: Int) -> Int {
+  trips.count(trip => is_sent_between(clause, trip, first, last))
+}
+
+// No seven days, wherever they start, hold more emails than a cap allows.
+pub spec fn keeps_caps(clauses: [Clause], segment: Segment, trips: [Trip]) -> Bool {
+  every clause in clauses {
+    if clause.is_for(segment) and clause.rule is :cap(most) {
+      every start in 0..=month_hours { sent_between(clause, trips, start, start + 167) <= most }
+    }
+  }
+}
+
+pub spec fn are_spaced(clause: Clause, one: Trip, other: Trip) -> Bool {
+  if clause.rule is :gap(hours) and one.fate is :sent(at) and clause.covers(one.email.campaign) {
+    return not is_sent_between(clause, other, at - hours + 1, at + hours - 1)
+  }
+
+  true
+}
+
+// No two emails are closer than a gap that covers them both.
+pub spec fn keeps_gaps(clauses: [Clause], segment: Segment, trips: [Trip]) -> Bool {
+  every clause in clauses {
+    every i, one in trips {
+      every j, other in trips {
+        i == j or not clause.is_for(segment) or are_spaced(clause, one, other)
+      }
+    }
+  }
+}
+
+// This leaves out what's sent in the last hour with a worse rank, which is no excuse for a wait.
+pub spec fn sent_ahead(clause: Clause, trips: [Trip], rank: Int, first: Int, last: Int) -> Int {
+  trips.count(
+    trip => is_sent_between(clause, trip, first, if trip.rank <= rank { last } else { last - 1 })
+  )
+}
+
+pub spec fn forbids(clause: Clause, trips: [Trip], rank: Int, hour: Int) -> Bool {
+  match clause.rule {
+    :gap(hours) => sent_ahead(clause, trips, rank, hour - hours + 1, hour) >= 1
+    :cap(most) => sent_ahead(clause, trips, rank, hour - 167, hour) >= most
+    else => is_quiet(clause, hour)
+  }
+}
+
+// A clause forbade sending this email in this hour, and not because a worse rank had jumped the
+// line.
+pub spec fn had_to_wait(
+  clauses: [Clause],
+  segment: Segment,
+  trips: [Trip],
+  trip: Trip,
+  hour: Int,
+) -> Bool {
+  any clause in clauses {
+    clause.applies(segment, trip.email.campaign) and forbids(clause, trips, trip.rank, hour)
+  }
+}

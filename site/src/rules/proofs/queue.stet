@@ -1,0 +1,230 @@
+// The promises are proved by induction over turns: they hold of the part of the month that has been
+// played, and one more turn keeps each of them.
+part of queue
+
+spec fn is_same_line(before: [Trip], after: [Trip]) -> Bool {
+  after.size == before.size and every i in 0..after.size {
+    after[i].email == before[i].email and after[i].rank == before[i].rank
+  }
+}
+
+spec fn is_ranked(trips: [Trip]) -> Bool {
+  every j in 0..trips.size {
+    every i in 0..j { trips[i].rank <= trips[j].rank }
+  }
+}
+
+// The first hour in which the email at `index` hasn't yet had its turn.
+spec fn next_turn(index: Int, now: Int, place: Int) -> Int {
+  if index < place { now + 1 } else { now }
+}
+
+spec fn is_up_to_date(trips: [Trip], now: Int, place: Int) -> Bool {
+  every i, trip in trips {
+    (trip.fate is :waiting) == (next_turn(i, now, place) <= trip.ended_at())
+  }
+}
+
+spec fn are_waits_needed(
+  clauses: [Clause],
+  segment: customers.Segment,
+  trips: [Trip],
+  now: Int,
+  place: Int,
+) -> Bool {
+  every i, trip in trips {
+    every hour in trip.email.due..trip.ended_at() {
+      if hour < next_turn(i, now, place) { had_to_wait(clauses, segment, trips, trip, hour) }
+    }
+  }
+}
+
+// Every hour before `now` has been played, and so have this hour's turns before `place`.
+spec fn is_played_to(
+  clauses: [Clause],
+  customer: Customer,
+  trips: [Trip],
+  now: Int,
+  place: Int,
+) -> Bool {
+  is_ranked(trips)
+    and is_up_to_date(trips, now, place)
+    and keeps_caps(clauses, customer.segment, trips)
+    and keeps_gaps(clauses, customer.segment, trips)
+    and are_waits_needed(clauses, customer.segment, trips, now, place)
+    and every trip in trips { has_fair_fate(clauses, customer, trip) }
+}
+
+// Only the email at `place` changes, and if it leaves the queue, it does so now.
+spec fn is_step(before: [Trip], after: [Trip], place: Int, now: Int) -> Bool {
+  0 <= place < before.size
+    and after.size == before.size
+    and after == before.with_item_at(place, after[place])
+    and is_same_line(before, after)
+    and before[place].fate is :waiting
+    and if after[place].fate is :waiting {
+      now < after[place].ended_at()
+    } else {
+      now == after[place].ended_at()
+    }
+}
+
+spec fn is_blocked(
+  clauses: [Clause],
+  segment: customers.Segment,
+  trips: [Trip],
+  trip: Trip,
+  now: Int,
+) -> Bool {
+  any clause in clauses {
+    clause.applies(segment, trip.email.campaign) and checks.is_in_the_way(clause, trips, now)
+  }
+}
+
+spec fn is_turn(
+  clauses: [Clause],
+  customer: Customer,
+  before: [Trip],
+  after: [Trip],
+  place: Int,
+  now: Int,
+) -> Bool {
+  is_step(before, after, place, now)
+    and has_fair_fate(clauses, customer, after[place])
+    and match after[place].fate {
+      :sent(_) => not is_blocked(clauses, customer.segment, before, before[place], now)
+      :waiting => is_blocked(clauses, customer.segment, before, before[place], now)
+      :dropped(_, _) => true
+    }
+}
+
+proof fn turn_keeps_promises(
+  clauses: [Clause],
+  customer: Customer,
+  before: [Trip],
+  after: [Trip],
+  place: Int,
+  now: Hour,
+) {
+  require is_played_to(clauses, customer, before, now, place)
+  require is_turn(clauses, customer, before, after, place, now)
+  claim is_played_to(clauses, customer, after, now, place + 1)
+
+  turn_keeps_caps(clauses, customer, before, after, place, now)
+  turn_keeps_gaps(clauses, customer, before, after, place, now)
+  turn_keeps_waits_needed(clauses, customer, before, after, place, now)
+}
+
+proof fn turn_keeps_caps(
+  clauses: [Clause],
+  customer: Customer,
+  before: [Trip],
+  after: [Trip],
+  place: Int,
+  now: Hour,
+) {
+  require keeps_caps(clauses, customer.segment, before) and is_up_to_date(before, now, place)
+  require is_turn(clauses, customer, before, after, place, now)
+  claim keeps_caps(clauses, customer.segment, after)
+
+  prove every clause in clauses {
+    every start in 0..=month_hours {
+      if clause.is_for(customer.segment) and clause.rule is :cap(most) {
+        promises.sent_between(clause, after, start, start + 167) <= most
+      }
+    }
+  } by {
+    week_after_step(clause, before, after, place, now, start)
+  }
+}
+
+// Nothing has been sent after `now`, so any week that includes it holds no more than the past week.
+proof fn week_after_step(
+  clause: Clause,
+  before: [Trip],
+  after: [Trip],
+  place: Int,
+  now: Hour,
+  start: Int,
+) {
+  require is_step(before, after, place, now) and is_up_to_date(before, now, place)
+
+  spec count = promises.sent_between(clause, before, start, start + 167)
+  claim promises.sent_between(clause, after, start, start + 167)
+    == count + Int(promises.is_sent_between(clause, after[place], start, start + 167))
+  claim if start <= now <= start + 167 {
+    count <= promises.sent_between(clause, before, now - 167, now)
+  }
+}
+
+proof fn turn_keeps_gaps(
+  clauses: [Clause],
+  customer: Customer,
+  before: [Trip],
+  after: [Trip],
+  place: Int,
+  now: Hour,
+) {
+  require keeps_gaps(clauses, customer.segment, before) and is_up_to_date(before, now, place)
+  require is_turn(clauses, customer, before, after, place, now)
+  claim keeps_gaps(clauses, customer.segment, after)
+}
+
+proof fn turn_keeps_waits_needed(
+  clauses: [Clause],
+  customer: Customer,
+  before: [Trip],
+  after: [Trip],
+  place: Int,
+  now: Hour,
+) {
+  require are_waits_needed(clauses, customer.segment, before, now, place)
+  require is_ranked(before) and is_up_to_date(before, now, place)
+  require is_turn(clauses, customer, before, after, place, now)
+  claim are_waits_needed(clauses, customer.segment, after, now, place + 1)
+
+  prove every clause in clauses {
+    if checks.is_in_the_way(clause, before, now) {
+      promises.forbids(clause, before, before[place].rank, now)
+    }
+  } by {
+    nobody_has_jumped(clause, before, place, now)
+  }
+
+  prove every i, trip in after {
+    every hour in trip.email.due..trip.ended_at() {
+      if had_to_wait(clauses, customer.segment, before, before[i], hour) {
+        had_to_wait(clauses, customer.segment, after, trip, hour)
+      }
+    }
+  } by {
+    prove every clause in clauses {
+      if promises.forbids(clause, before, trip.rank, hour) {
+        promises.forbids(clause, after, trip.rank, hour)
+      }
+    } by {
+      still_forbids(clause, before, after, place, now, trip.rank, hour)
+    }
+  }
+}
+
+// All that has been sent in this hour stood further up the line.
+proof fn nobody_has_jumped(clause: Clause, trips: [Trip], place: Int, now: Hour) {
+  require 0 <= place < trips.size and is_ranked(trips) and is_up_to_date(trips, now, place)
+  claim checks.is_in_the_way(clause, trips, now)
+    == promises.forbids(clause, trips, trips[place].rank, now)
+}
+
+// An email can't be unsent, so a window that was full stays full.
+proof fn still_forbids(
+  clause: Clause,
+  before: [Trip],
+  after: [Trip],
+  place: Int,
+  now: Hour,
+  rank: Int,
+  hour: Int,
+) {
+  require is_step(before, after, place, now) and promises.forbids(clause, before, rank, hour)
+  claim promises.forbids(clause, after, rank, hour)
+}
