@@ -1,0 +1,47 @@
+// What a customer has received. Receipts go straight here, and never meet a clause or the queue.
+import ./calendar { Hour }
+import ./customers { Customer, Email }
+import ./trips { Trip }
+
+pub type Content = receipt | marketing(Email)
+pub data Message { at: Hour, content: Content }
+
+// The inbox as it stands in the hour `now`, newest first.
+pub fn messages(customer: Customer, trips: [Trip], now: Hour) -> List<Message> {
+  // Each purchase has its receipt in that same hour, even after unsubscribing.
+  claim every event in customer.events {
+    if event.activity == :purchase and event.at <= now {
+      result.has(Message { at: event.at, content: :receipt })
+    }
+  }
+
+  // The marketing is exactly what the queue has sent by now.
+  claim every trip in trips {
+    if trip.fate is :sent(at) and at <= now {
+      result.has(Message { at, content: :marketing(trip.email) })
+    }
+  }
+
+  claim every message in result {
+    message.at <= now
+      and if message.content is :marketing(email) {
+        any trip in trips { trip.email == email and trip.fate == :sent(message.at) }
+      }
+  }
+
+  var arrived = List<Message>()
+  for event in customer.events {
+    if event.activity == :purchase and event.at <= now {
+      arrived.push(Message { at: event.at, content: :receipt })
+    }
+  }
+
+  for trip in trips {
+    if trip.fate is :sent(at) and at <= now {
+      arrived.push(Message { at, content: :marketing(trip.email) })
+    }
+  }
+
+  arrived.sort_by(message => -message.at)
+  arrived
+}
