@@ -1,0 +1,70 @@
+// A customer's month once it has been played, and the figures that sum it up.
+import ../rules/calendar { week_hours }
+import ../rules/clauses { Clause }
+import ../rules/customers { Customer }
+import ../rules/queue
+import ../rules/trips { Trip }
+
+pub data Run { customer: Customer, trips: List<Trip> }
+
+pub fn play_all(clauses: [Clause], crowd: [Customer]) -> List<Run> {
+  crowd.map(customer => Run { customer, trips: queue.play(clauses, customer) })
+}
+
+pub fn Run.trip(self, email_id: Int) -> Trip? {
+  @trips.first_where(trip => trip.email.id == email_id)
+}
+
+// The most marketing that the customer got in any seven days.
+pub fn Run.busiest_week(self) -> Int {
+  hours = @trips.filter_map(trip => trip.sent_at())
+  hours.map(start => hours.count(hour => start <= hour < start + week_hours)).max() else 0
+}
+
+pub table Outcome | label: Str {
+  on_time         | "On time"
+  late            | "Late"
+  lost            | "Never sent"
+}
+
+pub fn outcome(trip: Trip) -> Outcome {
+  :sent(at) = trip.fate else return :lost
+  if at == trip.email.due { :on_time } else { :late }
+}
+
+pub data Tally { on_time: Int, late: Int, lost: Int }
+
+pub fn Tally.wanted(self) -> Int { @on_time + @late + @lost }
+
+pub fn Tally.count(self, kind: Outcome) -> Int {
+  match kind {
+    :on_time => @on_time
+    :late => @late
+    :lost => @lost
+  }
+}
+
+pub fn tally(trips: [Trip]) -> Tally {
+  // Every email is counted, and only once.
+  claim result.on_time + result.late + result.lost == trips.size
+
+  var counts = Tally { on_time: 0, late: 0, lost: 0 }
+  for trip in trips {
+    match outcome(trip) {
+      :on_time => counts.on_time += 1
+      :late => counts.late += 1
+      :lost => counts.lost += 1
+    }
+  }
+
+  counts
+}
+
+// How many emails a clause held or canceled. An hour's wait counts for the clause with the longest
+// hold, so a clause that a stricter one makes pointless gets none.
+pub fn count_stopped_by(clause_id: Int, trips: [Trip]) -> Int {
+  trips.count(trip => {
+    is_canceled = trip.fate is :dropped(_, :canceled(id, _)) and id == clause_id
+    is_canceled or trip.holds.any(hold => hold.obstacle.clause_id == clause_id)
+  })
+}

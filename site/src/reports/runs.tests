@@ -1,0 +1,11 @@
+import ./sample { sample_run }
+
+expect tally(sample_run().trips) == Tally { on_time: 1, late: 3, lost: 2 }
+
+test "an email exactly a week after another is in the next week" {
+  expect sample_run().busiest_week() == 3
+}
+
+test "a clause is credited with what it held or canceled, unless a stricter one hides it" {
+  expect [1, 2, 3, 4].map(id => count_stopped_by(id, sample_run().trips)) == [4, 0, 1, 1]
+}
