@@ -1,0 +1,73 @@
+// Puts clauses, waits and losses into words.
+import ../rules/calendar { moment_text, span_text, time_text }
+import ../rules/clauses { Clause, Sender }
+import ../rules/rulebook { Rulebook }
+import ../rules/trips { Loss, Obstacle, Trip }
+import ./runs { Run }
+
+pub fn sender_label(sender: Sender) -> Text {
+  match sender {
+    :team(team) => team.label
+    :campaign(campaign) => campaign.label
+  }
+}
+
+fn listed(words: [Text]) -> Text {
+  if words.size <= 1 { return words.join("") }
+  "{words[..words.size - 1].join(", ")} and {words[words.size - 1]}"
+}
+
+pub fn clause_text(clause: Clause) -> Text {
+  kind = if clause.senders.is_empty() {
+    "marketing"
+  } else {
+    listed(clause.senders.map(sender_label))
+  }
+
+  order = match clause.rule {
+    :priority => "Give priority to {kind} emails"
+    :gap(hours) => "Leave {span_text(hours)} between {kind} emails"
+    :cap(0) => "Send no {kind} emails"
+    :cap(1) => "Send at most 1 {kind} email in any 7 days"
+    :cap(most) => "Send at most {most} {kind} emails in any 7 days"
+    :quiet(from, until) => "Hold {kind} emails from {time_text(from)} to {time_text(until)}"
+    :cancel(by) => "Cancel waiting {kind} emails after {by.noun}"
+  }
+
+  if clause.audience is some(segment) { "{order}, for {segment.plural}" } else { order }
+}
+
+// Names what's in an email's way, in words that can follow "held by".
+pub fn obstacle_text(book: Rulebook, run: Run, obstacle: Obstacle) -> Text {
+  clause = book.get(obstacle.clause_id) else panic("a hold names an unknown clause")
+  name = match clause.rule {
+    :gap(hours) => "the {hours}-hour gap"
+    :cap(most) => "the cap of {most} a week"
+    :quiet(_, _) => "quiet hours"
+    :priority | :cancel(_) => panic("this kind of clause never holds an email")
+  }
+
+  ahead = run.trip(obstacle.behind else return name) else panic("a hold names an unknown email")
+  "{name}, behind {ahead.email.campaign.label}"
+}
+
+pub fn loss_text(loss: Loss) -> Text {
+  match loss {
+    :unsubscribed => "The customer had unsubscribed"
+    :expired => "Its offer expired while it waited"
+    :canceled(_, by) => "Canceled by {by.noun}"
+  }
+}
+
+pub fn fate_text(trip: Trip) -> Text {
+  match trip.fate {
+    :sent(at) if at == trip.email.due => "On time"
+    :sent(at) => "{span_text(at - trip.email.due)} late"
+    :dropped(_, loss) => loss_text(loss)
+    :waiting => "Waiting"
+  }
+}
+
+pub fn trip_text(trip: Trip) -> Text {
+  "{trip.email.campaign.label}, due {moment_text(trip.email.due)}. {fate_text(trip)}."
+}

@@ -1,0 +1,50 @@
+import test_tabs { css, open_tab }
+import ../rules/calendar { march }
+
+with test_tabs
+
+test "the page opens on Friday, when one of Maya's five emails gets through" {
+  tab = open_tab("/")
+  expect tab.texts(css("#waiting b"))
+    == ["Flash sale", "Bonus points", "New arrivals", "Growing guide"]
+  expect tab.texts(css("#waiting .note"))[0] == "Held by the 20-hour gap, behind Cart reminder"
+  expect tab.texts(css("#waiting .deadline"))[..2]
+    == ["Offer ends in 15 hours", "Offer ends in 2 days 15 hours"]
+  expect tab.texts(css("#inbox b"))[0] == "Cart reminder"
+  expect tab.texts(css(".tray h3")) == ["Waiting 4", "Inbox 6", "Never sent 0"]
+}
+
+// The gap ends at 05:00 on Saturday and at 04:00 on Sunday, and quiet hours at 08:00. That makes
+// four since Tuesday, so the growing guide expires under the cap on Monday.
+test "by Monday, two of the others have come late and two have expired" {
+  tab = open_tab("/")
+  tab.type("Hour of the month", "{march(15, 8)}")
+  expect tab.texts(css("#waiting .note")) == ["Held by the cap of 4 a week, behind New arrivals"]
+  expect tab.texts(css("#waiting .deadline")) == ["Offer ends in 1 hour"]
+  tab.type("Hour of the month", "{march(15, 9)}")
+  expect tab.is_visible("Nothing is waiting at this hour.")
+  expect tab.texts(css("#inbox b"))[..3] == ["New arrivals", "Bonus points", "Cart reminder"]
+  expect tab.texts(css("#inbox .note"))[..3] == ["47 hours late", "23 hours late", "On time"]
+  expect tab.texts(css("#inbox .when"))[..2] == ["Sun 14 Mar, 08:00", "Sat 13 Mar, 08:00"]
+  expect tab.texts(css("#dropped b")) == ["Growing guide", "Flash sale"]
+  expect tab.texts(css("#dropped .when")) == ["Mon 15 Mar, 09:00", "Sat 13 Mar, 00:00"]
+}
+
+test "Tom's purchase cancels his cart reminder" {
+  tab = open_tab("/")
+  tab.click("Tom")
+  tab.type("Hour of the month", "{march(4, 20)}")
+  expect tab.texts(css("#dropped .note")) == ["Canceled by a purchase"]
+  expect tab.texts(css("#inbox b")) == ["Receipt", "Weekly deals", "Newsletter"]
+}
+
+test "after Priya unsubscribes, all that she gets is a receipt" {
+  tab = open_tab("/")
+  tab.click("Priya")
+  tab.type("Hour of the month", "744")
+  expect tab.texts(css("#inbox b"))[..2] == ["Receipt", "Flash sale"]
+  expect tab.texts(css("#inbox .when"))[..2] == ["Sat 20 Mar, 11:00", "Fri 12 Mar, 09:00"]
+
+  // Three were waiting, and eleven more mailings and a review request came due afterward.
+  expect tab.texts(css("#dropped .note")) == List.filled(15, "The customer had unsubscribed")
+}
