@@ -1,5 +1,5 @@
 // A customer's month once it has been played, and the figures that sum it up.
-import ../rules/calendar { week_hours }
+import ../rules/calendar { Hour, week_hours }
 import ../rules/clauses { Clause }
 import ../rules/customers { Customer }
 import ../rules/queue
@@ -19,6 +19,15 @@ pub fn Run.trip(self, email_id: Int) -> Trip? {
 pub fn Run.busiest_week(self) -> Int {
   hours = @trips.filter_map(trip => trip.sent_at())
   hours.map(start => hours.count(hour => start <= hour < start + week_hours)).max() else 0
+}
+
+// The hours in which the customer does something, or an email joins or leaves their queue, in
+// order.
+pub fn Run.moments(self) -> List<Hour> {
+  var hours = @customer.events.map(event => event.at)
+  if @customer.unsubscribed_at is some(at) { hours.push(at) }
+  for trip in @trips { hours.extend([trip.email.due, trip.ended_at()]) }
+  hours.sorted()
 }
 
 pub table Outcome | label: Str {

@@ -1,28 +1,20 @@
 // One customer's month, with the controls that choose whose it is.
 import avatar
 import ../month/people
-import ../rules/calendar { month_hours, moment_text }
 import ../state/player
+import ./timeline { Timeline }
 import ./trays { Trays }
 
 pub view Inboxes() {
   <div class="stack">
     <div class="who"><Portrait/><Cast/></div>
-    <input
-      type="range"
-      aria-label="Hour of the month"
-      aria-valuetext={moment_text(player.now)}
-      min="0"
-      max={month_hours}
-      value={player.now}
-      on.input={player.seek(value)}
-    />
+    <Timeline/>
     <Trays/>
   </div>
 }
 
 view Portrait() {
-  customer = player.run.customer
+  customer = player.watched.customer
 
   <div class="portrait">
     <avatar.Avatar name={customer.name}/>

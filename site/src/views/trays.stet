@@ -9,9 +9,9 @@ import ../state/player
 import ./marks { ReceiptMark, TeamMark }
 
 pub view Trays() {
-  live waiting = player.run.trips.filter(trip => trip.is_waiting_at(player.now))
-  live messages = inbox.messages(player.run.customer, player.run.trips, player.now)
-  live dropped = player.run.trips
+  live waiting = player.watched.trips.filter(trip => trip.is_waiting_at(player.now))
+  live messages = inbox.messages(player.watched.customer, player.watched.trips, player.now)
+  live dropped = player.watched.trips
     .filter(trip => outcome(trip) == :lost and trip.ended_at() <= player.now)
     .sorted_by(trip => -trip.ended_at())
 
@@ -54,7 +54,7 @@ view Waiting(trip: Trip) {
   <Letter trip={trip} at={trip.email.due}>
     if trip.holds.last_where(hold => hold.from <= player.now) is some(hold) {
       <span class="note late">
-        "Held by {obstacle_text(desk.rulebook, player.run, hold.obstacle)}"
+        "Held by {obstacle_text(desk.rulebook, player.watched, hold.obstacle)}"
       </span>
     }
     <small class="deadline">"Offer ends in {span_text(trip.email.expires - player.now)}"</small>
@@ -68,7 +68,7 @@ view Delivered(message: Message) {
       <Heading sender="Receipt" subject="Thank you for your order" at={message.at}/>
       <span class="note on_time">"Never held"</span>
     </li>
-    :marketing(email) => if player.run.trip(email.id) is some(trip) {
+    :marketing(email) => if player.watched.trip(email.id) is some(trip) {
       <Letter trip={trip} at={message.at}>
         <span class="note {outcome(trip).name}">{fate_text(trip)}</span>
       </Letter>

@@ -1,0 +1,69 @@
+.timeline { --names: 9rem; --dot: 11px; border: 1px solid var(--border); border-radius: var(--radius); background: var(--card); }
+
+.controls { display: flex; flex-wrap: wrap; align-items: center; gap: .25rem; padding: .5rem .75rem .25rem; }
+.play { width: 6rem; }
+.clock { margin-inline: .5rem auto; font-variant-numeric: tabular-nums; }
+.legend { display: flex; gap: 1rem; margin: 0; padding: 0; color: var(--muted-foreground); font-size: .8rem; }
+.legend li { display: flex; align-items: center; gap: .4rem; margin: 0; }
+
+.scroller { overflow-x: auto; }
+.chart { position: relative; min-width: 44rem; padding: 0 1rem .6rem 0; isolation: isolate; }
+.lane { --mark-size: 1.1rem; display: grid; grid-template-columns: var(--names) 1fr; height: 1.35rem; font-size: .8rem; }
+.name { position: sticky; left: 0; z-index: 3; display: flex; align-items: center; margin-right: .5rem; padding-left: .75rem; background: var(--card); white-space: nowrap; }
+
+/* A track has a line at each midnight, and its weekends are shaded. */
+.track {
+  --day: calc(100% / 31);
+  position: relative;
+  background:
+    linear-gradient(90deg, color-mix(in srgb, var(--border) 60%, transparent) 1px, transparent 0) 0 0 / var(--day) 100%,
+    repeating-linear-gradient(90deg, transparent 0 calc(5 * var(--day)), var(--well) 0 calc(7 * var(--day)));
+}
+
+.ruler { height: 2.5rem; }
+.ruler .name { font-weight: 600; }
+.ruler .track { display: flex; border-bottom: 1px solid var(--border); }
+.day { display: grid; flex: 1 1 0; align-content: start; font-size: .72rem; line-height: 1.3; text-align: center; }
+.day small { color: var(--muted-foreground); font-size: .65rem; }
+
+/* The slider overhangs by half a thumb at each end, which centers the thumb on its hour. */
+input { position: absolute; z-index: 2; inset: 0 -7px; width: calc(100% + 14px); max-width: none; height: calc(100% + 8px); margin: 0; padding: 0; appearance: none; background: none; cursor: ew-resize; }
+input::-webkit-slider-runnable-track { height: 14px; background: none; }
+input::-moz-range-track { background: none; }
+input::-webkit-slider-thumb { width: 14px; height: 14px; margin: 0; appearance: none; border: 0; border-radius: 50%; background: var(--primary-text); translate: 0 1rem; }
+input::-moz-range-thumb { width: 14px; height: 14px; border: 0; border-radius: 50%; background: var(--primary-text); translate: 0 1rem; }
+
+.deeds { height: 1.9rem; }
+.deeds .name { color: var(--muted-foreground); }
+.deeds .track { border-bottom: 1px solid var(--border); }
+.deed { position: absolute; z-index: 1; top: 55%; display: grid; border-radius: 50%; background: var(--card); font-size: .85rem; translate: -50% -50%; }
+
+/* A bar's padding makes room for its dot, so an email that never waited can still be clicked. */
+.trip {
+  position: absolute;
+  z-index: 1;
+  top: calc(50% - var(--dot) / 2);
+  box-sizing: content-box;
+  min-width: 0;
+  height: var(--dot);
+  min-height: 0;
+  margin-left: calc(var(--dot) / -2);
+  padding: 0 calc(var(--dot) / 2);
+  border: 0;
+  border-radius: var(--dot);
+  background: color-mix(in srgb, var(--tone) 32%, transparent);
+}
+.trip:hover { outline: 3px solid color-mix(in srgb, var(--tone) 32%, transparent); }
+.trip .dot { position: absolute; top: 0; right: 0; }
+
+/* The outcomes differ in shape as well as in color: a disc, a ring and a cross. */
+.dot { width: var(--dot); height: var(--dot); border-radius: 50%; background: var(--tone); }
+.late .dot { border: 3px solid var(--tone); background: var(--card); }
+.lost .dot { border-radius: 0; clip-path: polygon(20% 0, 50% 30%, 80% 0, 100% 20%, 70% 50%, 100% 80%, 80% 100%, 50% 70%, 20% 100%, 0 80%, 30% 50%, 0 20%); }
+
+.overlay { position: absolute; inset: 2.5rem 1rem .6rem var(--names); pointer-events: none; }
+.future { position: absolute; inset: 0; margin-left: -1px; border-left: 2px solid var(--primary-text); background: color-mix(in srgb, var(--card) 45%, transparent); }
+
+@media (prefers-reduced-motion: no-preference) {
+  .trip { transition: width .3s; }
+}

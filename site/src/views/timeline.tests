@@ -1,0 +1,52 @@
+import test_tabs { css, open_tab, wait }
+
+with test_tabs
+
+test "the clock plays, pauses, and stops when it's moved by hand" {
+  tab = open_tab("/")
+  tab.click("Play")
+  wait(250ms)
+  tab.click("Pause")
+  wait(5s)
+  expect tab.texts(css(".clock")) == ["Fri 12 Mar, 12:00"]
+  tab.click("Play")
+  tab.click("Start of the month")
+  wait(5s)
+  expect tab.texts(css(".clock")) == ["Mon 1 Mar, 00:00"]
+  expect tab.is_disabled("Previous event") and tab.is_visible("Nothing has arrived yet.")
+}
+
+test "the clock stops at the end of the month, and plays again from the start" {
+  tab = open_tab("/")
+  tab.type("Hour of the month", "740")
+  tab.click("Play")
+  wait(5s)
+  expect tab.texts(css(".clock")) == ["Thu 1 Apr, 00:00"] and tab.is_disabled("Next event")
+  tab.click("Play")
+  wait(60ms)
+  expect tab.texts(css(".clock")) == ["Mon 1 Mar, 02:00"]
+}
+
+test "the arrows step from one event to the next" {
+  tab = open_tab("/")
+  tab.click("Next event")
+  expect tab.texts(css(".clock")) == ["Sat 13 Mar, 00:00"]
+  tab.click("Previous event")
+  tab.click("Previous event")
+  expect tab.texts(css(".clock")) == ["Fri 12 Mar, 08:00"]
+}
+
+test "a bar, a deed and the clock's line are drawn at their hours" {
+  tab = open_tab("/")
+  track = tab.bounding_box(css(".deeds .track"))
+  (per_hour, overhang) = (track.width / 744.0, 5.5)
+  bar = tab.bounding_box("New arrivals, due Fri 12 Mar, 09:00. 47 hours late.")
+  purchase = tab.bounding_box(css(`[aria-label="Wed 17 Mar, 19:00: made a purchase"]`))
+  drawn = [
+    (bar.x + overhang, march(12, 9)),
+    (bar.x + bar.width - overhang, march(14, 8)),
+    (purchase.x + purchase.width / 2.0, march(17, 19)),
+    (tab.bounding_box(css(".future")).x + 1.0, march(12, 9)),
+  ]
+  for (x, hour) in drawn { expect ((x - track.x) / per_hour).round() == F64(hour) }
+}
