@@ -3,6 +3,7 @@
 import icons { Icon }
 import widgets/tooltips
 import ./views/inboxes { Inboxes }
+import ./views/story { StoryDialog }
 
 view Page() {
   <div class="app">
@@ -11,6 +12,7 @@ view Page() {
       <p class="muted wide-only">"Five teams, one inbox. You decide whose email gets through."</p>
     </header>
     <main><Inboxes/></main>
+    <StoryDialog/>
     <tooltips.Tooltips/>
   </div>
 }

@@ -7,6 +7,9 @@ pub var customer: Size = 0
 pub var now: Hour = schedule.busy_friday
 pub var is_playing = false
 
+// The customer and the id of the email whose story is being read.
+pub var opened: (Size, Int)? = none
+
 pub live watched = desk.played[@customer]
 live moments = @watched.moments()
 pub live previous_moment = @moments.last_where(hour => hour < @now)
@@ -15,6 +18,18 @@ pub live next_moment = @moments.first_where(hour => hour > @now)
 pub fn watch(index: Size) { @customer = index }
 
 pub fn seek(hour: Hour) { (@now, @is_playing) = (hour, false) }
+
+pub fn go_to(index: Size, hour: Hour) {
+  watch(index)
+  seek(hour)
+  close_email()
+}
+
+pub fn open_email(owner: Size, email_id: Int) {
+  (@opened, @is_playing) = ((owner, email_id), false)
+}
+
+pub fn close_email() { @opened = none }
 
 pub fn play_or_pause() {
   if not @is_playing and @now == month_hours { @now = 0 }

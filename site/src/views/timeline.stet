@@ -133,7 +133,7 @@ view TripBar(trip: Trip) {
     data-tip={trip_text(trip)}
     style.left="{percent(trip.email.due)}%"
     style.width="{percent(trip.ended_at() - trip.email.due)}%"
-    on.click={player.seek(trip.email.due)}
+    on.click={player.open_email(player.customer, trip.email.id)}
   >
     <span class="dot"></span>
   </button>

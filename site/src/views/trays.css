@@ -4,6 +4,7 @@
 h3 { margin: 0 .25rem .5rem; font: 600 .9rem var(--font-sans); }
 p { margin: 0; padding: 1.5rem .5rem; text-align: center; }
 ul { display: grid; gap: .35rem; margin: 0; padding: 0; list-style: none; }
+li { margin: 0; }
 
 .letter {
   --mark-size: 1.9rem;
@@ -19,6 +20,7 @@ ul { display: grid; gap: .35rem; margin: 0; padding: 0; list-style: none; }
   line-height: 1.35;
   text-align: start;
 }
+button.letter:hover { border-color: var(--primary-text); }
 .letter > :global(.mark) { grid-row: span 4; }
 .heading { display: flex; flex-wrap: wrap; align-items: baseline; justify-content: space-between; gap: 0 .5rem; }
 .note { color: var(--tone-text); font-size: .78rem; }

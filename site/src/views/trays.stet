@@ -77,10 +77,12 @@ view Delivered(message: Message) {
 }
 
 view Letter(trip: Trip, at: Hour, children: view()) {
-  <li class="letter">
-    <TeamMark team={trip.email.campaign.team}/>
-    <Heading sender={trip.email.campaign.label} subject={trip.email.subject} at={at}/>
-    children()
+  <li>
+    <button class="plain letter" on.click={player.open_email(player.customer, trip.email.id)}>
+      <TeamMark team={trip.email.campaign.team}/>
+      <Heading sender={trip.email.campaign.label} subject={trip.email.subject} at={at}/>
+      children()
+    </button>
   </li>
 }
 
