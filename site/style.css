@@ -27,3 +27,15 @@
 .app > header p { margin: 0; }
 
 main { display: grid; grid-template-columns: minmax(0, 1fr); align-content: start; gap: .75rem; padding: 1rem 1.25rem 2rem; }
+
+/* On a narrow screen the results come first, and the clauses follow them. */
+.app { display: grid; grid-template-columns: minmax(0, 1fr); }
+.app > aside { order: 1; }
+
+/* On a wide one they're side by side, and each scrolls by itself. */
+@media screen and (min-width: 62rem) {
+  .app { grid-template: auto minmax(0, 1fr) / 22.5rem minmax(0, 1fr); height: 100dvh; }
+  .app > header { grid-column: 1 / -1; }
+  .app > aside { order: 0; border-right: 1px solid var(--border); }
+  .app > aside, main { position: relative; overflow-y: auto; }
+}

@@ -2,6 +2,7 @@
 // month of competing campaigns.
 import icons { Icon }
 import widgets/tooltips
+import ./views/clause_list { ClauseList }
 import ./views/inboxes { Inboxes }
 import ./views/story { StoryDialog }
 
@@ -11,6 +12,7 @@ view Page() {
       <h1><Icon name={icons.mails}/>"Right of Way"</h1>
       <p class="muted wide-only">"Five teams, one inbox. You decide whose email gets through."</p>
     </header>
+    <ClauseList/>
     <main><Inboxes/></main>
     <StoryDialog/>
     <tooltips.Tooltips/>

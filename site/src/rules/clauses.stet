@@ -17,6 +17,24 @@ pub type Rule =
   | quiet(from: HourOfDay, until: HourOfDay)
   | cancel(by: Activity)
 
+pub table Kind | noun: Str      | heading: Str {
+  priority     | "priority"     | "Priorities"
+  gap          | "minimum gap"  | "Minimum gaps"
+  cap          | "weekly cap"   | "Weekly caps"
+  quiet        | "quiet hours"  | "Quiet hours"
+  cancel       | "cancellation" | "Cancellations"
+}
+
+pub fn Rule.kind(self) -> Kind {
+  match self {
+    :priority => :priority
+    :gap(_) => :gap
+    :cap(_) => :cap
+    :quiet(_, _) => :quiet
+    :cancel(_) => :cancel
+  }
+}
+
 pub type Sender = team(Team) | campaign(Campaign)
 
 pub data Clause {

@@ -1,13 +1,12 @@
 // Compares the queue with a slow model of it. The model tries a send, and then asks whether the
 // whole inbox is still lawful, where the queue looks back from the present hour.
 import ./campaigns { Campaign }
-import ./clauses { Clause, Rule, Sender }
+import ./clauses { Clause, Kind, Rule, Sender }
 import ./customers { Activity, Customer, Email, Event }
 import ./queue
 
 // These are few and small, so that emails, events and clauses often meet at their edges.
 type Small = Int where 0 <= it <= 4
-type Kind = priority | gap | cap | quiet | cancel
 
 const rivals: List<Campaign> = [
   :flash_sale, :weekly_deals, :cart_reminder, :newsletter, :newsletter,

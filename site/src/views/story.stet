@@ -36,7 +36,7 @@ view Steps(owner: Run, trip: Trip) {
     for hold in trip.holds key hold.from {
       <Step
         at={hold.from}
-        title="Held {span_text(hold.hours)} by {obstacle_text(desk.rulebook, owner, hold.obstacle)}"
+        title="Held {span_text(hold.hours)} by {obstacle_text(desk.book, owner, hold.obstacle)}"
       >
         <Quote clause_id={hold.obstacle.clause_id}/>
       </Step>
@@ -61,5 +61,5 @@ view Step(at: Hour, title: Str, children: view(), ...li) {
 }
 
 view Quote(clause_id: Int) {
-  if desk.rulebook.get(clause_id) is some(clause) { <q>{clause_text(clause)}</q> }
+  if desk.book.get(clause_id) is some(clause) { <q>{clause_text(clause)}</q> }
 }

@@ -54,7 +54,7 @@ view Waiting(trip: Trip) {
   <Letter trip={trip} at={trip.email.due}>
     if trip.holds.last_where(hold => hold.from <= player.now) is some(hold) {
       <span class="note late">
-        "Held by {obstacle_text(desk.rulebook, player.watched, hold.obstacle)}"
+        "Held by {obstacle_text(desk.book, player.watched, hold.obstacle)}"
       </span>
     }
     <small class="deadline">"Offer ends in {span_text(trip.email.expires - player.now)}"</small>

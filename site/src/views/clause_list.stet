@@ -1,0 +1,85 @@
+// The rulebook, with a group for each kind of clause.
+import extra/sortable { Sortable }
+import ../reports/runs { count_stopped_by }
+import ../reports/wording { clause_text }
+import ../rules/clauses { Clause, Kind }
+import ../state/desk
+
+pub view ClauseList() {
+  <aside id="clauses" aria-label="Clauses">
+    for kind in Kind.all { <Group kind={kind}/> }
+    <section class="always">
+      <h2>"Whatever the clauses say"</h2>
+      <ul>
+        <li>"Nobody gets marketing after unsubscribing."</li>
+        <li>"Receipts go at once, and count toward nothing."</li>
+        <li>"A waiting email is checked again every hour, and dropped when its offer ends."</li>
+      </ul>
+    </section>
+  </aside>
+}
+
+view Group(kind: Kind) {
+  live members = desk.book.clauses.filter(clause => clause.rule.kind() == kind)
+
+  <section id="group-{kind.name}" tabindex="-1">
+    <header><h2>{kind.heading}</h2></header>
+    if @members.is_empty() {
+      <p class="muted">{without(kind)}</p>
+    } else if kind == :priority {
+      <Sortable
+        class="ladder"
+        items={@members}
+        id={clause => clause.id}
+        name={clause_text}
+        label="Priorities, highest first"
+        on.move={desk.move(value.id, value.before)}
+      >
+        view row(clause) { <Card clause={clause}/> }
+      </Sortable>
+    } else {
+      for clause in @members { <div class="loose"><Card clause={clause}/></div> }
+    }
+  </section>
+}
+
+table without(kind: Kind) -> Str {
+  :priority => "First come, first served."
+  :gap      => "Emails may arrive all at once."
+  :cap      => "There's no limit to a week's email."
+  :quiet    => "Emails may arrive at any hour."
+  :cancel   => "A waiting email still goes after a purchase."
+}
+
+view Card(clause: Clause) {
+  sentence = clause_text(clause)
+
+  <div class="clause" class.off={not clause.is_on}>
+    <div class="words">
+      <span class="sentence">{sentence}</span>
+      <small class="effect"><Effect clause={clause}/></small>
+    </div>
+    <input
+      type="checkbox"
+      role="switch"
+      aria-label="Use: {sentence}"
+      checked={clause.is_on}
+      on.change={desk.put(Clause { ..clause, is_on: checked })}
+    />
+  </div>
+}
+
+view Effect(clause: Clause) {
+  live stopped = count_stopped_by(clause.id, desk.all_trips).with_noun("email", "emails")
+  live ladder = desk.book.clauses.filter(other => other.is_on and other.rule == :priority)
+
+  if not clause.is_on {
+    "Switched off"
+  } else if @ladder.find(clause) is some(place) {
+    "Rank {place + 1} of {@ladder.size}"
+  } else if clause.rule is :cancel(_) {
+    "Cancels {@stopped}"
+  } else {
+    "Holds up {@stopped}"
+  }
+}

@@ -1,0 +1,26 @@
+import test_tabs { css, open_tab }
+
+with test_tabs
+
+const gap_switch = "Use: Leave 20 hours between marketing emails"
+
+// Two of Maya's four slots went on Saturday and Tuesday.
+test "with the gap switched off, the cap lets two of Friday's five through, and that's saved" {
+  tab = open_tab("/")
+  tab.click(gap_switch)
+  tab.reload()
+  expect tab.texts(css("#group-gap .effect")) == ["Switched off"]
+  expect tab.texts(css("#waiting b")) == ["Bonus points", "New arrivals", "Growing guide"]
+  tab.click(gap_switch)
+  expect tab.count(css("#waiting b")) == 4
+}
+
+test "moving a priority to the top gives it Friday's slot, and Escape abandons a move" {
+  tab = open_tab("/")
+  (last_key, winner) = each(("space", "Flash sale"), ("escape", "Cart reminder"))
+  tab.press_in(css("#group-priority li:nth-child(2) > button"), "space")
+  tab.press("up")
+  tab.press(last_key)
+  expect tab.texts(css("#inbox b"))[0] == winner
+  expect tab.texts(css("#group-priority .effect")) == ["Rank 1 of 3", "Rank 2 of 3", "Rank 3 of 3"]
+}
