@@ -1,19 +1,49 @@
 // Right of Way: build the clauses that share out a customer's inbox, and see what they do to a
 // month of competing campaigns.
 import icons { Icon }
+import widgets/shortcuts
 import widgets/tooltips
+import ./state/desk
 import ./views/clause_list { ClauseList }
 import ./views/inboxes { Inboxes }
 import ./views/story { StoryDialog }
+import ./views/summary { Summary }
+import ./views/toolbar { Toolbar }
+
+type Shortcut = undo | redo
+
+const commands = [
+  shortcuts.Command { id: Shortcut.undo, label: "Undo", keys: "mod+z" },
+  shortcuts.Command { id: Shortcut.redo, label: "Redo", keys: "mod+shift+z" },
+]
+
+var listener = shortcuts.Listener()
+
+fn press(key: KeyEvent) {
+  shortcut = @listener.press(key, commands) else return
+  match shortcut {
+    :undo => desk.undo_change()
+    :redo => desk.redo_change()
+  }
+}
 
 view Page() {
-  <div class="app">
+  <div class="app" on.keydown={press(event)}>
     <header>
       <h1><Icon name={icons.mails}/>"Right of Way"</h1>
       <p class="muted wide-only">"Five teams, one inbox. You decide whose email gets through."</p>
+      <Toolbar/>
     </header>
     <ClauseList/>
-    <main><Inboxes/></main>
+    <main>
+      if desk.is_unreadable {
+        <p class="alert warning" role="alert">
+          "Your saved clauses couldn't be read, so these are the house rules."
+        </p>
+      }
+      <Summary/>
+      <Inboxes/>
+    </main>
     <StoryDialog/>
     <tooltips.Tooltips/>
   </div>

@@ -1,22 +1,62 @@
 // The coordinator's rulebook, which is saved in the browser, and the month that follows from it.
 import storage
+import extra/undo
 import ../month/people
 import ../month/presets { Preset }
-import ../reports/runs { play_all }
+import ../reports/runs { Tally, play_all, tally }
 import ../rules/clauses { Clause }
 import ../rules/rulebook { Rulebook }
 
-live saved = storage.slot("rulebook", Preset.house.rulebook())
+live saved = storage.slot("rulebook", Preset.house.rulebook(), on.outside_change: forget_history())
+var history = undo.History<Rulebook>.new()
+
+// The totals as they were before the latest change, which show what that change did.
+pub var totals_before: Tally? = none
 
 pub live book = @saved.value
+pub live is_unreadable = @saved.is_unreadable
+pub live can_undo = @history.can_undo()
+pub live can_redo = @history.can_redo()
+
 pub live crowd = people.everyone()
 pub live played = play_all(@book.clauses, @crowd)
 pub live all_trips = @played.flat_map(run => run.trips)
-
-fn amend(make_change: pure fn(edit Rulebook)) { @saved.change(make_change) }
+pub live totals = tally(@all_trips)
 
 pub fn put(clause: Clause) { amend(book => book.put(clause)) }
 
 pub fn remove(id: Int) { amend(book => book.remove(id)) }
 
 pub fn move(id: Int, before: Int?) { amend(book => book.move(id, before)) }
+
+pub fn start_from(preset: Preset) { amend(book => book = preset.rulebook()) }
+
+pub fn undo_change() {
+  var next = copy @book
+  if @history.undo(edit next) { adopt(next) }
+}
+
+pub fn redo_change() {
+  var next = copy @book
+  if @history.redo(edit next) { adopt(next) }
+}
+
+fn amend(make_change: fn(edit Rulebook)) {
+  @saved.read_again()
+  var next = copy @book
+  make_change(edit next)
+  if next == @book { return }
+  @history.record(@book)
+  adopt(next)
+}
+
+fn adopt(next: Rulebook) {
+  @totals_before = @totals
+  @saved.set(next)
+}
+
+// After another tab has changed the rulebook, an undo here would erase its work.
+fn forget_history() {
+  @history.clear()
+  @totals_before = none
+}

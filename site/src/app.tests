@@ -1,0 +1,68 @@
+import test_tabs { css, open_tab }
+import ./month/people
+
+with test_tabs
+
+const gap_switch = "Use: Leave 20 hours between marketing emails"
+
+test "with no clauses only unsubscribing stops an email, and the totals say what changed" {
+  wanted = people.everyone().sum(customer => customer.emails.size)
+  unwanted = people.everyone().sum(
+    customer => customer.emails.count(email => email.due >= (customer.unsubscribed_at else 744))
+  )
+  tab = open_tab("/")
+  before = tab.texts(css(".summary .count")).filter_map(text => text.replace(",", "").to_int())
+  expect tab.count(css(".change")) == 0
+  tab.click("Start from")
+  tab.click("Free-for-all")
+  expect tab.texts(css(".summary .count")) == [(wanted - unwanted).with_commas(), "0", "{unwanted}"]
+  expect tab.texts(css(".summary .change"))[1..] == ["−{before[1]}", "−{before[2] - unwanted}"]
+  expect tab.is_visible("First come, first served.")
+}
+
+test "the summary counts every email and receipt, and its busiest week is the cap" {
+  wanted = people.everyone().sum(customer => customer.emails.size).with_commas()
+  purchases =
+    people.everyone().sum(customer => customer.events.count(it => it.activity == :purchase))
+  tab = open_tab("/")
+  expect tab.texts(css(".summary b")) == ["{wanted} emails", "4 in a week"]
+  tab.click("Start from")
+  tab.click("Go gently")
+  expect tab.texts(css(".summary b")) == ["{wanted} emails", "2 in a week"]
+  expect tab.has_text(css(".summary p"), "All {purchases} receipts")
+}
+
+test "a change is undone and redone, by button or by key" {
+  tab = open_tab("/")
+  tab.click(gap_switch)
+  tab.click("Undo")
+  expect tab.is_checked(gap_switch) and tab.is_disabled("Undo")
+  tab.press("ctrl+shift+z")
+  expect not tab.is_checked(gap_switch) and tab.is_disabled("Redo")
+  tab.press("ctrl+z")
+  tab.click("Redo")
+  expect not tab.is_checked(gap_switch)
+}
+
+test "starting from the rulebook that's already there leaves nothing to undo" {
+  tab = open_tab("/")
+  tab.click("Start from")
+  tab.click("House rules")
+  expect tab.is_disabled("Undo")
+}
+
+test "two tabs keep each other's changes, and neither can undo the other's" {
+  (first, second) = (open_tab("/"), open_tab("/"))
+  first.click(gap_switch)
+  second.click("Use: Hold marketing emails from 21:00 to 08:00")
+  expect first.count(css(".clause.off")) == 2 and second.count(css(".clause.off")) == 2
+  expect first.is_disabled("Undo") and first.count(css(".change")) == 0
+}
+
+test "saved clauses that can't be read give way to the house rules, and the page says so" {
+  tab = open_tab("/")
+  expect tab.count(css(".alert")) == 0
+  tab.store(:local, "rulebook", `{"clauses":[{"id":1,"rule":{"gap":0}}]}`)
+  tab.reload()
+  expect tab.count(css(".alert")) == 1 and tab.count(css(".clause")) == 8
+}

@@ -1,0 +1,14 @@
+.summary { display: flex; flex-wrap: wrap; align-items: center; gap: .75rem 3rem; }
+p { flex: 1 1 18rem; margin: 0; color: var(--muted-foreground); font: 1.1rem/1.35 var(--font-heading); }
+b { color: var(--foreground); white-space: nowrap; }
+
+.figures { flex: 1 1 22rem; }
+dl { display: grid; grid-template-columns: repeat(3, 1fr); gap: .5rem; margin: 0 0 .3rem; }
+dl > div { display: block; }
+dt { color: var(--muted-foreground); font-size: .8rem; }
+dd { margin: 0; }
+.count { color: var(--tone-text); font: 700 1.9rem/1.1 var(--font-heading); font-variant-numeric: lining-nums; }
+.change { padding: .1rem .35rem; border-radius: 1rem; background: color-mix(in srgb, var(--tone) 15%, transparent); color: var(--tone-text); font-size: .75rem; font-weight: 600; vertical-align: .3rem; }
+
+.shares { display: flex; gap: 2px; min-width: 7rem; height: .5rem; }
+.shares span { border-radius: 3px; background: var(--tone); transition: flex-grow .3s; }
