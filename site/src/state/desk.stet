@@ -23,6 +23,13 @@ pub live played = play_all(@book.clauses, @crowd)
 pub live all_trips = @played.flat_map(run => run.trips)
 pub live totals = tally(@all_trips)
 
+// What the totals would be with this clause in the rulebook.
+pub fn totals_with(clause: Clause) -> Tally {
+  var trial = copy @book
+  trial.put(clause)
+  tally(play_all(trial.clauses, @crowd).flat_map(run => run.trips))
+}
+
 pub fn put(clause: Clause) { amend(book => book.put(clause)) }
 
 pub fn remove(id: Int) { amend(book => book.remove(id)) }

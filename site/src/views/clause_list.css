@@ -10,7 +10,8 @@ p { margin: 0; padding: .5rem .7rem; border: 1px dashed var(--input); border-rad
 
 .clause { display: flex; flex: 1; align-items: center; gap: .5rem; }
 .words { display: grid; flex: 1; justify-content: stretch; gap: 0; font-size: .85rem; line-height: 1.35; text-align: start; }
-.effect { color: var(--muted-foreground); font-size: .75rem; }
+.words:hover .sentence { text-decoration: underline; }
+.effect { display: flex; align-items: center; gap: .4rem; color: var(--muted-foreground); font-size: .75rem; }
 .off .sentence { color: var(--muted-foreground); text-decoration: line-through; }
 input { flex: none; }
 

@@ -1,9 +1,14 @@
 // The rulebook, with a group for each kind of clause.
+import icons { Icon }
 import extra/sortable { Sortable }
 import ../reports/runs { count_stopped_by }
 import ../reports/wording { clause_text }
 import ../rules/clauses { Clause, Kind }
+import ../rules/drafts { ClauseDraft, draft_of }
 import ../state/desk
+import ./clause_editor { ClauseEditor }
+
+var editing: ClauseDraft? = none
 
 pub view ClauseList() {
   <aside id="clauses" aria-label="Clauses">
@@ -17,13 +22,23 @@ pub view ClauseList() {
       </ul>
     </section>
   </aside>
+  if @editing is some(start) { <ClauseEditor start={start} on.close={@editing = none}/> }
 }
 
 view Group(kind: Kind) {
   live members = desk.book.clauses.filter(clause => clause.rule.kind() == kind)
 
   <section id="group-{kind.name}" tabindex="-1">
-    <header><h2>{kind.heading}</h2></header>
+    <header>
+      <h2>{kind.heading}</h2>
+      <button
+        class="ghost small"
+        aria-label="Add {kind.noun}"
+        on.click={@editing = ClauseDraft { kind }}
+      >
+        <Icon name={icons.plus}/>"Add"
+      </button>
+    </header>
     if @members.is_empty() {
       <p class="muted">{without(kind)}</p>
     } else if kind == :priority {
@@ -55,10 +70,14 @@ view Card(clause: Clause) {
   sentence = clause_text(clause)
 
   <div class="clause" class.off={not clause.is_on}>
-    <div class="words">
+    <button
+      class="plain words"
+      aria-label="Edit: {sentence}"
+      on.click={@editing = draft_of(clause)}
+    >
       <span class="sentence">{sentence}</span>
-      <small class="effect"><Effect clause={clause}/></small>
-    </div>
+      <small class="effect"><Effect clause={clause}/><Icon name={icons.pencil}/></small>
+    </button>
     <input
       type="checkbox"
       role="switch"

@@ -1,0 +1,63 @@
+// A clause while it's in the editor, where a number may be blank or its hours may make no sense.
+import ./calendar { HourOfDay }
+import ./clauses { Clause, GapHours, Kind, Rule, Sender, WeeklyCap, highest_cap, longest_gap }
+import ./customers { Activity, Segment }
+
+pub data ClauseDraft {
+  kind: Kind,
+  id: Int? = none,  // A new clause gets its id when it's saved.
+  hours: GapHours? = 24,
+  most: WeeklyCap? = 3,
+  from: HourOfDay = 21,
+  until: HourOfDay = 8,
+  by: Activity = :purchase,
+  senders: List<Sender> = [],
+  audience: Segment? = none,
+  is_on: Bool = true,
+}
+
+pub fn draft_of(clause: Clause) -> ClauseDraft {
+  // Opening a clause and saving it changes nothing.
+  claim every new_id: Int { result.finish(new_id) == clause }
+
+  var draft = ClauseDraft {
+    kind: clause.rule.kind(),
+    id: clause.id,
+    senders: clause.senders,
+    audience: clause.audience,
+    is_on: clause.is_on,
+  }
+
+  match clause.rule {
+    :priority => {}
+    :gap(hours) => draft.hours = hours
+    :cap(most) => draft.most = most
+    :quiet(from, until) => (draft.from, draft.until) = (from, until)
+    :cancel(by) => draft.by = by
+  }
+
+  draft
+}
+
+// Returns none if the number that this kind of clause needs is missing.
+pub fn ClauseDraft.finish(self, new_id: Int) -> Clause? {
+  rule: Rule = match @kind {
+    :priority => :priority
+    :gap => :gap(try @hours)
+    :cap => :cap(try @most)
+    :quiet => :quiet(@from, @until)
+    :cancel => :cancel(@by)
+  }
+
+  Clause { id: @id else new_id, rule, senders: @senders, audience: @audience, is_on: @is_on }
+}
+
+// Why the draft can't be saved, if it can't.
+pub fn ClauseDraft.problem(self) -> Text? {
+  match @kind {
+    :gap if @hours is none => "Enter a whole number of hours, from 1 to {longest_gap}."
+    :cap if @most is none => "Enter a whole number of emails, from 0 to {highest_cap}."
+    :quiet if @from == @until => "Quiet hours have to start and end at different times."
+    else => none
+  }
+}

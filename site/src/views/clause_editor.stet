@@ -1,0 +1,67 @@
+// Adds or changes a clause, and plays the month with it before it's saved.
+import widgets/dialog
+import ../reports/wording { clause_text }
+import ../rules/clauses { Clause, Kind }
+import ../rules/drafts { ClauseDraft }
+import ../state/desk
+import ./clause_fields { ClauseFields }
+import ./summary { Figures }
+
+table explanation(kind: Kind) -> Str {
+  :priority => "Decides who goes first among emails that are waiting together. It can't take back a slot that's already used."
+  :gap      => "Spaces out the emails that it covers. Others neither wait for it nor start it."
+  :cap      => "Counts the emails that it covers together, over a rolling week. It doesn't start again on Monday."
+  :quiet    => "Holds emails at these times every day, even if their offers run out meanwhile."
+  :cancel   => "Drops the emails that are waiting when the customer does this. Later ones still go."
+}
+
+pub view ClauseEditor(start: ClauseDraft, on.close) {
+  var draft = start
+  live clause = @draft.finish(desk.book.unused_id())
+  live title = "{if start.id is none { "New" } else { "Edit" }} {start.kind.noun}"
+
+  fn save() {
+    if @draft.problem() is not none { return }
+    desk.put(copy (@clause else return))
+    on.close()
+  }
+
+  // The button that opened the editor goes with its clause, so the focus needs somewhere else.
+  fn remove(id: Int) {
+    desk.remove(id)
+    on.close()
+    Window.focus("group-{start.kind.name}")
+  }
+
+  <dialog.Dialog class="editor" aria-label={@title} on.close={on.close()}>
+    <form on.submit={save()}>
+      <hgroup><h2>{@title}</h2><p class="muted">{explanation(start.kind)}</p></hgroup>
+      <ClauseFields draft={edit @draft}/>
+      <div class="preview" role="status">
+        if @draft.problem() is some(problem) {
+          <p class="danger">{problem}</p>
+        } else if @clause is some(clause) {
+          <Preview clause={clause}/>
+        }
+      </div>
+      <footer>
+        if start.id is some(id) {
+          <button type="button" class="ghost danger remove" on.click={remove(id)}>"Remove"</button>
+        }
+        <button type="button" on.click={on.close()}>"Cancel"</button>
+        <button class="primary" disabled={@draft.problem() is not none}>"Save"</button>
+      </footer>
+    </form>
+  </dialog.Dialog>
+}
+
+view Preview(clause: Clause) {
+  live counts = desk.totals_with(clause)
+
+  <p class="sentence">"{clause_text(clause)}."</p>
+  if clause.is_on {
+    <Figures counts={@counts} before={desk.totals}/>
+  } else {
+    <p class="muted">"This clause is switched off, so it changes nothing."</p>
+  }
+}

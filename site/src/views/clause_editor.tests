@@ -1,0 +1,78 @@
+import test_tabs { css, open_tab }
+
+with test_tabs
+
+const edit_gap = "Edit: Leave 20 hours between marketing emails"
+
+test "a shorter gap gets the flash sale to Maya, and the preview was right" {
+  tab = open_tab("/")
+  tab.click(edit_gap)
+  tab.type("Hours between emails", "6")
+  previewed = tab.texts(css(".preview dd"))
+  expect previewed != tab.texts(css(".summary dd"))
+  tab.click("Save")
+  expect previewed == tab.texts(css(".summary dd"))
+  expect tab.texts(css("#group-gap .sentence")) == ["Leave 6 hours between marketing emails"]
+  expect tab.is_visible("Flash sale, due Fri 12 Mar, 09:00. 6 hours late.")
+}
+
+test "a new cap is for the team and the customers that were chosen" {
+  tab = open_tab("/")
+  tab.click("Add weekly cap")
+  tab.type("Most emails in any 7 days", "0")
+  tab.type("Audience", "Only regulars")
+  tab.type("Teams and campaigns", "edit")
+  tab.press("enter")
+  tab.click("Save")
+  expect tab.texts(css("#group-cap .sentence"))[1..] == ["Send no Editorial emails, for regulars"]
+  expect tab.texts(css("#inbox b")) == ["Cart reminder", "New arrivals", "Weekly deals"]
+  tab.click("Tom")
+  expect tab.texts(css("#inbox b")).has("Newsletter")
+}
+
+test "a gap that's blank or out of range can't be saved" {
+  tab = open_tab("/")
+  tab.click(edit_gap)
+  tab.type("Hours between emails", each("", "0", "337", "1.5"))
+  tab.press("enter")
+  expect tab.is_disabled("Save")
+  expect tab.is_visible("Enter a whole number of hours, from 1 to 336.")
+}
+
+test "quiet hours need two different times" {
+  tab = open_tab("/")
+  tab.click("Add quiet hours")
+  tab.type("From", "08:00")
+  expect tab.is_disabled("Save")
+  tab.type("Until", "10:00")
+  tab.click("Save")
+  expect tab.texts(css("#waiting .note")) == List.filled(5, "Held by quiet hours")
+}
+
+test "an abandoned edit changes nothing, and is forgotten" {
+  tab = open_tab("/")
+  tab.click(edit_gap)
+  tab.type("Hours between emails", "6")
+  tab.press("escape")
+  expect tab.is_disabled("Undo")
+  tab.click(edit_gap)
+  expect tab.value("Hours between emails") == "20"
+}
+
+test "a removed clause comes back with Undo" {
+  tab = open_tab("/")
+  tab.click(edit_gap)
+  tab.click("Remove")
+  expect tab.is_visible("Emails may arrive all at once.") and tab.is_focused(css("#group-gap"))
+  tab.click("Undo")
+  expect tab.is_visible(edit_gap)
+}
+
+test "two tabs that each add a clause at the same time keep both" {
+  (first, second) = (open_tab("/"), open_tab("/"))
+  first.click("Add weekly cap")
+  second.click("Add minimum gap")
+  first.click("Save")
+  second.click("Save")
+  expect first.count(css(".clause")) == 10
+}
