@@ -26,7 +26,11 @@
 .app > header h1 { display: flex; align-items: center; gap: .5rem; margin: 0; font-size: 1.45rem; }
 .app > header p { margin: 0; }
 
-main { display: grid; grid-template-columns: minmax(0, 1fr); align-content: start; gap: .75rem; padding: 1rem 1.25rem 2rem; }
+main { display: grid; grid-template-columns: minmax(0, 1fr); grid-auto-rows: max-content; gap: .75rem; padding: 1rem 1.25rem 2rem; }
+
+.report { display: grid; grid-template-columns: minmax(0, 1fr); gap: .75rem; margin: 0; padding: 0; }
+.report-heading { display: flex; flex-wrap: wrap; align-items: center; justify-content: space-between; gap: .75rem; }
+.report-heading h2 { font: 600 1.3rem/1.25 var(--font-heading); }
 
 /* On a narrow screen the results come first, and the clauses follow them. */
 .app { display: grid; grid-template-columns: minmax(0, 1fr); }

@@ -5,7 +5,7 @@ import widgets/shortcuts
 import widgets/tooltips
 import ./state/desk
 import ./views/clause_list { ClauseList }
-import ./views/inboxes { Inboxes }
+import ./views/results { Results }
 import ./views/story { StoryDialog }
 import ./views/summary { Summary }
 import ./views/toolbar { Toolbar }
@@ -42,7 +42,7 @@ view Page() {
         </p>
       }
       <Summary/>
-      <Inboxes/>
+      <Results/>
     </main>
     <StoryDialog/>
     <tooltips.Tooltips/>

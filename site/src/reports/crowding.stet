@@ -39,3 +39,18 @@ pub fn find_cases(runs: [Run]) -> List<Case> {
 
   cases
 }
+
+// A square of the table, whose row is the campaign that lost out and whose column is its rival.
+pub data Pair { campaign: Campaign, rival: Campaign? }
+
+pub fn Case.pair(self) -> Pair { Pair { campaign: @campaign, rival: @rival } }
+
+pub fn count_pairs(cases: [Case]) -> Map<Pair, Int> {
+  claim every pair: Pair {
+    (result.get(pair) else 0) == cases.count(case => case.pair() == pair)
+  }
+
+  var counts = Map<Pair, Int>()
+  for case in cases { counts.get_or_insert(case.pair(), 0) += 1 }
+  counts
+}

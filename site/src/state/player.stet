@@ -1,8 +1,14 @@
-// Whose month is being watched, and how far its clock has got.
+// Which report is showing, whose month is being watched, and how far its clock has got.
 import ../month/schedule
 import ../rules/calendar { Hour, month_hours }
 import ./desk
 
+pub table Report | label: Str {
+  inboxes        | "Inboxes"
+  crowding       | "Crowding out"
+}
+
+pub var report = Report.inboxes
 pub var customer: Size = 0
 pub var now: Hour = schedule.busy_friday
 pub var is_playing = false
@@ -15,14 +21,18 @@ live moments = @watched.moments()
 pub live previous_moment = @moments.last_where(hour => hour < @now)
 pub live next_moment = @moments.first_where(hour => hour > @now)
 
+pub fn show(chosen: Report) { (@report, @is_playing) = (chosen, false) }
+
 pub fn watch(index: Size) { @customer = index }
 
 pub fn seek(hour: Hour) { (@now, @is_playing) = (hour, false) }
 
 pub fn go_to(index: Size, hour: Hour) {
+  show(:inboxes)
   watch(index)
   seek(hour)
   close_email()
+  Window.focus("watched")
 }
 
 pub fn open_email(owner: Size, email_id: Int) {

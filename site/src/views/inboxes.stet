@@ -19,7 +19,9 @@ view Portrait() {
   <div class="portrait">
     <avatar.Avatar name={customer.name}/>
     <div>
-      <h2>{customer.name}" "<span class="badge">{customer.segment.label}</span></h2>
+      <h2 id="watched" tabindex="-1">
+        {customer.name}" "<span class="badge">{customer.segment.label}</span>
+      </h2>
       if people.cast.get(player.customer) is some(person) { <p class="muted">{person.story}</p> }
     </div>
   </div>

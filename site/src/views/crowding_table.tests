@@ -1,0 +1,46 @@
+import test_tabs { css }
+import ../rules/calendar { march }
+import ../rules/clauses { Clause }
+import ../rules/customers { Segment }
+import ./helpers { keep_points_from_arrivals, open_with, subscribers }
+
+with test_tabs
+
+test "a count is in the loser's row and the winner's column, and can be narrowed by its harm" {
+  (gap, waited, kept, emptied) =
+    each((5, 5, "Only late", "Only expired"), (70, 63, "Only expired", "Only late"))
+  count = [12, 26].sum(day => subscribers([:vip, :regular], march(day, 9) + waited))
+  tab = open_with([keep_points_from_arrivals(gap)])
+  tab.click("Crowding out")
+  tab.click(kept)
+  column = tab.texts(css("thead th")).find("New arrivals") else panic("the column is missing")
+  expect tab.texts(css("tr:has(button.square) td"))[0] == "Bonus points"
+  expect tab.texts(css("tr:has(button.square) td"))[column] == "{count}"
+  expect tab.texts(css(".total")) == ["0", "0", "0", "0", "{count}", "0", "0", "0", "0", "0"]
+  expect tab.texts(css(".cases h3")) == ["New arrivals crowded out {count} Bonus points emails"]
+  expect tab.count(css(".cases li")) == count
+  tab.click(emptied)
+  expect tab.count(css("table")) == 0 and tab.count(css("p.empty")) == 1
+}
+
+test "a square leads to its emails, and an email to its customer's queue" {
+  lie_in = Clause { id: 2, rule: :quiet(0, 10), senders: [:campaign(:newsletter)] }
+  count = [2, 9, 16, 23].sum(day => subscribers(Segment.all, march(day, 10)))
+  tab = open_with([keep_points_from_arrivals(5), lie_in])
+  tab.click("Crowding out")
+  expect tab.texts(css(".cases h3")) == ["Quiet hours or a cap of 0 held {count} Newsletter emails"]
+  tab.click(css(`.square[aria-pressed="false"]`))
+  tab.click(css(".cases b", text: "Priya Raman"))
+  tab.click("Go to when it was due")
+  expect tab.texts(css(".portrait h2")) == ["Priya Raman Regular"]
+  expect tab.texts(css("#waiting b")) == ["Bonus points"]
+}
+
+test "when a change empties the picked square, the worst one takes its place" {
+  lie_in = Clause { id: 2, rule: :quiet(0, 10), senders: [:campaign(:newsletter)] }
+  tab = open_with([keep_points_from_arrivals(5), lie_in])
+  tab.click("Crowding out")
+  tab.click(css(`.square[aria-pressed="false"]`))
+  tab.click(css("#group-gap input"))
+  expect tab.has_text(css(".cases h3"), "Newsletter emails")
+}
