@@ -1,4 +1,5 @@
 // A customer's month once it has been played, and the figures that sum it up.
+import fields
 import ../rules/calendar { Hour, week_hours }
 import ../rules/clauses { Clause }
 import ../rules/customers { Customer }
@@ -42,6 +43,7 @@ pub fn outcome(trip: Trip) -> Outcome {
 }
 
 pub data Tally { on_time: Int, late: Int, lost: Int }
+pub Tally is fields.Fields
 
 pub fn Tally.wanted(self) -> Int { @on_time + @late + @lost }
 

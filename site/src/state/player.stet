@@ -6,6 +6,8 @@ import ./desk
 pub table Report | label: Str {
   inboxes        | "Inboxes"
   crowding       | "Crowding out"
+  campaigns      | "Campaigns"
+  customers      | "Customers"
 }
 
 pub var report = Report.inboxes

@@ -38,5 +38,8 @@ view Cast() {
         {person.name.cut(' ').0}
       </button>
     }
+    <button aria-pressed={player.customer >= people.cast.size} on.click={player.show(:customers)}>
+      "More…"
+    </button>
   </div>
 }

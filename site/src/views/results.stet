@@ -3,6 +3,7 @@ import widgets/tabs
 import ../state/player { Report }
 import ./crowding_table { CrowdingTable }
 import ./inboxes { Inboxes }
+import ./score_tables { CampaignTable, CustomerTable }
 
 pub view Results() {
   <tabs.Tabs
@@ -18,6 +19,8 @@ pub view Results() {
     match player.report {
       :inboxes => <Inboxes/>
       :crowding => <CrowdingTable/>
+      :campaigns => <CampaignTable/>
+      :customers => <CustomerTable/>
     }
   </tabs.Panel>
 }
