@@ -1,4 +1,4 @@
-import test_tabs { css, open_tab }
+import test_tabs { css, open_tab, role }
 import ./month/people
 
 with test_tabs
@@ -65,4 +65,14 @@ test "saved clauses that can't be read give way to the house rules, and the page
   tab.store(:local, "rulebook", `{"clauses":[{"id":1,"rule":{"gap":0}}]}`)
   tab.reload()
   expect tab.count(css(".alert")) == 1 and tab.count(css(".clause")) == 8
+}
+
+test "every report can be reached, and fits the width of a phone or a laptop" {
+  tab = open_tab("/")
+  tab.resize(each(360, 1280), 720)
+  for report in ["Crowding out", "Campaigns", "Customers", "Inboxes"] {
+    tab.click(role(:tab, report))
+    expect not tab.overflows_horizontally(css("html"))
+      and not tab.overflows_horizontally(css("main"))
+  }
 }

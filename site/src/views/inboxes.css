@@ -5,3 +5,8 @@
 h2 { margin: 0; outline: none; font: 600 1.3rem/1.25 var(--font-heading); }
 h2 .badge { font-family: var(--font-sans); vertical-align: middle; }
 p { margin: 0; }
+
+@media (max-width: 30rem) {
+  .segmented { width: 100%; }
+  .segmented button { flex: auto; padding-inline: .2rem; }
+}

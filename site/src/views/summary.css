@@ -1,8 +1,8 @@
 .summary { display: flex; flex-wrap: wrap; align-items: center; gap: .75rem 3rem; }
-p { flex: 1 1 18rem; margin: 0; color: var(--muted-foreground); font: 1.1rem/1.35 var(--font-heading); }
+p { flex: 3 1 20rem; margin: 0; color: var(--muted-foreground); font: 1.1rem/1.35 var(--font-heading); }
 b { color: var(--foreground); white-space: nowrap; }
 
-.figures { flex: 1 1 22rem; }
+.figures { flex: 1 1 21rem; }
 dl { display: grid; grid-template-columns: repeat(3, 1fr); gap: .5rem; margin: 0 0 .3rem; }
 dl > div { display: block; }
 dt { color: var(--muted-foreground); font-size: .8rem; }

@@ -1,4 +1,4 @@
-.timeline { --names: 9rem; --dot: 11px; border: 1px solid var(--border); border-radius: var(--radius); background: var(--card); }
+.timeline { --dot: 11px; container-type: inline-size; border: 1px solid var(--border); border-radius: var(--radius); background: var(--card); }
 
 .controls { display: flex; flex-wrap: wrap; align-items: center; gap: .25rem; padding: .5rem .75rem .25rem; }
 .play { width: 6rem; }
@@ -6,10 +6,9 @@
 .legend { display: flex; gap: 1rem; margin: 0; padding: 0; color: var(--muted-foreground); font-size: .8rem; }
 .legend li { display: flex; align-items: center; gap: .4rem; margin: 0; }
 
-.scroller { overflow-x: auto; }
-.chart { position: relative; min-width: 44rem; padding: 0 1rem .6rem 0; isolation: isolate; }
+.chart { --names: 9rem; position: relative; padding: 0 1rem .6rem 0; isolation: isolate; }
 .lane { --mark-size: 1.1rem; display: grid; grid-template-columns: var(--names) 1fr; height: 1.35rem; font-size: .8rem; }
-.name { position: sticky; left: 0; z-index: 3; display: flex; align-items: center; margin-right: .5rem; padding-left: .75rem; background: var(--card); white-space: nowrap; }
+.name { display: flex; align-items: center; padding-left: .75rem; white-space: nowrap; }
 
 /* A track has a line at each midnight, and its weekends are shaded. */
 .track {
@@ -63,6 +62,20 @@ input::-moz-range-thumb { width: 14px; height: 14px; border: 0; border-radius: 5
 
 .overlay { position: absolute; inset: 2.5rem 1rem .6rem var(--names); pointer-events: none; }
 .future { position: absolute; inset: 0; margin-left: -1px; border-left: 2px solid var(--primary-text); background: color-mix(in srgb, var(--card) 45%, transparent); }
+
+/* Where there's no room for a column of names, each goes above its track, and only Mondays are dated. */
+@container (max-width: 42rem) {
+  .chart { --names: 1rem; --dot: 9px; padding-left: var(--names); }
+  .lane { grid-template: 1.15rem 1rem / minmax(0, 1fr); height: auto; font-size: .72rem; }
+  .ruler { grid-template-rows: 2.5rem; }
+  .name { z-index: 1; padding: 0; }
+  .ruler .name { display: none; }
+  .day { min-width: 0; }
+  .day:not(:nth-child(7n + 1)) { visibility: hidden; }
+  .controls { gap: .35rem 0; }
+  .play { width: 5.3rem; }
+  .clock { margin-left: .25rem; font-size: .85rem; }
+}
 
 @media (prefers-reduced-motion: no-preference) {
   .trip { transition: width .3s; }

@@ -20,13 +20,11 @@ table activity_icon(activity: Activity) -> icons.Drawing {
 pub view Timeline() {
   <section class="timeline" aria-label="Timeline">
     <Controls/>
-    <div class="scroller">
-      <div class="chart">
-        <Ruler/>
-        <Deeds customer={player.watched.customer}/>
-        for campaign in Campaign.all { <Lane campaign={campaign} key={player.customer}/> }
-        <div class="overlay"><div class="future" style.left="{percent(player.now)}%"></div></div>
-      </div>
+    <div class="chart">
+      <Ruler/>
+      <Deeds customer={player.watched.customer}/>
+      for campaign in Campaign.all { <Lane campaign={campaign} key={player.customer}/> }
+      <div class="overlay"><div class="future" style.left="{percent(player.now)}%"></div></div>
     </div>
   </section>
 }
