@@ -72,3 +72,10 @@ pub fn rank(clauses: [Clause], segment: Segment, campaign: Campaign) -> Int {
   clauses.find_where(clause => clause.rule is :priority and clause.applies(segment, campaign))
     else clauses.size
 }
+
+// Whether higher priorities have already ranked every email that the one at this place applies to.
+pub fn is_outranked(clauses: [Clause], place: Size) -> Bool {
+  Segment.all.all(
+    segment => Campaign.all.all(campaign => rank(clauses, segment, campaign) != place)
+  )
+}

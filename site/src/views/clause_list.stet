@@ -3,7 +3,7 @@ import icons { Icon }
 import extra/sortable { Sortable }
 import ../reports/runs { count_stopped_by }
 import ../reports/wording { clause_text }
-import ../rules/clauses { Clause, Kind }
+import ../rules/clauses { Clause, Kind, is_outranked }
 import ../rules/drafts { ClauseDraft, draft_of }
 import ../state/desk
 import ./clause_editor { ClauseEditor }
@@ -96,6 +96,7 @@ view Effect(clause: Clause) {
     "Switched off"
   } else if @ladder.find(clause) is some(place) {
     "Rank {place + 1} of {@ladder.size}"
+    if is_outranked(@ladder, place) { ". No effect unless it's moved up" }
   } else if clause.rule is :cancel(_) {
     "Cancels {@stopped}"
   } else {

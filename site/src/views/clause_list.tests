@@ -24,3 +24,18 @@ test "moving a priority to the top gives it Friday's slot, and Escape abandons a
   expect tab.texts(css("#inbox b"))[0] == winner
   expect tab.texts(css("#group-priority .effect")) == ["Rank 1 of 3", "Rank 2 of 3", "Rank 3 of 3"]
 }
+
+test "a priority for a campaign says that it does nothing below one for its whole team" {
+  tab = open_tab("/")
+  tab.click("Add priority")
+  tab.type("Teams and campaigns", "flash")
+  tab.press("enter")
+  tab.click("Save")
+  expect tab.texts(css("#group-priority .effect"))[3]
+    == "Rank 4 of 4. No effect unless it's moved up"
+  tab.drag(
+    css("#group-priority li:nth-child(4) > button"),
+    css("#group-priority li:nth-child(1) > button"),
+  )
+  expect tab.texts(css("#group-priority .effect")) == [1, 2, 3, 4].map(place => "Rank {place} of 4")
+}
