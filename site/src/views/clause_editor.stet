@@ -2,7 +2,7 @@
 import widgets/dialog
 import ../reports/wording { clause_text }
 import ../rules/clauses { Clause, Kind }
-import ../rules/drafts { ClauseDraft }
+import ../rules/drafts { ClauseDraft, draft_of }
 import ../state/desk
 import ./clause_fields { ClauseFields }
 import ./summary { Figures }
@@ -20,8 +20,16 @@ pub view ClauseEditor(start: ClauseDraft, on.close) {
   live clause = @draft.finish(desk.book.unused_id())
   live title = "{if start.id is none { "New" } else { "Edit" }} {start.kind.noun}"
 
+  // Another tab may have changed the clause, or removed it and given its id to a different one.
+  live is_stale = start.id is some(id) and desk.book.get(id).map(draft_of) != start
+  live problem: Text? = if @is_stale {
+    "Another tab has changed this clause. Cancel to see how."
+  } else {
+    @draft.problem()
+  }
+
   fn save() {
-    if @draft.problem() is not none { return }
+    if @problem is not none { return }
     desk.put(copy (@clause else return))
     on.close()
   }
@@ -38,18 +46,18 @@ pub view ClauseEditor(start: ClauseDraft, on.close) {
       <hgroup><h2>{@title}</h2><p class="muted">{explanation(start.kind)}</p></hgroup>
       <ClauseFields draft={edit @draft}/>
       <div class="preview" role="status">
-        if @draft.problem() is some(problem) {
+        if @problem is some(problem) {
           <p class="danger">{problem}</p>
         } else if @clause is some(clause) {
           <Preview clause={clause}/>
         }
       </div>
       <footer>
-        if start.id is some(id) {
+        if start.id is some(id) and not @is_stale {
           <button type="button" class="ghost danger remove" on.click={remove(id)}>"Remove"</button>
         }
         <button type="button" on.click={on.close()}>"Cancel"</button>
-        <button class="primary" disabled={@draft.problem() is not none}>"Save"</button>
+        <button class="primary" disabled={@problem is not none}>"Save"</button>
       </footer>
     </form>
   </dialog.Dialog>

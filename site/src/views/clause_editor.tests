@@ -76,3 +76,12 @@ test "two tabs that each add a clause at the same time keep both" {
   second.click("Save")
   expect first.count(css(".clause")) == 10
 }
+
+test "an open editor can't overwrite what another tab has put in its clause's place" {
+  (first, second) = (open_tab("/"), open_tab("/"))
+  first.click(edit_gap)
+  second.click("Start from")
+  second.click("Go gently")
+  expect first.is_visible("Another tab has changed this clause. Cancel to see how.")
+  expect first.is_disabled("Save") and not first.is_visible("Remove")
+}
