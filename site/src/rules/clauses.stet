@@ -60,6 +60,11 @@ pub fn Clause.covers(self, campaign: Campaign) -> Bool {
 }
 
 pub fn Clause.is_for(self, segment: Segment) -> Bool {
+  claim result == match @audience {
+    some(only) => @is_on and only == segment
+    none => @is_on
+  }
+
   @is_on and (@audience is none or @audience == segment)
 }
 
@@ -69,6 +74,13 @@ pub fn Clause.applies(self, segment: Segment, campaign: Campaign) -> Bool {
 
 // A lower rank goes first. The first priority that applies decides, and the rest share last place.
 pub fn rank(clauses: [Clause], segment: Segment, campaign: Campaign) -> Int {
+  claim 0 <= result <= clauses.size
+  claim every place, clause in clauses {
+    if place <= result {
+      (place == result) == (clause.rule == :priority and clause.applies(segment, campaign))
+    }
+  }
+
   clauses.find_where(clause => clause.rule is :priority and clause.applies(segment, campaign))
     else clauses.size
 }

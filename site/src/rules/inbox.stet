@@ -1,6 +1,8 @@
 // What a customer has received. Receipts go straight here, and never meet a clause or the queue.
 import ./calendar { Hour }
+import ./clauses { Clause }
 import ./customers { Customer, Email }
+import ./queue
 import ./trips { Trip }
 
 pub type Content = receipt | marketing(Email)
@@ -29,6 +31,11 @@ pub fn messages(customer: Customer, trips: [Trip], now: Hour) -> List<Message> {
       }
   }
 
+  // Nothing arrives twice.
+  spec purchases = customer.events.count(event => event.activity == :purchase and event.at <= now)
+  claim result.count(message => message.content == :receipt) == purchases
+  claim result.size == purchases + trips.count(trip => trip.fate is :sent(at) and at <= now)
+
   var arrived = List<Message>()
   for event in customer.events {
     if event.activity == :purchase and event.at <= now {
@@ -44,4 +51,14 @@ pub fn messages(customer: Customer, trips: [Trip], now: Hour) -> List<Message> {
 
   arrived.sort_by(message => -message.at)
   arrived
+}
+
+// The harms, as the customer would see them. No rulebook can put marketing in an inbox after
+// its owner has unsubscribed, or deliver an offer that's already over.
+pub proof fn no_unwanted_marketing(clauses: [Clause], customer: Customer, now: Hour) {
+  claim every message in messages(customer, queue.play(clauses, customer), now) {
+    if message.content is :marketing(email) {
+      message.at < email.expires and if customer.unsubscribed_at is some(left) { message.at < left }
+    }
+  }
 }
