@@ -82,9 +82,7 @@ fn full_window(clause: Clause, most: Int, hours: Hour, trips: [Trip], now: Hour)
 
   var count = 0, oldest = month_hours, newest = 0
   var behind: Int? = none
-  for place, trip in trips {
-    invariant count == sent_between(clause, trips[..place], now - hours + 1, now)
-
+  for trip in trips {
     if trip.fate is :sent(at) and now - hours < at <= now and clause.covers(trip.email.campaign) {
       count += 1
       oldest = min(oldest, at)

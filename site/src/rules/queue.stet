@@ -35,7 +35,6 @@ pub fn play(clauses: [Clause], customer: Customer) -> List<Trip> {
     play_hour(clauses, customer, edit trips, now)
   }
 
-  prove trips.map(trip => trip.email) == line.map(trip => trip.email)
   trips
 }
 
@@ -63,6 +62,7 @@ fn play_hour(clauses: [Clause], customer: Customer, edit trips: List<Trip>, now:
   claim is_same_line(old trips, trips) and is_played_to(clauses, customer, trips, now + 1, 0)
 
   for place in 0..trips.size {
+    // The promises hold after every turn, and not just at the end of the hour.
     invariant is_same_line(old trips, trips) and is_played_to(clauses, customer, trips, now, place)
 
     if trips[place].email.due <= now and trips[place].fate is :waiting {

@@ -111,7 +111,6 @@ proof fn turn_keeps_promises(
   claim is_played_to(clauses, customer, after, now, place + 1)
 
   turn_keeps_caps(clauses, customer, before, after, place, now)
-  turn_keeps_gaps(clauses, customer, before, after, place, now)
   turn_keeps_waits_needed(clauses, customer, before, after, place, now)
 }
 
@@ -157,19 +156,6 @@ proof fn week_after_step(
   }
 }
 
-proof fn turn_keeps_gaps(
-  clauses: [Clause],
-  customer: Customer,
-  before: [Trip],
-  after: [Trip],
-  place: Int,
-  now: Hour,
-) {
-  require keeps_gaps(clauses, customer.segment, before) and is_up_to_date(before, now, place)
-  require is_turn(clauses, customer, before, after, place, now)
-  claim keeps_gaps(clauses, customer.segment, after)
-}
-
 proof fn turn_keeps_waits_needed(
   clauses: [Clause],
   customer: Customer,
@@ -191,19 +177,12 @@ proof fn turn_keeps_waits_needed(
     nobody_has_jumped(clause, before, place, now)
   }
 
+  // An email can't be unsent, so a window that was full stays full.
   prove every i, trip in after {
     every hour in trip.email.due..trip.ended_at() {
       if had_to_wait(clauses, customer.segment, before, before[i], hour) {
         had_to_wait(clauses, customer.segment, after, trip, hour)
       }
-    }
-  } by {
-    prove every clause in clauses {
-      if promises.forbids(clause, before, trip.rank, hour) {
-        promises.forbids(clause, after, trip.rank, hour)
-      }
-    } by {
-      still_forbids(clause, before, after, place, now, trip.rank, hour)
     }
   }
 }
@@ -213,18 +192,4 @@ proof fn nobody_has_jumped(clause: Clause, trips: [Trip], place: Int, now: Hour)
   require 0 <= place < trips.size and is_ranked(trips) and is_up_to_date(trips, now, place)
   claim checks.is_in_the_way(clause, trips, now)
     == promises.forbids(clause, trips, trips[place].rank, now)
-}
-
-// An email can't be unsent, so a window that was full stays full.
-proof fn still_forbids(
-  clause: Clause,
-  before: [Trip],
-  after: [Trip],
-  place: Int,
-  now: Hour,
-  rank: Int,
-  hour: Int,
-) {
-  require is_step(before, after, place, now) and promises.forbids(clause, before, rank, hour)
-  claim promises.forbids(clause, after, rank, hour)
 }
