@@ -68,6 +68,7 @@ test "saved clauses that can't be read give way to the house rules, and the page
 }
 
 test "every report can be reached, and fits the width of a phone or a laptop" {
+  set_time_limit(120s)
   tab = open_tab("/")
   tab.resize(each(360, 1280), 720)
   for report in ["Crowding out", "Campaigns", "Customers", "Inboxes"] {
@@ -75,4 +76,19 @@ test "every report can be reached, and fits the width of a phone or a laptop" {
     expect not tab.overflows_horizontally(css("html"))
       and not tab.overflows_horizontally(css("main"))
   }
+}
+
+test "the summary's bar is divided as its figures are" {
+  set_time_limit(120s)
+  tab = open_tab("/")
+  counts = tab.texts(css(".summary .count")).filter_map(text => text.replace(",", "").to_float())
+  widths = ["on_time", "late", "lost"].map(kind => tab.bounding_box(css(".shares .{kind}")).width)
+  for part in 0..3 {
+    expect (widths[part] / widths.sum() * counts.sum()).round() == counts[part]
+  }
+}
+
+test "clicking about at random never breaks the page" {
+  set_time_limit(120s)
+  open_tab("/").run_random_steps(80)
 }

@@ -1,3 +1,5 @@
+import ../month/people
+import ../month/presets { Preset }
 import ./campaigns { Campaign }
 import ./clauses { Rule }
 import ./customers { Email, Event }
@@ -86,4 +88,26 @@ test "a trip records each obstacle that it waited at, taking the longest where t
     Hold { obstacle: Obstacle { clause_id: 0, behind: 0, lifts_at: 10 }, from: 2, hours: 8 },
     Hold { obstacle: Obstacle { clause_id: 1, behind: 1, lifts_at: 168 }, from: 10, hours: 158 },
   ]
+}
+
+test "in the real month, a trip's holds fill its wait, each behind the latest email that counts" {
+  book = each(Preset.house, :sales_first, :gentle).rulebook()
+  for customer in people.everyone() {
+    trips = play(book.clauses, customer)
+    for trip in trips {
+      var hour: Int = trip.email.due
+      for hold in trip.holds {
+        clause = book.get(hold.obstacle.clause_id) else panic("a hold names an unknown clause")
+        counted = trips.filter(
+          other => clause.covers(other.email.campaign) and (other.sent_at() else 744) <= hour
+        )
+        latest = counted.max_by(other => other.ended_at())?.email.id
+        expect hold.obstacle.behind == if clause.rule is :quiet(_, _) { none } else { latest }
+        expect hold.from == hour
+        hour += hold.hours
+      }
+
+      expect hour == trip.ended_at()
+    }
+  }
 }

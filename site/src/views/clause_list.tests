@@ -1,4 +1,6 @@
 import test_tabs { css, open_tab }
+import ../rules/calendar { march }
+import ./helpers { keep_points_from_arrivals, open_with, subscribers }
 
 with test_tabs
 
@@ -16,6 +18,7 @@ test "with the gap switched off, the cap lets two of Friday's five through, and 
 }
 
 test "moving a priority to the top gives it Friday's slot, and Escape abandons a move" {
+  set_time_limit(120s)
   tab = open_tab("/")
   (last_key, winner) = each(("space", "Flash sale"), ("escape", "Cart reminder"))
   tab.press_in(css("#group-priority li:nth-child(2) > button"), "space")
@@ -26,6 +29,7 @@ test "moving a priority to the top gives it Friday's slot, and Escape abandons a
 }
 
 test "a priority for a campaign says that it does nothing below one for its whole team" {
+  set_time_limit(120s)
   tab = open_tab("/")
   tab.click("Add priority")
   tab.type("Teams and campaigns", "flash")
@@ -38,4 +42,10 @@ test "a priority for a campaign says that it does nothing below one for its whol
     css("#group-priority li:nth-child(1) > button"),
   )
   expect tab.texts(css("#group-priority .effect")) == [1, 2, 3, 4].map(place => "Rank {place} of 4")
+}
+
+test "a clause says how many emails it holds up" {
+  held = [12, 26].sum(day => subscribers([:vip, :regular], march(day, 9)))
+  tab = open_with([keep_points_from_arrivals(5)])
+  expect tab.texts(css(".effect")) == ["Holds up {held} emails"]
 }

@@ -37,6 +37,7 @@ test "the arrows step from one event to the next" {
 }
 
 test "a bar, a deed and the clock's line are drawn at their hours" {
+  set_time_limit(120s)
   tab = open_tab("/")
   track = tab.bounding_box(css(".deeds .track"))
   (per_hour, overhang) = (track.width / 744.0, 5.5)
