@@ -85,3 +85,13 @@ test "an open editor can't overwrite what another tab has put in its clause's pl
   expect first.is_visible("Another tab has changed this clause. Cancel to see how.")
   expect first.is_disabled("Save") and not first.is_visible("Remove")
 }
+
+// Tom buys at 20:00 on the 4th while his reminder waits, and he never complains.
+test "a cancellation follows the event that's chosen for it" {
+  tab = open_tab("/")
+  tab.click("Tom")
+  tab.click("Edit: Cancel waiting Cart reminder emails after a purchase")
+  tab.type("Cancel after", "a complaint")
+  tab.click("Save")
+  expect tab.is_visible("Cart reminder, due Thu 4 Mar, 13:00. 19 hours late.")
+}

@@ -1,4 +1,4 @@
-import test_tabs { css }
+import test_tabs { css, open_tab }
 import ../rules/calendar { march }
 import ../rules/clauses { Clause }
 import ../rules/customers { Segment }
@@ -31,6 +31,7 @@ test "a square leads to its emails, and an email to its customer's queue" {
   expect tab.texts(css(".cases h3")) == ["Quiet hours or a cap of 0 held {count} Newsletter emails"]
   tab.click(css(`.square[aria-pressed="false"]`))
   tab.click(css(".cases b", text: "Priya Raman"))
+  expect tab.is_visible("to Priya Raman")
   tab.click("Go to when it was due")
   expect tab.texts(css(".portrait h2")) == ["Priya Raman Regular"]
   expect tab.texts(css("#waiting b")) == ["Bonus points"]
@@ -43,4 +44,13 @@ test "when a change empties the picked square, the worst one takes its place" {
   tab.click(css(`.square[aria-pressed="false"]`))
   tab.click(css("#group-gap input"))
   expect tab.has_text(css(".cases h3"), "Newsletter emails")
+}
+
+test "under the house rules, the squares add up to the summary, and one lists only its own emails" {
+  tab = open_tab("/")
+  tab.click("Crowding out")
+  tab.click("Only late")
+  counted = tab.texts(css(each("button.square", ".total"))).filter_map(text => text.to_int()).sum()
+  expect tab.texts(css(".summary .late .count")) == ["{counted}"]
+  expect tab.texts(css(`.square[aria-pressed="true"]`)) == ["{tab.count(css(".cases li"))}"]
 }

@@ -11,6 +11,8 @@ test "a campaign's row has its own figures" {
   tab.click(role(:tab, "Campaigns"))
   row = tab.texts(css("tbody td")).chunks(9).list()[4]
   expect row[0].starts_with("Bonus points")
+  expect tab.texts(css("th"))[3..]
+    == ["On time", "Late", "Worst delay", "Expired", "Canceled", "Unsubscribed"]
   expect row[1..] == ["63 h", "", "0", "{late}", "5 h", "0", "0", "{gone}"]
 }
 
@@ -20,6 +22,7 @@ test "a customer is found, opened, and still found on the way back" {
   tab.click(role(:tab, "Customers"))
   tab.type(css("input[type=search]"), "priya")
   tab.press("enter")
+  expect tab.texts(css("th"))[3..] == ["On time", "Late", "Never sent", "Busiest week"]
   expect tab.texts(css("tbody td")) == ["Priya Raman", "Regular", "", "6", "0", "15", "4"]
   tab.click("Priya Raman")
   expect tab.texts(css("#watched")) == ["Priya Raman Regular"] and tab.is_focused(css("#watched"))

@@ -51,3 +51,12 @@ test "a bar, a deed and the clock's line are drawn at their hours" {
   ]
   for (x, hour) in drawn { expect ((x - track.x) / per_hour).round() == F64(hour) }
 }
+
+test "each email is in its campaign's lane, marked with what became of it" {
+  tab = open_tab("/")
+  lane = `.lane:has([aria-label^="Growing guide"])`
+  expect tab.texts(css("{lane} .name")) == ["Growing guide"]
+  expect tab.attribute(css("{lane} .on_time"), "aria-label")
+    == "Growing guide, due Sat 6 Mar, 09:00. On time."
+  expect tab.count(css("{lane} .late")) == 2 and tab.count(css("{lane} .lost")) == 1
+}
