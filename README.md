@@ -29,7 +29,7 @@ These are **proved** for any clauses and any customer's month, of every call tha
 - However long an email has waited, it isn't sent once its offer has expired, in its quiet hours, or after an event that cancels it. Nor is it sent before it's due.
 - Every email ends up sent or dropped, just once, and the reason given for dropping it is true. The inbox has exactly the marketing that was sent.
 - An email waits only in hours when a clause forbids sending it, and never because one of lower priority took its slot in that hour.
-- On time, late and never sent add up to all of the emails.
+- On time, late and never sent add up to all of the emails (`tally` in [runs.stet](site/src/reports/runs.stet)).
 
 These are **only tested**:
 
