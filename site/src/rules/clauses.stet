@@ -69,6 +69,11 @@ pub fn Clause.is_for(self, segment: Segment) -> Bool {
 }
 
 pub fn Clause.applies(self, segment: Segment, campaign: Campaign) -> Bool {
+  // The queue and its promises both call this, so only this claim would notice a slip in it.
+  spec is_named = @senders.has(:campaign(campaign)) or @senders.has(:team(campaign.team))
+  spec is_for_others = @audience is some(only) and only != segment
+  claim result == (@is_on and not is_for_others and (@senders.is_empty() or is_named))
+
   @is_for(segment) and @covers(campaign)
 }
 

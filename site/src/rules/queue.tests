@@ -55,6 +55,23 @@ test "a cap neither counts nor holds what it doesn't cover" {
   expect fates([Clause { ..cap, audience: :vip }], customer)[2] == :sent(2)
 }
 
+test "every kind of clause binds its own audience, and no other, and nobody while it's off" {
+  effects: List<(Rule, Fate)> = [
+    (:gap(10), :sent(10)),
+    (:cap(1), :dropped(99, :expired)),
+    (:quiet(1, 8), :sent(8)),
+    (:cancel(:visit), :dropped(1, :canceled(7, :visit))),
+  ]
+  var customer = owed([(:newsletter, 0, 99), (:win_back, 1, 99)])
+  customer.events = [Event { activity: :visit, at: 1 }]
+  for (rule, fate) in effects {
+    clause = Clause { id: 7, rule, audience: :regular }
+    expect fates([clause], customer) == [:sent(0), fate]
+    expect fates([Clause { ..clause, audience: :vip }], customer) == [:sent(0), :sent(1)]
+    expect fates([Clause { ..clause, is_on: false }], customer) == [:sent(0), :sent(1)]
+  }
+}
+
 test "an email whose turn comes just as its offer ends is dropped" {
   gap = for_all([:gap(10)])
   expect fates(gap, owed([(:newsletter, 0, 9), (:flash_sale, 1, 10)]))[1] == :dropped(10, :expired)
