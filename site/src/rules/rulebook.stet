@@ -31,6 +31,7 @@ pub fn Rulebook.unused_id(self) -> Int {
 pub fn Rulebook.put(edit self, take clause: Clause) {
   claim @clauses.has(clause)
   claim every i, other in old @clauses { other.id == clause.id or @clauses.get(i) == other }
+  claim @clauses.size == old @clauses.size + Int(old @clauses.all(other => other.id != clause.id))
 
   match @clauses.find_where(other => other.id == clause.id) {
     some(place) => @clauses[place] = clause
@@ -41,6 +42,7 @@ pub fn Rulebook.put(edit self, take clause: Clause) {
 pub fn Rulebook.remove(edit self, id: Int) {
   claim every clause in @clauses { clause.id != id }
   claim every clause in old @clauses { clause.id == id or @clauses.has(clause) }
+  claim @clauses == all_but(id, old @clauses)
 
   place = @clauses.find_where(clause => clause.id == id) else return
   _ = @clauses.remove(place)
@@ -48,8 +50,24 @@ pub fn Rulebook.remove(edit self, id: Int) {
 
 // Puts a clause just before another, or at the end if there's no such other.
 pub fn Rulebook.move(edit self, id: Int, before: Int?) {
+  // No clause is lost, repeated or changed, and the others keep their order.
+  claim is_permutation(@clauses, old @clauses)
+  claim all_but(id, @clauses) == all_but(id, old @clauses)
+
+  spec has_other = any other in old @clauses { other.id != id and before == other.id }
+  claim every place, clause in @clauses {
+    if clause.id == id {
+      @clauses.get(place + 1)?.id == if has_other { before } else { none }
+    }
+  }
+
   from = @clauses.find_where(clause => clause.id == id) else return
   moved = @clauses.remove(from)
+  prove @clauses == all_but(id, old @clauses)
   to = @clauses.find_where(clause => before == clause.id) else @clauses.size
   @clauses.insert(to, moved)
+}
+
+spec fn all_but(id: Int, clauses: [Clause]) -> [Clause] {
+  clauses.filter(clause => clause.id != id)
 }

@@ -22,6 +22,15 @@ test "a clause moves up, down and out" {
   expect ids_of(book) == [3, 1]
 }
 
+// Another tab may remove either clause during a drag.
+test "moving a clause that has gone changes nothing, and moving before one goes to the end" {
+  var book = numbered([1, 2, 3, 4])
+  book.move(9, 2)
+  expect ids_of(book) == [1, 2, 3, 4]
+  book.move(1, 9)
+  expect ids_of(book) == [2, 3, 4, 1]
+}
+
 test "a rulebook reads back as it was saved" (clauses: List<Clause>) {
   expect json.try_decode<Rulebook>(json.encode(Rulebook(clauses))) == Rulebook(clauses)
 }
