@@ -1,39 +1,26 @@
 // Compares the queue with a slow model of it. The model tries a send, and then asks whether the
-// whole inbox is still lawful, where the queue looks back from the present hour.
+// whole inbox is still lawful, where the queue looks back from the present hour. It calls none of
+// the queue's helpers, so that a slip in one of those can't be in both.
+import ../month/people
+import ../month/presets { Preset }
 import ./campaigns { Campaign }
-import ./clauses { Clause, Kind, Rule, Sender }
-import ./customers { Activity, Customer, Email, Event }
+import ./clauses { Clause }
+import ./customers { Customer, Email }
 import ./queue
+import ./sketches { Sketch }
+import ./trips { Fate, Loss }
 
-// These are few and small, so that emails, events and clauses often meet at their edges.
-type Small = Int where 0 <= it <= 4
+data Delivery { at: Int, email: Email }
+data Story { email: Email, fate: Fate = :waiting }
 
-const rivals: List<Campaign> = [
-  :flash_sale, :weekly_deals, :cart_reminder, :newsletter, :newsletter,
-]
-
-const scopes: List<List<Sender>> = [
-  [],
-  [],
-  [:team(:promotions)],
-  [:campaign(:newsletter)],
-  [:campaign(:flash_sale), :team(:lifecycle)],
-]
-
-fn clause_from(id: Int, kind: Kind, size: Small, scope: Small) -> Clause {
-  rule: Rule = match kind {
-    :priority => :priority
-    :gap => :gap(6 + size * 6)
-    :cap => :cap(size)
-    :quiet => :quiet(size * 5, 12)
-    :cancel => :cancel(Activity.all[size % 3])
-  }
-
-  Clause { id, rule, senders: scopes[scope] }
+fn is_about(clause: Clause, campaign: Campaign) -> Bool {
+  clause.senders.is_empty()
+    or clause.senders.has(:campaign(campaign))
+    or clause.senders.has(:team(campaign.team))
 }
 
-fn is_lawful(clause: Clause, inbox: [(Int, Email)]) -> Bool {
-  hours = inbox.filter(sent => clause.covers(sent.1.campaign)).map(sent => sent.0)
+fn is_lawful(clause: Clause, inbox: [Delivery]) -> Bool {
+  hours = inbox.filter(sent => is_about(clause, sent.email.campaign)).map(sent => sent.at)
   for i, hour in hours {
     is_broken = match clause.rule {
       :gap(least) => i > 0 and hour - hours[i - 1] < least
@@ -49,61 +36,81 @@ fn is_lawful(clause: Clause, inbox: [(Int, Email)]) -> Bool {
   true
 }
 
-fn is_wanted(clauses: [Clause], customer: Customer, email: Email, now: Int) -> Bool {
-  since_due = customer.events.filter(event => email.due <= event.at <= now)
-  is_canceled = clauses.any(
-    clause => clause.covers(email.campaign)
-      and since_due.any(event => clause.rule == :cancel(event.activity))
-  )
-  email.due <= now < min(email.expires, customer.unsubscribed_at else 744) and not is_canceled
+// If there are several reasons in one hour, the first of these is the one that's given.
+fn reasons_to_drop(clauses: [Clause], customer: Customer, email: Email, now: Int) -> List<Loss> {
+  var reasons = List<Loss>()
+  if now >= (customer.unsubscribed_at else 999) { reasons.push(:unsubscribed) }
+  if now == email.expires { reasons.push(:expired) }
+  for clause in clauses {
+    for event in customer.events {
+      if event.at == now
+          and clause.rule == :cancel(event.activity)
+          and is_about(clause, email.campaign) {
+        reasons.push(:canceled(clause.id, event.activity))
+      }
+    }
+  }
+
+  reasons
 }
 
-fn model_inbox(clauses: [Clause], customer: Customer) -> List<(Int, Email)> {
+fn model(all_clauses: [Clause], customer: Customer) -> List<Story> {
+  clauses = all_clauses.filter(
+    clause => clause.is_on and (clause.audience else customer.segment) == customer.segment
+  )
   priorities = clauses.filter(clause => clause.rule == :priority)
   line = customer.emails.sorted_by(
     email => (
-      priorities.find_where(clause => clause.covers(email.campaign)) else 999,
+      priorities.find_where(clause => is_about(clause, email.campaign)) else 999,
       email.due,
       email.id,
     )
   )
-  var inbox = List<(Int, Email)>()
-  for now in 0..250 {
-    for email in line {
-      if not is_wanted(clauses, customer, email, now) or inbox.any(sent => sent.1 == email) {
+  var stories = line.map(email => Story { email })
+  var inbox = List<Delivery>()
+  for now in 0..=744 {
+    for edit story in stories {
+      if now < story.email.due or story.fate != :waiting { continue }
+      if reasons_to_drop(clauses, customer, story.email, now).first() is some(reason) {
+        story.fate = :dropped(now, reason)
         continue
       }
 
-      inbox.push((now, email))
-      if not clauses.all(clause => is_lawful(clause, inbox)) { _ = inbox.pop() }
+      inbox.push(Delivery { at: now, email: story.email })
+      if clauses.all(clause => is_lawful(clause, inbox)) {
+        story.fate = :sent(now)
+      } else {
+        _ = inbox.pop()
+      }
     }
   }
 
-  inbox
+  stories
 }
 
-test "the queue sends what the model does, at the same hours" (
-  rules: List<(Kind, Small, Small)>,
-  emails: List<(Small, Small, Small)>,
-  events: List<(Activity, Small)>,
-  leaves: Small?,
-) {
-  clauses = List.filled_by(rules.size, id => clause_from(id, rules[id].0, rules[id].1, rules[id].2))
-  var customer = Customer { name: "Ann", segment: :regular }
-  customer.events = events.map(((activity, at)) => Event { activity, at: at * 6 })
-  if leaves is some(at) { customer.unsubscribed_at = 12 + at * 42 }
-  for id, (rival, start, life) in emails {
-    due = start * 6
-    customer.emails.push(Email {
-      id,
-      campaign: rivals[rival],
-      subject: "",
-      due,
-      expires: due + 6 + life * life * 12,
-    })
-  }
+fn played(clauses: [Clause], customer: Customer) -> List<Story> {
+  queue.play(clauses, customer).map(trip => Story { email: trip.email, fate: trip.fate })
+}
 
-  sent = queue.play(clauses, customer).filter_map(trip => (trip.email.id, Int(try trip.sent_at())))
-  expect sent.sorted()
-    == model_inbox(clauses, customer).map(((at, email)) => (email.id, at)).sorted()
+test "in a generated month, each email's story is the model's" (sketch: Sketch) {
+  expect played(sketch.clauses(), sketch.customer()) == model(sketch.clauses(), sketch.customer())
+}
+
+// A generated month is often too sparse for three things to meet in one hour.
+test "in five hundred crowded months, each email's story is the model's" {
+  set_time_limit(120s)
+  for seed in 0..500 {
+    sketch = sketches.crowded(seed)
+    expect played(sketch.clauses(), sketch.customer()) == model(sketch.clauses(), sketch.customer())
+  }
+}
+
+test "in the page's own month, each email's story is the model's" {
+  set_time_limit(120s)
+  for preset in Preset.all {
+    book = preset.rulebook()
+    for customer in people.everyone() {
+      expect played(book.clauses, customer) == model(book.clauses, customer)
+    }
+  }
 }

@@ -1,0 +1,101 @@
+// Makes up a customer's month and some clauses, from choices that a test can generate and shrink.
+import random
+import ./campaigns { Campaign }
+import ./clauses { Clause, Kind, Rule, Sender }
+import ./customers { Activity, Customer, Email, Event, Segment }
+
+// The choices are few, so that emails, events and clauses often meet at their edges.
+type Small = Int where 0 <= it <= 4
+
+// Whom a clause is for, from the point of view of the month's one customer.
+type Reach = everyone | own_segment | other_segment | off | off_for_own_segment
+
+data ClauseSketch { kind: Kind, size: Small, is_long: Bool, scope: Small, reach: Reach }
+data EmailSketch { rival: Small, start: Small, life: Small, is_next_week: Bool }
+
+pub type Sketch {
+  rules: List<ClauseSketch>,
+  emails: List<EmailSketch>,
+  events: List<(Activity, Small)>,
+  leaves: Small?,
+  segment: Segment,
+  is_at_month_end: Bool,
+}
+
+const rivals: List<Campaign> = [
+  :flash_sale, :weekly_deals, :cart_reminder, :newsletter, :newsletter,
+]
+
+const scopes: List<List<Sender>> = [
+  [],
+  [],
+  [:team(:promotions)],
+  [:campaign(:newsletter)],
+  [:campaign(:flash_sale), :team(:lifecycle)],
+]
+
+fn clause_from(id: Int, sketch: ClauseSketch, segment: Segment) -> Clause {
+  size = sketch.size
+  rule: Rule = match sketch.kind {
+    :priority => :priority
+    :gap => :gap(if sketch.is_long { 168 + size * 42 } else { 6 + size * 6 })
+    :cap => :cap(size)
+    :quiet => :quiet(size * 5, if sketch.is_long { 0 } else { 12 })
+    :cancel => :cancel(Activity.all[size % 3])
+  }
+
+  audience: Segment? = match sketch.reach {
+    :everyone | :off => none
+    :own_segment | :off_for_own_segment => segment
+    :other_segment => Segment.all.filter(other => other != segment)[size % 3]
+  }
+
+  is_on = sketch.reach is not :off | :off_for_own_segment
+  Clause { id, rule, senders: scopes[sketch.scope], audience, is_on }
+}
+
+// The ids count down, so that a clause's place can't pass for its id.
+pub fn Sketch.clauses(self) -> List<Clause> {
+  List.filled_by(@rules.size, place => clause_from(999 - place, @rules[place], @segment))
+}
+
+pub fn Sketch.customer(self) -> Customer {
+  first_hour = if @is_at_month_end { 570 } else { 0 }
+  var customer = Customer { name: "Ann", segment: @segment }
+  customer.events = @events.map(((activity, at)) => Event { activity, at: first_hour + at * 6 })
+  if @leaves is some(at) {
+    customer.unsubscribed_at = min(first_hour + 12 + at * 42, 744)
+  }
+
+  for id, sketch in @emails {
+    due = min(first_hour + sketch.start * 6 + 168 * Int(sketch.is_next_week), 743)
+    expires = min(due + 6 + sketch.life * sketch.life * 12, 744)
+    customer.emails.push(Email { id, campaign: rivals[sketch.rival], subject: "", due, expires })
+  }
+
+  customer
+}
+
+// A dozen emails under up to eight clauses, most of which bind.
+pub fn crowded(seed: Int) -> Sketch {
+  var rng = random.new(seed)
+  Sketch {
+    rules: List.filled_by(2 + rng.below(7), _ => ClauseSketch {
+      kind: Kind.all[rng.below(5)],
+      size: rng.below(5),
+      is_long: rng.chance(0.3),
+      scope: rng.below(5),
+      reach: if rng.chance(0.5) { :everyone } else { Reach.all[rng.below(5)] },
+    }),
+    emails: List.filled_by(12, _ => EmailSketch {
+      rival: rng.below(5),
+      start: rng.below(5),
+      life: rng.below(5),
+      is_next_week: rng.chance(0.25),
+    }),
+    events: List.filled_by(rng.below(4), _ => (Activity.all[rng.below(3)], Small(rng.below(5)))),
+    leaves: if rng.chance(0.3) { rng.below(5) } else { none },
+    segment: Segment.all[rng.below(4)],
+    is_at_month_end: rng.chance(0.3),
+  }
+}
