@@ -46,7 +46,7 @@ These are **only tested**:
 - Receipts don't count toward a cap or start a gap.
 - A priority orders the emails that are waiting together. It doesn't save a slot for one that isn't due yet.
 - An event cancels only the emails that are waiting, or come due, in its hour.
-- If several clauses hold an email, that hour is blamed on the one that will hold it longest. For a gap or a cap, it's "behind" the latest email that the clause counts.
+- If several clauses hold an email, that hour is blamed on the one that will hold it longest, and a cap of 0 holds it forever. A tie goes to the clause that was added first. For a gap or a cap, it's "behind" the latest email that the clause counts, which within one hour is the last to go.
 - The crowding table counts each late or expired email once, against the campaign that it was behind for the most hours. Emails dropped by a cancellation or by unsubscribing aren't in it.
 
 ## The code

@@ -58,11 +58,17 @@ pub fn find_obstacle(
   for clause in clauses {
     if not clause.applies(segment, campaign) { continue }
     obstacle = obstacle_of(clause, trips, now) else continue
-    if longest is some(known) and known.lifts_at >= obstacle.lifts_at { continue }
+    if longest is some(known) and not outlasts(obstacle, known) { continue }
     longest = obstacle
   }
 
   longest
+}
+
+fn outlasts(one: Obstacle, other: Obstacle) -> Bool {
+  other_end = other.lifts_at else return false
+  end = one.lifts_at else return true
+  end > other_end
 }
 
 fn obstacle_of(clause: Clause, trips: [Trip], now: Hour) -> Obstacle? {
@@ -91,7 +97,7 @@ fn full_window(clause: Clause, most: Int, hours: Hour, trips: [Trip], now: Hour)
   }
 
   if count < most { return none }
-  Obstacle { clause_id: clause.id, behind, lifts_at: oldest + hours }
+  Obstacle { clause_id: clause.id, behind, lifts_at: if most == 0 { none } else { oldest + hours } }
 }
 
 // Counting from the start of the spell lets it run past midnight.

@@ -3,15 +3,17 @@
 // the queue's helpers, so that a slip in one of those can't be in both.
 import ../month/people
 import ../month/presets { Preset }
+import ../reports/runs { Run }
 import ./campaigns { Campaign }
 import ./clauses { Clause }
 import ./customers { Customer, Email }
 import ./queue
 import ./sketches { Sketch }
-import ./trips { Fate, Loss }
+import ./trips { Fate, Loss, Trip }
 
 data Delivery { at: Int, email: Email }
-data Story { email: Email, fate: Fate = :waiting }
+data Wait { hour: Int, clause_id: Int, behind: Email? }
+data Story { email: Email, fate: Fate = :waiting, waits: List<Wait> = [] }
 
 fn is_about(clause: Clause, campaign: Campaign) -> Bool {
   clause.senders.is_empty()
@@ -19,8 +21,11 @@ fn is_about(clause: Clause, campaign: Campaign) -> Bool {
     or clause.senders.has(:team(campaign.team))
 }
 
-fn is_lawful(clause: Clause, inbox: [Delivery]) -> Bool {
-  hours = inbox.filter(sent => is_about(clause, sent.email.campaign)).map(sent => sent.at)
+fn counted_hours(clause: Clause, inbox: [Delivery]) -> List<Int> {
+  inbox.filter(sent => is_about(clause, sent.email.campaign)).map(sent => sent.at)
+}
+
+fn is_lawful(clause: Clause, hours: [Int]) -> Bool {
   for i, hour in hours {
     is_broken = match clause.rule {
       :gap(least) => i > 0 and hour - hours[i - 1] < least
@@ -54,6 +59,25 @@ fn reasons_to_drop(clauses: [Clause], customer: Customer, email: Email, now: Int
   reasons
 }
 
+// The first hour in which the clause would let one more email follow the inbox, or 9999 for never.
+fn first_chance(clause: Clause, inbox: [Delivery], now: Int) -> Int {
+  if clause.rule == :cap(0) { return 9999 }
+  var hours = counted_hours(clause, inbox) + [now]
+  last = hours.size - 1
+  while not is_lawful(clause, hours) { hours[last] += 1 }
+  hours[last]
+}
+
+// Returns none if every clause would let the email go now.
+fn wait_for(clauses: [Clause], inbox: [Delivery], email: Email, now: Int) -> Wait? {
+  binding = clauses.filter(clause => is_about(clause, email.campaign))
+  blamed = try binding.min_by(clause => -first_chance(clause, inbox, now))
+  if first_chance(blamed, inbox, now) == now { return none }
+  latest = inbox.last_where(sent => is_about(blamed, sent.email.campaign))
+  behind = if blamed.rule is :quiet(_, _) { none } else { latest?.email }
+  Wait { hour: now, clause_id: blamed.id, behind }
+}
+
 fn model(all_clauses: [Clause], customer: Customer) -> List<Story> {
   clauses = all_clauses.filter(
     clause => clause.is_on and (clause.audience else customer.segment) == customer.segment
@@ -73,14 +97,11 @@ fn model(all_clauses: [Clause], customer: Customer) -> List<Story> {
       if now < story.email.due or story.fate != :waiting { continue }
       if reasons_to_drop(clauses, customer, story.email, now).first() is some(reason) {
         story.fate = :dropped(now, reason)
-        continue
-      }
-
-      inbox.push(Delivery { at: now, email: story.email })
-      if clauses.all(clause => is_lawful(clause, inbox)) {
-        story.fate = :sent(now)
+      } else if wait_for(clauses, inbox, story.email, now) is some(wait) {
+        story.waits.push(wait)
       } else {
-        _ = inbox.pop()
+        inbox.push(Delivery { at: now, email: story.email })
+        story.fate = :sent(now)
       }
     }
   }
@@ -88,29 +109,41 @@ fn model(all_clauses: [Clause], customer: Customer) -> List<Story> {
   stories
 }
 
-fn played(clauses: [Clause], customer: Customer) -> List<Story> {
-  queue.play(clauses, customer).map(trip => Story { email: trip.email, fate: trip.fate })
+fn story_of(run: Run, trip: Trip) -> Story {
+  var story = Story { email: trip.email, fate: trip.fate }
+  for hold in trip.holds {
+    behind = if hold.obstacle.behind is some(id) { run.trip(id)?.email } else { none }
+    for hour in hold.from..hold.from + hold.hours {
+      story.waits.push(Wait { hour, clause_id: hold.obstacle.clause_id, behind })
+    }
+  }
+
+  story
 }
 
-test "in a generated month, each email's story is the model's" (sketch: Sketch) {
-  expect played(sketch.clauses(), sketch.customer()) == model(sketch.clauses(), sketch.customer())
+fn compare(clauses: [Clause], customer: Customer) {
+  run = Run { customer, trips: queue.play(clauses, customer) }
+  stories = model(clauses, customer)
+  expect run.trips.size == stories.size
+  for place, trip in run.trips { expect story_of(run, trip) == stories[place] }
+}
+
+test "the queue agrees with the model in a generated month" (sketch: Sketch) {
+  compare(sketch.clauses(), sketch.customer())
 }
 
 // A generated month is often too sparse for three things to meet in one hour.
-test "in five hundred crowded months, each email's story is the model's" {
+test "the queue agrees with the model in three thousand crowded months" {
   set_time_limit(120s)
-  for seed in 0..500 {
+  for seed in 0..3000 {
     sketch = sketches.crowded(seed)
-    expect played(sketch.clauses(), sketch.customer()) == model(sketch.clauses(), sketch.customer())
+    compare(sketch.clauses(), sketch.customer())
   }
 }
 
-test "in the page's own month, each email's story is the model's" {
+test "the queue agrees with the model in the page's own month" {
   set_time_limit(120s)
   for preset in Preset.all {
-    book = preset.rulebook()
-    for customer in people.everyone() {
-      expect played(book.clauses, customer) == model(book.clauses, customer)
-    }
+    for customer in people.everyone() { compare(preset.rulebook().clauses, customer) }
   }
 }

@@ -107,6 +107,21 @@ test "a trip records each obstacle that it waited at, taking the longest where t
   ]
 }
 
+test "a cap of nothing outlasts even a gap that runs into April" {
+  customer = owed([(:newsletter, 742, 744), (:flash_sale, 743, 744)])
+  gap = Clause { id: 1, rule: :gap(336) }
+  ban = Clause { id: 2, rule: :cap(0), senders: [:campaign(:flash_sale)] }
+  expect play(each([gap, ban], [ban, gap]), customer)[1].holds.map(hold => hold.obstacle)
+    == [Obstacle { clause_id: 2, behind: none, lifts_at: none }]
+}
+
+test "of two emails sent in one hour, a wait is behind the second" {
+  customer = owed([(:newsletter, 0, 9), (:win_back, 0, 9), (:flash_sale, 1, 9)])
+  first = Clause { id: 9, rule: :priority, senders: [:campaign(:win_back)] }
+  expect play(for_all([:cap(2)]), customer)[2].holds[0].obstacle.behind == 1
+  expect play(for_all([:cap(2)]) + [first], customer)[2].holds[0].obstacle.behind == 0
+}
+
 test "in the real month, a trip's holds fill its wait, each behind the latest email that counts" {
   book = each(Preset.house, :sales_first, :gentle).rulebook()
   for customer in people.everyone() {

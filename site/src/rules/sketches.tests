@@ -19,8 +19,11 @@ pub type Sketch {
   events: List<(Activity, Small)>,
   leaves: Small?,
   segment: Segment,
-  is_at_month_end: Bool,
+  opening: Small,
 }
+
+// Late in March, a clause can hold an email until well into April.
+const first_hours = [0, 0, 0, 570, 690]
 
 const rivals: List<Campaign> = [
   :flash_sale, :weekly_deals, :cart_reminder, :newsletter, :newsletter,
@@ -60,7 +63,7 @@ pub fn Sketch.clauses(self) -> List<Clause> {
 }
 
 pub fn Sketch.customer(self) -> Customer {
-  first_hour = if @is_at_month_end { 570 } else { 0 }
+  first_hour = first_hours[@opening]
   var customer = Customer { name: "Ann", segment: @segment }
   customer.events = @events.map(((activity, at)) => Event { activity, at: first_hour + at * 6 })
   if @leaves is some(at) {
@@ -96,6 +99,6 @@ pub fn crowded(seed: Int) -> Sketch {
     events: List.filled_by(rng.below(4), _ => (Activity.all[rng.below(3)], Small(rng.below(5)))),
     leaves: if rng.chance(0.3) { rng.below(5) } else { none },
     segment: Segment.all[rng.below(4)],
-    is_at_month_end: rng.chance(0.3),
+    opening: rng.below(5),
   }
 }

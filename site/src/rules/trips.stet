@@ -6,8 +6,9 @@ pub type Loss = unsubscribed | expired | canceled(clause_id: Int, by: Activity)
 pub type Fate = waiting | sent(at: Hour) | dropped(at: Hour, why: Loss)
 
 // What a clause holds against an email. `behind` is the id of the email that took the last slot,
-// and `lifts_at` is when the clause will let go, unless something else is sent first.
-pub data Obstacle { clause_id: Int, behind: Int?, lifts_at: Int }
+// and `lifts_at` is when the clause will let go, unless something else is sent first. That's none
+// for a cap of nothing, which never does.
+pub data Obstacle { clause_id: Int, behind: Int?, lifts_at: Int? }
 
 // A run of hours for which an email waited at the same obstacle.
 pub data Hold { obstacle: Obstacle, from: Hour, hours: Int }
