@@ -4,16 +4,14 @@ import ./calendar { Hour, HourOfDay, day_hours, month_hours, week_hours }
 import ./campaigns { Campaign }
 import ./clauses { Clause }
 import ./customers { Customer, Email, Segment }
-import ./promises { cancels, has_unsubscribed, is_quiet, sent_between }
+import ./promises { cancels, has_unsubscribed, is_quiet, is_wanted, sent_between }
 import ./trips { Loss, Obstacle, Trip }
 
 // Why the email has to be dropped, if it has. What a customer does in an hour comes before that
 // hour's sending.
 pub fn find_loss(clauses: [Clause], customer: Customer, email: Email, now: Hour) -> Loss? {
   claim match result {
-    none => now < email.expires
-      and not has_unsubscribed(customer, now)
-      and every clause in clauses { not cancels(clause, customer, email, now) }
+    none => is_wanted(clauses, customer, email, now)
     some(:unsubscribed) => has_unsubscribed(customer, now)
     some(:expired) => now >= email.expires
     some(:canceled(id, by)) => any clause in clauses {

@@ -15,6 +15,12 @@ pub spec fn cancels(clause: Clause, customer: Customer, email: Email, hour: Int)
   }
 }
 
+pub spec fn is_wanted(clauses: [Clause], customer: Customer, email: Email, hour: Int) -> Bool {
+  hour < email.expires
+    and not has_unsubscribed(customer, hour)
+    and every clause in clauses { not cancels(clause, customer, email, hour) }
+}
+
 pub spec fn is_quiet(clause: Clause, hour: Int) -> Bool {
   :quiet(from, until) = clause.rule else return false
   time = hour % 24
@@ -72,6 +78,16 @@ pub spec fn keeps_gaps(clauses: [Clause], segment: Segment, trips: [Trip]) -> Bo
       every j, other in trips {
         i == j or not clause.is_for(segment) or are_spaced(clause, one, other)
       }
+    }
+  }
+}
+
+// The better rank stands further up the line, and within a rank, the email that was due first.
+pub spec fn is_in_order(trips: [Trip]) -> Bool {
+  every j in 0..trips.size {
+    every i in 0..j {
+      trips[i].rank < trips[j].rank
+        or trips[i].rank == trips[j].rank and trips[i].email.due <= trips[j].email.due
     }
   }
 }

@@ -3,7 +3,7 @@ import ./calendar { Hour, month_hours }
 import ./checks { find_loss, find_obstacle }
 import ./clauses { Clause, rank }
 import ./customers { Customer }
-import ./promises { had_to_wait, has_fair_fate, keeps_caps, keeps_gaps }
+import ./promises { had_to_wait, has_fair_fate, is_in_order, is_wanted, keeps_caps, keeps_gaps }
 import ./trips { Trip }
 
 part proofs/queue
@@ -27,6 +27,15 @@ pub fn play(clauses: [Clause], customer: Customer) -> List<Trip> {
     }
   }
 
+  claim is_in_order(result)
+
+  // An email isn't dropped before it's due, and doesn't linger once there's a reason to drop it.
+  claim every trip in result {
+    trip.email.due <= trip.ended_at() and every hour in trip.email.due..trip.ended_at() {
+      is_wanted(clauses, customer, trip.email, hour)
+    }
+  }
+
   var trips = line_up(clauses, customer)
   spec line = trips
   for now in 0..=month_hours {
@@ -46,7 +55,7 @@ fn line_up(clauses: [Clause], customer: Customer) -> List<Trip> {
   }
 
   claim every trip in result { trip.fate is :waiting }
-  claim is_ranked(result)
+  claim is_in_order(result)
 
   var trips = customer.emails.map(email => Trip {
     email,

@@ -21,6 +21,10 @@ pub fn Trip.sent_at(self) -> Hour? {
 
 // The hour at which the email left the queue, one way or the other.
 pub fn Trip.ended_at(self) -> Hour {
+  // The queue's claims about waiting stop at this hour, so a slip here would shorten them.
+  claim if @fate is :sent(at) { result == at }
+  claim if @fate is :dropped(at, _) { result == at }
+
   match @fate {
     :sent(at) | :dropped(at, _) => at
     :waiting => @email.expires

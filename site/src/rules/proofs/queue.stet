@@ -8,12 +8,6 @@ spec fn is_same_line(before: [Trip], after: [Trip]) -> Bool {
   }
 }
 
-spec fn is_ranked(trips: [Trip]) -> Bool {
-  every j in 0..trips.size {
-    every i in 0..j { trips[i].rank <= trips[j].rank }
-  }
-}
-
 // The first hour in which the email at `index` hasn't yet had its turn.
 spec fn next_turn(index: Int, now: Int, place: Int) -> Int {
   if index < place { now + 1 } else { now }
@@ -39,6 +33,20 @@ spec fn are_waits_needed(
   }
 }
 
+spec fn are_waits_wanted(
+  clauses: [Clause],
+  customer: Customer,
+  trips: [Trip],
+  now: Int,
+  place: Int,
+) -> Bool {
+  every i, trip in trips {
+    trip.email.due <= trip.ended_at() and every hour in trip.email.due..trip.ended_at() {
+      if hour < next_turn(i, now, place) { is_wanted(clauses, customer, trip.email, hour) }
+    }
+  }
+}
+
 // Every hour before `now` has been played, and so have this hour's turns before `place`.
 spec fn is_played_to(
   clauses: [Clause],
@@ -47,11 +55,12 @@ spec fn is_played_to(
   now: Int,
   place: Int,
 ) -> Bool {
-  is_ranked(trips)
+  is_in_order(trips)
     and is_up_to_date(trips, now, place)
     and keeps_caps(clauses, customer.segment, trips)
     and keeps_gaps(clauses, customer.segment, trips)
     and are_waits_needed(clauses, customer.segment, trips, now, place)
+    and are_waits_wanted(clauses, customer, trips, now, place)
     and every trip in trips { has_fair_fate(clauses, customer, trip) }
 }
 
@@ -62,6 +71,7 @@ spec fn is_step(before: [Trip], after: [Trip], place: Int, now: Int) -> Bool {
     and after == before.with_item_at(place, after[place])
     and is_same_line(before, after)
     and before[place].fate is :waiting
+    and before[place].email.due <= now
     and if after[place].fate is :waiting {
       now < after[place].ended_at()
     } else {
@@ -94,6 +104,7 @@ spec fn is_turn(
     and match after[place].fate {
       :sent(_) => not is_blocked(clauses, customer.segment, before, before[place], now)
       :waiting => is_blocked(clauses, customer.segment, before, before[place], now)
+        and is_wanted(clauses, customer, before[place].email, now)
       :dropped(_, _) => true
     }
 }
@@ -165,7 +176,7 @@ proof fn turn_keeps_waits_needed(
   now: Hour,
 ) {
   require are_waits_needed(clauses, customer.segment, before, now, place)
-  require is_ranked(before) and is_up_to_date(before, now, place)
+  require is_in_order(before) and is_up_to_date(before, now, place)
   require is_turn(clauses, customer, before, after, place, now)
   claim are_waits_needed(clauses, customer.segment, after, now, place + 1)
 
@@ -189,7 +200,7 @@ proof fn turn_keeps_waits_needed(
 
 // All that has been sent in this hour stood further up the line.
 proof fn nobody_has_jumped(clause: Clause, trips: [Trip], place: Int, now: Hour) {
-  require 0 <= place < trips.size and is_ranked(trips) and is_up_to_date(trips, now, place)
+  require 0 <= place < trips.size and is_in_order(trips) and is_up_to_date(trips, now, place)
   claim checks.is_in_the_way(clause, trips, now)
     == promises.forbids(clause, trips, trips[place].rank, now)
 }
