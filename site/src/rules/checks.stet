@@ -1,10 +1,11 @@
 // The two questions that are asked of a waiting email every hour: is it still wanted, and is
 // anything in its way?
+import ./blame { describes, is_in_the_way, is_latest, is_to_blame, yields_to }
 import ./calendar { Hour, HourOfDay, day_hours, month_hours, week_hours }
 import ./campaigns { Campaign }
 import ./clauses { Clause }
 import ./customers { Customer, Email, Segment }
-import ./promises { cancels, has_unsubscribed, is_quiet, is_wanted, sent_between }
+import ./promises { cancels, has_unsubscribed, is_sent_between, is_wanted, sent_between }
 import ./trips { Loss, Obstacle, Trip }
 
 // Why the email has to be dropped, if it has. What a customer does in an hour comes before that
@@ -32,11 +33,19 @@ pub fn find_loss(clauses: [Clause], customer: Customer, email: Email, now: Hour)
   none
 }
 
-pub spec fn is_in_the_way(clause: Clause, trips: [Trip], now: Int) -> Bool {
+// Nothing has been sent after this hour.
+pub spec fn is_past(trips: [Trip], now: Int) -> Bool {
+  every trip in trips {
+    if trip.fate is :sent(at) { at <= now }
+  }
+}
+
+// A window that's full, and no more than full, has room as soon as its oldest email leaves it.
+pub spec fn is_within_limit(clause: Clause, trips: [Trip], now: Int) -> Bool {
   match clause.rule {
-    :gap(hours) => sent_between(clause, trips, now - hours + 1, now) >= 1
-    :cap(most) => sent_between(clause, trips, now - 167, now) >= most
-    else => is_quiet(clause, now)
+    :gap(hours) => sent_between(clause, trips, now - hours + 1, now) <= 1
+    :cap(most) => sent_between(clause, trips, now - 167, now) <= most
+    else => true
   }
 }
 
@@ -48,16 +57,40 @@ pub fn find_obstacle(
   trips: [Trip],
   now: Hour,
 ) -> Obstacle? {
+  proved require is_past(trips, now)
+  proved require every clause in clauses {
+    if clause.is_for(segment) { is_within_limit(clause, trips, now) }
+  }
+
   claim (result is none) == every clause in clauses {
     not (clause.applies(segment, campaign) and is_in_the_way(clause, trips, now))
   }
 
+  claim if result is some(found) { is_to_blame(found, clauses, segment, campaign, trips, now) }
+
   var longest: Obstacle? = none
-  for clause in clauses {
+  spec var blamed = 0
+  for place, clause in clauses {
+    invariant every i in 0..place {
+      if clauses[i].applies(segment, campaign) {
+        match longest {
+          some(known) => yields_to(known, clauses[i], trips, now, i >= blamed)
+          none => not is_in_the_way(clauses[i], trips, now)
+        }
+      }
+    }
+
+    invariant if longest is some(known) {
+      0 <= blamed < place
+        and clauses[blamed].applies(segment, campaign)
+        and describes(known, clauses[blamed], trips, now)
+    }
+
     if not clause.applies(segment, campaign) { continue }
     obstacle = obstacle_of(clause, trips, now) else continue
     if longest is some(known) and not outlasts(obstacle, known) { continue }
     longest = obstacle
+    spec blamed = place
   }
 
   longest
@@ -70,7 +103,9 @@ fn outlasts(one: Obstacle, other: Obstacle) -> Bool {
 }
 
 fn obstacle_of(clause: Clause, trips: [Trip], now: Hour) -> Obstacle? {
+  proved require is_past(trips, now) and is_within_limit(clause, trips, now)
   claim (result is not none) == is_in_the_way(clause, trips, now)
+  claim if result is some(found) { describes(found, clause, trips, now) }
 
   match clause.rule {
     :gap(hours) => full_window(clause, 1, hours, trips, now)
@@ -82,13 +117,48 @@ fn obstacle_of(clause: Clause, trips: [Trip], now: Hour) -> Obstacle? {
 
 // A gap and a cap are the same rule at two sizes: at most so many emails in so many hours.
 fn full_window(clause: Clause, most: Int, hours: Hour, trips: [Trip], now: Hour) -> Obstacle? {
+  proved require is_past(trips, now) and sent_between(clause, trips, now - hours + 1, now) <= most
   claim (result is none) == (sent_between(clause, trips, now - hours + 1, now) < most)
+  claim if result is some(found) {
+    found.clause_id == clause.id and match found.lifts_at {
+      none => most == 0 and found.behind is none
+      some(end) => now < end
+        and sent_between(clause, trips, end - hours + 1, end) < most
+        and every hour in now..end { sent_between(clause, trips, hour - hours + 1, hour) >= most }
+        and any place, trip in trips {
+          found.behind == trip.email.id and is_latest(clause, trips, place)
+        }
+    }
+  }
 
   var count = 0, oldest = month_hours, newest = 0
   var behind: Int? = none
-  for trip in trips {
+  spec var first = 0
+  spec var last = 0
+  for place, trip in trips {
+    invariant count == sent_between(clause, trips[..place], now - hours + 1, now)
+    invariant if count == 0 {
+      oldest == month_hours and newest == 0 and behind is none
+    } else {
+      0 <= first < place
+        and 0 <= last < place
+        and now - hours < oldest <= newest <= now
+        and is_sent_between(clause, trips[first], oldest, oldest)
+        and is_sent_between(clause, trips[last], newest, newest)
+        and behind == trips[last].email.id
+    }
+
+    invariant every i in 0..place {
+      if is_sent_between(clause, trips[i], now - hours + 1, now) {
+        count > 0
+          and is_sent_between(clause, trips[i], oldest, if i <= last { newest } else { newest - 1 })
+      }
+    }
+
     if trip.fate is :sent(at) and now - hours < at <= now and clause.covers(trip.email.campaign) {
       count += 1
+      spec first = if at <= oldest { place } else { first }
+      spec last = if at >= newest { place } else { last }
       oldest = min(oldest, at)
       if at >= newest { (newest, behind) = (at, trip.email.id) }
     }

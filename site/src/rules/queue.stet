@@ -1,4 +1,5 @@
 // Plays the month through one customer's queue, an hour at a time.
+import ./blame
 import ./calendar { Hour, month_hours }
 import ./checks { find_loss, find_obstacle }
 import ./clauses { Clause, rank }
@@ -93,8 +94,10 @@ fn take_turn(
   proved require place < trips.size
     and trips[place].fate is :waiting
     and trips[place].email.due <= now
+  proved require is_played_to(clauses, customer, trips, now, place)
   claim is_turn(clauses, customer, old trips, trips, place, now)
 
+  proof windows_are_within_limits(clauses, customer.segment, trips, now)
   (segment, campaign) = (customer.segment, trips[place].email.campaign)
   if find_loss(clauses, customer, trips[place].email, now) is some(loss) {
     trips[place].fate = :dropped(now, loss)

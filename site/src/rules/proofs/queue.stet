@@ -87,7 +87,7 @@ spec fn is_blocked(
   now: Int,
 ) -> Bool {
   any clause in clauses {
-    clause.applies(segment, trip.email.campaign) and checks.is_in_the_way(clause, trips, now)
+    clause.applies(segment, trip.email.campaign) and blame.is_in_the_way(clause, trips, now)
   }
 }
 
@@ -181,7 +181,7 @@ proof fn turn_keeps_waits_needed(
   claim are_waits_needed(clauses, customer.segment, after, now, place + 1)
 
   prove every clause in clauses {
-    if checks.is_in_the_way(clause, before, now) {
+    if blame.is_in_the_way(clause, before, now) {
       promises.forbids(clause, before, before[place].rank, now)
     }
   } by {
@@ -201,6 +201,34 @@ proof fn turn_keeps_waits_needed(
 // All that has been sent in this hour stood further up the line.
 proof fn nobody_has_jumped(clause: Clause, trips: [Trip], place: Int, now: Hour) {
   require 0 <= place < trips.size and is_in_order(trips) and is_up_to_date(trips, now, place)
-  claim checks.is_in_the_way(clause, trips, now)
+  claim blame.is_in_the_way(clause, trips, now)
     == promises.forbids(clause, trips, trips[place].rank, now)
+}
+
+proof fn windows_are_within_limits(
+  clauses: [Clause],
+  segment: customers.Segment,
+  trips: [Trip],
+  now: Hour,
+) {
+  require keeps_caps(clauses, segment, trips) and keeps_gaps(clauses, segment, trips)
+  claim every clause in clauses {
+    if clause.is_for(segment) { checks.is_within_limit(clause, trips, now) }
+  } by {
+    if clause.rule is :gap(hours) { gap_holds_one(clause, trips, hours, now) }
+    spec start = max(now - 167, 0)
+    prove promises.sent_between(clause, trips, now - 167, now)
+      <= promises.sent_between(clause, trips, start, start + 167)
+  }
+}
+
+proof fn gap_holds_one(clause: Clause, trips: [Trip], hours: clauses.GapHours, now: Hour) {
+  require clause.rule == :gap(hours)
+  require every j in 0..trips.size {
+    every i in 0..j { promises.are_spaced(clause, trips[i], trips[j]) }
+  }
+
+  claim promises.sent_between(clause, trips, now - hours + 1, now) <= 1
+
+  if trips.size > 0 { gap_holds_one(clause, trips[..trips.size - 1], hours, now) }
 }

@@ -1,0 +1,82 @@
+// What a wait may be blamed on, which is what the crowding table is made from. Like promises.stet,
+// this is kept apart from the code that finds it, and says "longest" by trying each hour in turn.
+import ./campaigns { Campaign }
+import ./clauses { Clause }
+import ./customers { Segment }
+import ./promises { is_quiet, sent_between }
+import ./trips { Obstacle, Trip }
+
+pub spec fn is_in_the_way(clause: Clause, trips: [Trip], now: Int) -> Bool {
+  match clause.rule {
+    :gap(hours) => sent_between(clause, trips, now - hours + 1, now) >= 1
+    :cap(most) => sent_between(clause, trips, now - 167, now) >= most
+    else => is_quiet(clause, now)
+  }
+}
+
+// If nothing more were sent, the clause would be in the way in all of these hours.
+pub spec fn holds_through(clause: Clause, trips: [Trip], first: Int, last: Int) -> Bool {
+  every hour in first..=last { is_in_the_way(clause, trips, hour) }
+}
+
+// Of the emails that the clause counts, this went last. In one hour, they go in the line's order.
+pub spec fn is_latest(clause: Clause, trips: [Trip], place: Int) -> Bool {
+  trip = trips.get(place) else return false
+  trip.fate is :sent(latest) and clause.covers(trip.email.campaign) and every i, other in trips {
+    if other.fate is :sent(at) and clause.covers(other.email.campaign) {
+      at < latest or at == latest and i <= place
+    }
+  }
+}
+
+// The clause is in the way, and all that the obstacle says of it is true.
+pub spec fn describes(obstacle: Obstacle, clause: Clause, trips: [Trip], now: Int) -> Bool {
+  is_end_right = match obstacle.lifts_at {
+    some(end) => now < end
+      and holds_through(clause, trips, now, end - 1)
+      and not is_in_the_way(clause, trips, end)
+    none => clause.rule == :cap(0)
+  }
+
+  is_rival_right = if clause.rule is :quiet(_, _) | :cap(0) {
+    obstacle.behind is none
+  } else {
+    any place, trip in trips {
+      obstacle.behind == trip.email.id and is_latest(clause, trips, place)
+    }
+  }
+
+  obstacle.clause_id == clause.id and is_end_right and is_rival_right
+}
+
+// The clause lets go before the obstacle does, or with `may_tie`, in the same hour.
+pub spec fn yields_to(
+  obstacle: Obstacle,
+  clause: Clause,
+  trips: [Trip],
+  now: Int,
+  may_tie: Bool,
+) -> Bool {
+  match obstacle.lifts_at {
+    some(end) => not holds_through(clause, trips, now, if may_tie { end } else { end - 1 })
+    none => may_tie or clause.rule != :cap(0)
+  }
+}
+
+// The obstacle is that of the clause which will hold the email longest, or the first of those.
+pub spec fn is_to_blame(
+  obstacle: Obstacle,
+  clauses: [Clause],
+  segment: Segment,
+  campaign: Campaign,
+  trips: [Trip],
+  now: Int,
+) -> Bool {
+  any place, clause in clauses {
+    clause.applies(segment, campaign)
+      and describes(obstacle, clause, trips, now)
+      and every i, other in clauses {
+        if other.applies(segment, campaign) { yields_to(obstacle, other, trips, now, i >= place) }
+      }
+  }
+}
