@@ -80,3 +80,46 @@ pub spec fn is_to_blame(
       }
   }
 }
+
+// The line as the email at `place` found it in this hour, with every later send taken back.
+pub spec fn as_found(trips: [Trip], place: Int, hour: Int) -> [Trip] {
+  range_list(0, trips.size).map(i => {
+    had_gone = trips[i].fate is :sent(at) and (at < hour or at == hour and i < place)
+    Trip {
+      email: trips[i].email,
+      rank: trips[i].rank,
+      fate: if had_gone { trips[i].fate } else { :waiting },
+    }
+  })
+}
+
+// Each hour of each hold is blamed rightly, going by what had been sent when its turn came.
+pub spec fn blames_rightly(clauses: [Clause], segment: Segment, trips: [Trip]) -> Bool {
+  every place, trip in trips {
+    every hold in trip.holds {
+      every hour in hold.from..hold.from + hold.hours {
+        is_to_blame(
+          hold.obstacle,
+          clauses,
+          segment,
+          trip.email.campaign,
+          as_found(trips, place, hour),
+          hour,
+        )
+      }
+    }
+  }
+}
+
+// The hour at which the first `count` of the trip's holds are over.
+spec fn hour_after(trip: Trip, count: Int) -> Int {
+  hold = trip.holds.get(count - 1) else return trip.email.due
+  hold.from + hold.hours
+}
+
+// Every hour from when the email was due until `end` is in just one hold, and no other hour is.
+pub spec fn holds_fill(trip: Trip, end: Int) -> Bool {
+  hour_after(trip, trip.holds.size) == end and every i, hold in trip.holds {
+    hold.from == hour_after(trip, i) and hold.from < hold.from + hold.hours <= end
+  }
+}

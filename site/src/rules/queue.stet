@@ -1,5 +1,5 @@
 // Plays the month through one customer's queue, an hour at a time.
-import ./blame
+import ./blame { blames_rightly, holds_fill }
 import ./calendar { Hour, month_hours }
 import ./checks { find_loss, find_obstacle }
 import ./clauses { Clause, rank }
@@ -7,6 +7,7 @@ import ./customers { Customer }
 import ./promises { had_to_wait, has_fair_fate, is_in_order, is_wanted, keeps_caps, keeps_gaps }
 import ./trips { Trip }
 
+part proofs/holds
 part proofs/queue
 
 // Returns what became of each of the customer's emails, in the order that they stood in line.
@@ -37,10 +38,14 @@ pub fn play(clauses: [Clause], customer: Customer) -> List<Trip> {
     }
   }
 
+  claim every trip in result { holds_fill(trip, trip.ended_at()) }
+  claim blames_rightly(clauses, customer.segment, result)
+
   var trips = line_up(clauses, customer)
   spec line = trips
   for now in 0..=month_hours {
     invariant is_same_line(line, trips) and is_played_to(clauses, customer, trips, now, 0)
+    invariant is_blamed_to(clauses, customer.segment, trips, now, 0)
 
     play_hour(clauses, customer, edit trips, now)
   }
@@ -55,7 +60,7 @@ fn line_up(clauses: [Clause], customer: Customer) -> List<Trip> {
     trip.rank == rank(clauses, customer.segment, trip.email.campaign)
   }
 
-  claim every trip in result { trip.fate is :waiting }
+  claim every trip in result { trip.fate is :waiting and trip.holds.is_empty() }
   claim is_in_order(result)
 
   var trips = customer.emails.map(email => Trip {
@@ -69,16 +74,20 @@ fn line_up(clauses: [Clause], customer: Customer) -> List<Trip> {
 
 fn play_hour(clauses: [Clause], customer: Customer, edit trips: List<Trip>, now: Hour) {
   proved require is_played_to(clauses, customer, trips, now, 0)
+  proved require is_blamed_to(clauses, customer.segment, trips, now, 0)
   claim is_same_line(old trips, trips) and is_played_to(clauses, customer, trips, now + 1, 0)
+  claim is_blamed_to(clauses, customer.segment, trips, now + 1, 0)
 
   for place in 0..trips.size {
     // The promises hold after every turn, and not just at the end of the hour.
     invariant is_same_line(old trips, trips) and is_played_to(clauses, customer, trips, now, place)
+    invariant is_blamed_to(clauses, customer.segment, trips, now, place)
 
     if trips[place].email.due <= now and trips[place].fate is :waiting {
       spec before = trips
       take_turn(clauses, customer, edit trips, place, now)
       proof turn_keeps_promises(clauses, customer, before, trips, place, now)
+      proof turn_keeps_blame(clauses, customer.segment, before, trips, place, now)
     }
   }
 }
@@ -96,6 +105,7 @@ fn take_turn(
     and trips[place].email.due <= now
   proved require is_played_to(clauses, customer, trips, now, place)
   claim is_turn(clauses, customer, old trips, trips, place, now)
+  claim records_wait(clauses, customer.segment, old trips, trips, place, now)
 
   proof windows_are_within_limits(clauses, customer.segment, trips, now)
   (segment, campaign) = (customer.segment, trips[place].email.campaign)
