@@ -2,6 +2,9 @@
 import ../rules/campaigns { Campaign }
 import ../rules/trips { Trip }
 import ./runs { Run, outcome }
+import ./squares { Square, cases_in, emails_in, is_main_rival, is_real }
+
+part proofs/crowding
 
 pub type Harm = delayed | expired
 
@@ -17,20 +20,44 @@ fn harm_to(trip: Trip) -> Harm? {
 // An email can wait behind several campaigns in turn. It's charged to the one that it waited behind
 // for longest, or the first of those, so that it counts just once.
 pub fn main_rival(run: Run, trip: Trip) -> Campaign? {
+  claim is_main_rival(run, trip.holds, result)
+
   var hours_behind = Map<Campaign, Int>()
-  for hold in trip.holds {
+  for done, hold in trip.holds {
+    invariant has_totals(hours_behind, run, trip.holds, done)
+    invariant is_in_order_met(run, trip.holds, hours_behind.keys())
+
     ahead = run.trip(hold.obstacle.behind else continue) else panic("a hold names an unknown email")
     hours_behind.get_or_insert(ahead.email.campaign, 0) += hold.hours
   }
 
   longest = try hours_behind.values().max()
+  proof first_of_longest_is_main_rival(hours_behind, run, trip.holds, longest)
   hours_behind.keys().first_where(campaign => hours_behind.get(campaign) == longest)
 }
 
 pub fn find_cases(runs: [Run]) -> List<Case> {
+  claim every square: Square {
+    cases_in(square, result) == runs.sum(run => emails_in(square, run, run.trips))
+  }
+
+  claim every case in result { is_real(case, runs) }
+
   var cases = List<Case>()
   for customer, run in runs {
-    for trip in run.trips {
+    invariant every case in cases { is_real(case, runs) }
+    invariant every square: Square {
+      cases_in(square, cases) == runs[..customer].sum(past => emails_in(square, past, past.trips))
+    }
+
+    spec earlier = cases
+    for done, trip in run.trips {
+      invariant every case in cases { is_real(case, runs) }
+      invariant every square: Square {
+        cases_in(square, cases)
+          == cases_in(square, earlier) + emails_in(square, run, run.trips[..done])
+      }
+
       harm = harm_to(trip) else continue
       (email, rival) = (trip.email, main_rival(run, trip))
       cases.push(Case { customer, email_id: email.id, campaign: email.campaign, rival, harm })
@@ -47,7 +74,8 @@ pub fn Case.pair(self) -> Pair { Pair { campaign: @campaign, rival: @rival } }
 
 pub fn count_pairs(cases: [Case]) -> Map<Pair, Int> {
   claim every pair: Pair {
-    (result.get(pair) else 0) == cases.count(case => case.pair() == pair)
+    (result.get(pair) else 0)
+      == cases.count(case => case.campaign == pair.campaign and case.rival == pair.rival)
   }
 
   var counts = Map<Pair, Int>()

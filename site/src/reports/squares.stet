@@ -1,0 +1,62 @@
+// Which emails belong in each square of the crowding table. crowding.stet claims to follow this,
+// and shares no helper with it.
+import ../rules/campaigns { Campaign }
+import ../rules/trips { Hold, Trip }
+import ./crowding { Case, Harm }
+import ./runs { Run }
+
+pub spec fn campaign_ahead(run: Run, hold: Hold) -> Campaign? {
+  id = try hold.obstacle.behind
+  run.trips.first_where(trip => trip.email.id == id)?.email.campaign
+}
+
+pub spec fn time_behind(run: Run, holds: [Hold], rival: Campaign) -> Int {
+  holds.sum(hold => if campaign_ahead(run, hold) == rival { hold.hours } else { 0 })
+}
+
+// No campaign was ahead for longer, and none that was ahead for as long was met sooner.
+pub spec fn is_main_rival(run: Run, holds: [Hold], rival: Campaign?) -> Bool {
+  main = rival else return every hold in holds { campaign_ahead(run, hold) is none }
+  any first, hold in holds {
+    campaign_ahead(run, hold) == main and every i, other_hold in holds {
+      if campaign_ahead(run, other_hold) is some(other) {
+        lead = time_behind(run, holds, main) - time_behind(run, holds, other)
+        lead > 0 or lead == 0 and first <= i
+      }
+    }
+  }
+}
+
+// A square, as it is when the table is narrowed to one harm.
+pub data Square { campaign: Campaign, rival: Campaign?, harm: Harm }
+
+spec fn square_of(case: Case) -> Square {
+  Square { campaign: case.campaign, rival: case.rival, harm: case.harm }
+}
+
+spec fn belongs_in(square: Square, run: Run, trip: Trip) -> Bool {
+  was_harmed = match square.harm {
+    :delayed => trip.fate is :sent(at) and at != trip.email.due
+    :expired => trip.fate is :dropped(_, :expired)
+  }
+
+  was_harmed
+    and trip.email.campaign == square.campaign
+    and is_main_rival(run, trip.holds, square.rival)
+}
+
+pub spec fn cases_in(square: Square, cases: [Case]) -> Int {
+  cases.count(case => square_of(case) == square)
+}
+
+pub spec fn emails_in(square: Square, run: Run, trips: [Trip]) -> Int {
+  trips.count(trip => belongs_in(square, run, trip))
+}
+
+// The case names an email of its customer's that does belong in its square.
+pub spec fn is_real(case: Case, runs: [Run]) -> Bool {
+  run = runs.get(case.customer) else return false
+  any trip in run.trips {
+    trip.email.id == case.email_id and belongs_in(square_of(case), run, trip)
+  }
+}
