@@ -2,7 +2,7 @@
 // in a queue, and the rest are drawn at random.
 import random
 import ../rules/calendar { Hour, march, month_days }
-import ../rules/customers { Customer, Segment }
+import ../rules/customers { Customer, Segment, is_numbered }
 import ./shopping { Deed, customer_who }
 
 pub const crowd_size = 100
@@ -81,6 +81,8 @@ table most_outings(segment: Segment) -> Int {
 }
 
 pub fn everyone() -> List<Customer> {
+  claim every customer in result { is_numbered(customer.emails) }
+
   var crowd = cast.map(person => customer_who(person.name, person.segment, person.deeds))
   var rng = random.new(seed)
   (firsts, lasts) = (first_names.words().list(), last_names.words().list())

@@ -1,7 +1,7 @@
 // Turns what a person does during the month into events, and the emails that those set off.
 import ../rules/calendar { Hour, day_hours, month_hours }
 import ../rules/campaigns { Campaign }
-import ../rules/customers { Customer, Email, Event, Segment }
+import ../rules/customers { Customer, Email, Event, Segment, is_numbered }
 import ./schedule
 
 pub type Deed =
@@ -12,6 +12,8 @@ pub type Deed =
   | unsubscribes
 
 pub fn customer_who(name: Str, segment: Segment, deeds: [(Hour, Deed)]) -> Customer {
+  claim is_numbered(result.emails)
+
   var customer = Customer { name, segment }
   for (due, campaign, subject) in schedule.mailings {
     if schedule.is_mailed(campaign, segment) { plan_email(edit customer, campaign, due, subject) }

@@ -1,8 +1,11 @@
 // Works out which campaigns crowd out which others.
 import ../rules/campaigns { Campaign }
+import ../rules/clauses { Clause }
+import ../rules/customers { Customer }
+import ../rules/queue
 import ../rules/trips { Trip }
 import ./runs { Run, outcome }
-import ./squares { Square, cases_in, emails_in, is_main_rival, is_real }
+import ./squares { Square, cases_in, emails_in, is_main_rival, is_real, was_sent_before }
 
 part proofs/crowding
 
@@ -81,4 +84,22 @@ pub fn count_pairs(cases: [Case]) -> Map<Pair, Int> {
   var counts = Map<Pair, Int>()
   for case in cases { counts.get_or_insert(case.pair(), 0) += 1 }
   counts
+}
+
+// The harm, as a team would see it. No rulebook gets a campaign blamed unless one of its emails
+// really reached that customer before the one that lost out had left the queue.
+pub proof fn no_campaign_is_framed(clauses: [Clause], customer: Customer) {
+  require customers.is_numbered(customer.emails)
+
+  spec run = Run { customer, trips: queue.play(clauses, customer) }
+  claim every loser in run.trips {
+    if main_rival(run, loser) returns some(rival) { was_sent_before(run, rival, loser.ended_at()) }
+  }
+
+  ids_name_one_email(customer.emails, run.trips)
+  prove every place in 0..run.trips.size {
+    every hold in run.trips[place].holds { is_behind_a_send(run, run.trips[place], hold) }
+  } by {
+    hold_is_behind_a_send(clauses, run, place, hold)
+  }
 }

@@ -9,6 +9,11 @@ import ../rules/trips { Trip }
 pub data Run { customer: Customer, trips: List<Trip> }
 
 pub fn play_all(clauses: [Clause], crowd: [Customer]) -> List<Run> {
+  claim result.size == crowd.size
+  claim every i, run in result {
+    run.customer == crowd[i] and run.trips == queue.play(clauses, crowd[i])
+  }
+
   crowd.map(customer => Run { customer, trips: queue.play(clauses, customer) })
 }
 

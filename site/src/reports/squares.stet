@@ -60,3 +60,9 @@ pub spec fn is_real(case: Case, runs: [Run]) -> Bool {
     trip.email.id == case.email_id and belongs_in(square_of(case), run, trip)
   }
 }
+
+pub spec fn was_sent_before(run: Run, campaign: Campaign, hour: Int) -> Bool {
+  any trip in run.trips {
+    trip.email.campaign == campaign and trip.fate is :sent(at) and at < hour
+  }
+}

@@ -32,3 +32,8 @@ pub data Customer {
   events: List<Event> = [],
   unsubscribed_at: Hour? = none,
 }
+
+// A hold names the email that it's behind by id, so no two of a customer's emails may share one.
+pub spec fn is_numbered(emails: [Email]) -> Bool {
+  every place, email in emails { email.id == place }
+}
