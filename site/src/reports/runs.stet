@@ -63,6 +63,8 @@ pub fn Tally.count(self, kind: Outcome) -> Int {
 pub fn tally(trips: [Trip]) -> Tally {
   // Every email is counted, and only once.
   claim result.on_time + result.late + result.lost == trips.size
+  claim result.on_time == trips.count(trip => trip.fate == :sent(trip.email.due))
+  claim result.lost == trips.count(trip => trip.fate is not :sent(_))
 
   var counts = Tally { on_time: 0, late: 0, lost: 0 }
   for trip in trips {

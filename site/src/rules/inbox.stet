@@ -36,6 +36,8 @@ pub fn messages(customer: Customer, trips: [Trip], now: Hour) -> List<Message> {
   claim result.count(message => message.content == :receipt) == purchases
   claim result.size == purchases + trips.count(trip => trip.fate is :sent(at) and at <= now)
 
+  claim every i in 1..result.size { result[i - 1].at >= result[i].at }
+
   var arrived = List<Message>()
   for event in customer.events {
     if event.activity == :purchase and event.at <= now {

@@ -12,8 +12,8 @@ import ./sketches { Sketch }
 import ./trips { Fate, Loss, Trip }
 
 data Delivery { at: Int, email: Email }
-data Wait { hour: Int, clause_id: Int, behind: Email? }
-data Story { email: Email, fate: Fate = :waiting, waits: List<Wait> = [] }
+pub data Wait { hour: Int, clause_id: Int, behind: Email? }
+pub data Story { email: Email, fate: Fate = :waiting, waits: List<Wait> = [] }
 
 fn is_about(clause: Clause, campaign: Campaign) -> Bool {
   clause.senders.is_empty()
@@ -78,7 +78,7 @@ fn wait_for(clauses: [Clause], inbox: [Delivery], email: Email, now: Int) -> Wai
   Wait { hour: now, clause_id: blamed.id, behind }
 }
 
-fn model(all_clauses: [Clause], customer: Customer) -> List<Story> {
+pub fn model(all_clauses: [Clause], customer: Customer) -> List<Story> {
   clauses = all_clauses.filter(
     clause => clause.is_on and (clause.audience else customer.segment) == customer.segment
   )
@@ -107,6 +107,16 @@ fn model(all_clauses: [Clause], customer: Customer) -> List<Story> {
   }
 
   stories
+}
+
+pub fn Story.is_late(self) -> Bool { @fate is :sent(_) and not @waits.is_empty() }
+
+pub fn Story.has_expired(self) -> Bool { @fate is :dropped(_, :expired) }
+
+// The campaign that the most hours were behind, or the first of those.
+pub fn Story.rival(self) -> Campaign? {
+  ahead = @waits.filter_map(wait => wait.behind?.campaign)
+  ahead.min_by(campaign => -ahead.count(other => other == campaign))
 }
 
 fn story_of(run: Run, trip: Trip) -> Story {

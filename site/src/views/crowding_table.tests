@@ -1,8 +1,11 @@
 import test_tabs { css, open_tab }
+import ../month/people
 import ../rules/calendar { march }
+import ../rules/campaigns { Campaign }
 import ../rules/clauses { Clause }
 import ../rules/customers { Segment }
-import ./helpers { keep_points_from_arrivals, open_with, subscribers }
+import ../rules/model { model }
+import ./helpers { keep_points_from_arrivals, mixed_clauses, open_with, subscribers }
 
 with test_tabs
 
@@ -53,4 +56,28 @@ test "under the house rules, the squares add up to the summary, and one lists on
   counted = tab.texts(css(each("button.square", ".total"))).filter_map(text => text.to_int()).sum()
   expect tab.texts(css(".summary .late .count")) == ["{counted}"]
   expect tab.texts(css(`.square[aria-pressed="true"]`)) == ["{tab.count(css(".cases li"))}"]
+}
+
+test "every square that the page draws has the model's count" {
+  set_time_limit(120s)
+  stories = people.everyone().flat_map(customer => model(mixed_clauses(), customer))
+  rivals = Campaign.all.map(campaign => some(campaign)) + [none]
+  tab = open_with(mixed_clauses())
+  tab.click("Crowding out")
+  measures = [
+    ("Late or expired", true, true), ("Only late", true, false), ("Only expired", false, true),
+  ]
+  for (measure, has_late, has_expired) in measures {
+    pairs = stories
+      .filter(story => has_late and story.is_late() or has_expired and story.has_expired())
+      .map(story => (story.email.campaign, story.rival()))
+    tab.click(measure)
+    cells = tab.texts(css("tbody td"))
+    for row, loser in Campaign.all {
+      counts = rivals.map(rival => pairs.count(pair => pair == (loser, rival)))
+      squares: List<Text> = counts.map(count => if count == 0 { "" } else { "{count}" })
+      expect cells.chunks(13).list()[row].join("|")
+        == "{loser.label}|{squares.join("|")}|{counts.sum()}"
+    }
+  }
 }

@@ -1,6 +1,7 @@
 import json
 import test_tabs { BrowserTab, open_tab }
 import ../month/people
+import ../month/presets { Preset }
 import ../rules/clauses { Clause, GapHours }
 import ../rules/customers { Segment }
 import ../rules/rulebook { Rulebook }
@@ -21,4 +22,17 @@ pub fn subscribers(segments: [Segment], hour: Int) -> Int {
 // These two meet only on the 12th and the 26th. New arrivals goes first, and the points follow it.
 pub fn keep_points_from_arrivals(hours: GapHours) -> Clause {
   Clause { id: 1, rule: :gap(hours), senders: [:campaign(:new_arrivals), :campaign(:bonus_points)] }
+}
+
+// The house rules, with a clause of each kind for one audience, and one that's switched off.
+pub fn mixed_clauses() -> List<Clause> {
+  extras: List<Clause> = [
+    Clause { id: 11, rule: :priority, senders: [:team(:editorial)], audience: :vip },
+    Clause { id: 12, rule: :gap(336), audience: :lapsed },
+    Clause { id: 13, rule: :cap(0), senders: [:campaign(:flash_sale)], audience: :lapsed },
+    Clause { id: 14, rule: :quiet(8, 11), audience: :newcomer },
+    Clause { id: 15, rule: :cancel(:visit), audience: :regular },
+    Clause { id: 16, rule: :cap(1), is_on: false },
+  ]
+  extras + Preset.house.rulebook().clauses
 }
