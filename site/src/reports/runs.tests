@@ -6,6 +6,12 @@ test "an email exactly a week after another is in the next week" {
   expect sample_run().busiest_week() == 3
 }
 
+test "an email an hour less than a week after another is in the same week" {
+  var run = sample_run()
+  run.trips[5].fate = :sent(167)
+  expect run.busiest_week() == 4
+}
+
 test "a clause is credited with what it held or canceled, unless a stricter one hides it" {
   expect [1, 2, 3, 4].map(id => count_stopped_by(id, sample_run().trips)) == [4, 0, 1, 1]
 }

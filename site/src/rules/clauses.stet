@@ -92,6 +92,13 @@ pub fn rank(clauses: [Clause], segment: Segment, campaign: Campaign) -> Int {
 
 // Whether higher priorities have already ranked every email that the one at this place applies to.
 pub fn is_outranked(clauses: [Clause], place: Size) -> Bool {
+  // The page never says "No effect" of a priority that ranks some email for some customer.
+  claim every segment: Segment {
+    every campaign: Campaign {
+      if rank(clauses, segment, campaign) == place { not result }
+    }
+  }
+
   Segment.all.all(
     segment => Campaign.all.all(campaign => rank(clauses, segment, campaign) != place)
   )

@@ -29,3 +29,10 @@ test "the first priority that applies gives the rank" {
   expect rank(clauses, :regular, :newsletter) == 3
   expect rank(clauses, :regular, :flash_sale) == 4
 }
+
+test "a priority is outranked only if it's outranked for every kind of customer" {
+  for_vips = Clause { id: 1, rule: :priority, senders: [:team(:editorial)], audience: :vip }
+  for_all = Clause { id: 2, rule: :priority, senders: [:team(:editorial)] }
+  expect not is_outranked([for_vips, for_all], 1)
+  expect is_outranked([for_all, for_vips], 1)
+}

@@ -3,7 +3,7 @@
 // the queue's helpers, so that a slip in one of those can't be in both.
 import ../month/people
 import ../month/presets { Preset }
-import ../reports/runs { Run }
+import ../reports/runs { Run, count_stopped_by }
 import ./campaigns { Campaign }
 import ./clauses { Clause }
 import ./customers { Customer, Email }
@@ -119,6 +119,21 @@ pub fn Story.rival(self) -> Campaign? {
   ahead.min_by(campaign => -ahead.count(other => other == campaign))
 }
 
+fn Story.names(self, clause: Clause) -> Bool {
+  @waits.any(wait => wait.clause_id == clause.id)
+    or @fate is :dropped(_, :canceled(id, _)) and id == clause.id
+}
+
+fn busiest_week(stories: [Story]) -> Int {
+  var in_week_ending = List.filled(744 + 168, 0)
+  for story in stories {
+    :sent(at) = story.fate else continue
+    for hour in at..at + 168 { in_week_ending[hour] += 1 }
+  }
+
+  in_week_ending.max() else 0
+}
+
 fn story_of(run: Run, trip: Trip) -> Story {
   var story = Story { email: trip.email, fate: trip.fate }
   for hold in trip.holds {
@@ -136,6 +151,10 @@ fn compare(clauses: [Clause], customer: Customer) {
   stories = model(clauses, customer)
   expect run.trips.size == stories.size
   for place, trip in run.trips { expect story_of(run, trip) == stories[place] }
+  expect run.busiest_week() == busiest_week(stories)
+  for clause in clauses {
+    expect count_stopped_by(clause.id, run.trips) == stories.count(story => story.names(clause))
+  }
 }
 
 test "the queue agrees with the model in a generated month" (sketch: Sketch) {
