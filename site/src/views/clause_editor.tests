@@ -23,7 +23,9 @@ test "a new cap is for the team and the customers that were chosen" {
   tab.type("Audience", "Only regulars")
   tab.type("Teams and campaigns", "edit")
   tab.press("enter")
+  previewed = tab.texts(css(".preview dd"))
   tab.click("Save")
+  expect previewed == tab.texts(css(".summary dd"))
   expect tab.texts(css("#group-cap .sentence"))[1..] == ["Send no Editorial emails, for regulars"]
   expect tab.texts(css("#inbox b")) == ["Cart reminder", "New arrivals", "Weekly deals"]
   tab.click("Tom")

@@ -1,6 +1,9 @@
 import test_tabs { css, open_tab }
+import ../month/people
 import ../rules/calendar { march }
-import ./helpers { keep_points_from_arrivals, open_with, subscribers }
+import ../rules/clauses { Clause }
+import ../rules/model { model }
+import ./helpers { keep_points_from_arrivals, mixed_clauses, open_with, subscribers }
 
 with test_tabs
 
@@ -28,6 +31,18 @@ test "moving a priority to the top gives it Friday's slot, and Escape abandons a
   expect tab.texts(css("#group-priority .effect")) == ["Rank 1 of 3", "Rank 2 of 3", "Rank 3 of 3"]
 }
 
+test "moving the top priority to the bottom leaves the others in order" {
+  set_time_limit(120s)
+  tab = open_tab("/")
+  before = tab.texts(css(".sentence"))
+  tab.press_in(css("#group-priority li:nth-child(1) > button"), "space")
+  for key in ["down", "down", "space"] { tab.press(key) }
+  expect tab.texts(css(".sentence")) == before[1..3] + before[..1] + before[3..]
+  tab.press_in(css("#group-priority li:nth-child(1) > button"), "space")
+  for key in ["down", "down", "space"] { tab.press(key) }
+  expect tab.texts(css(".sentence")) == before[2..3] + before[..2] + before[3..]
+}
+
 test "a priority for a campaign says that it does nothing below one for its whole team" {
   set_time_limit(120s)
   tab = open_tab("/")
@@ -48,4 +63,22 @@ test "a clause says how many emails it holds up" {
   held = [12, 26].sum(day => subscribers([:vip, :regular], march(day, 9)))
   tab = open_with([keep_points_from_arrivals(5)])
   expect tab.texts(css(".effect")) == ["Holds up {held} emails"]
+}
+
+fn model_totals(clauses: [Clause]) -> List<Text> {
+  stories = people.everyone().flat_map(customer => model(clauses, customer))
+  late = stories.count(story => story.is_late())
+  lost = stories.count(story => story.fate is :dropped(_, _))
+  [stories.size - late - lost, late, lost].map(count => count.with_commas())
+}
+
+test "the totals are the model's as a clause for one audience is switched off and on" {
+  set_time_limit(120s)
+  lapsed_switch = "Use: Leave 14 days between marketing emails, for lapsed customers"
+  tab = open_with(mixed_clauses())
+  tab.click(lapsed_switch)
+  expect tab.texts(css(".summary .count"))
+    == model_totals(mixed_clauses().filter(clause => clause.rule != :gap(336)))
+  tab.click(lapsed_switch)
+  expect tab.texts(css(".summary .count")) == model_totals(mixed_clauses())
 }
