@@ -55,7 +55,6 @@ pub fn find_cases(runs: [Run]) -> List<Case> {
 
     spec earlier = cases
     for done, trip in run.trips {
-      invariant every case in cases { is_real(case, runs) }
       invariant every square: Square {
         cases_in(square, cases)
           == cases_in(square, earlier) + emails_in(square, run, run.trips[..done])
@@ -96,7 +95,6 @@ pub proof fn no_campaign_is_framed(clauses: [Clause], customer: Customer) {
     if main_rival(run, loser) returns some(rival) { was_sent_before(run, rival, loser.ended_at()) }
   }
 
-  ids_name_one_email(customer.emails, run.trips)
   prove every place in 0..run.trips.size {
     every hold in run.trips[place].holds { is_behind_a_send(run, run.trips[place], hold) }
   } by {

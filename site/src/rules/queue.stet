@@ -45,6 +45,8 @@ pub fn play(clauses: [Clause], customer: Customer) -> List<Trip> {
   spec line = trips
   for now in 0..=month_hours {
     invariant is_same_line(line, trips) and is_played_to(clauses, customer, trips, now, 0)
+
+    // Every hour that has been waited so far is in a hold, and is blamed rightly.
     invariant is_blamed_to(clauses, customer.segment, trips, now, 0)
 
     play_hour(clauses, customer, edit trips, now)
@@ -81,6 +83,8 @@ fn play_hour(clauses: [Clause], customer: Customer, edit trips: List<Trip>, now:
   for place in 0..trips.size {
     // The promises hold after every turn, and not just at the end of the hour.
     invariant is_same_line(old trips, trips) and is_played_to(clauses, customer, trips, now, place)
+
+    // So does the blame.
     invariant is_blamed_to(clauses, customer.segment, trips, now, place)
 
     if trips[place].email.due <= now and trips[place].fate is :waiting {

@@ -52,7 +52,6 @@ proof fn first_of_longest_is_main_rival(
   spec rivals = hours_behind.keys()
   prove rivals.find_where(rival => hours_behind.get(rival) == longest) is not none
   if rivals.find_where(rival => hours_behind.get(rival) == longest) is some(place) {
-    prove time_behind(run, holds, rivals[place]) == longest
     prove every i, rival in rivals {
       time_behind(run, holds, rival) <= longest
         and if time_behind(run, holds, rival) == longest {
@@ -82,37 +81,16 @@ spec fn has_clear_ids(trips: [Trip]) -> Bool {
   }
 }
 
-proof fn ids_name_one_email(emails: [customers.Email], trips: [Trip]) {
-  require customers.is_numbered(emails) and is_permutation(trips.map(trip => trip.email), emails)
-  claim has_clear_ids(trips)
-
-  prove every i, trip in trips {
-    trips.map(each_trip => each_trip.email)[i] == trip.email and emails.has(trip.email)
-  }
-}
-
 spec fn is_behind_a_send(run: Run, trip: Trip, hold: Hold) -> Bool {
   rival = campaign_ahead(run, hold) else return true
   was_sent_before(run, rival, trip.ended_at())
 }
 
+// The hold's first hour was blamed on an email that had gone by then, and no other has its id.
 proof fn hold_is_behind_a_send(clauses: [Clause], run: Run, place: Int, hold: Hold) {
   require has_clear_ids(run.trips)
     and blame.blames_rightly(clauses, run.customer.segment, run.trips)
   require 0 <= place < run.trips.size and run.trips[place].holds.has(hold)
   require blame.holds_fill(run.trips[place], run.trips[place].ended_at())
   claim is_behind_a_send(run, run.trips[place], hold)
-
-  spec trip = run.trips[place]
-  spec found = blame.as_found(run.trips, place, hold.from)
-  prove hold.hours > 0 and hold.from < trip.ended_at()
-  prove blame.is_to_blame(
-    hold.obstacle, clauses, run.customer.segment, trip.email.campaign, found, hold.from,
-  )
-  if hold.obstacle.behind is some(id) {
-    prove any i in 0..found.size { found[i].email.id == id and found[i].fate is :sent(_) }
-    prove any ahead in run.trips {
-      ahead.email.id == id and ahead.fate is :sent(at) and at <= hold.from
-    }
-  }
 }

@@ -98,11 +98,9 @@ proof fn turn_keeps_blame(
       }
     }
   } by {
-    prove hour < next_turn(i, now, place + 1)
     past_is_unchanged(before, after, place, now, i, hour)
     if i != place or hour != now {
       prove k < before[i].holds.size and before[i].holds[k].obstacle == hold.obstacle
-      prove before[i].holds[k].from <= hour < before[i].holds[k].from + before[i].holds[k].hours
     }
   }
 }
@@ -140,8 +138,6 @@ proof fn blame_goes_by_sends(
     every hour: Int {
       blame.is_in_the_way(clause, one, hour) == blame.is_in_the_way(clause, other, hour)
     }
-  } by {
-    way_goes_by_sends(clause, one, other, hour)
   }
 
   prove every clause in clauses {
@@ -149,13 +145,4 @@ proof fn blame_goes_by_sends(
       if blame.is_latest(clause, one, i) { blame.is_latest(clause, other, i) }
     }
   }
-
-  prove every clause in clauses {
-    if blame.describes(obstacle, clause, one, now) { blame.describes(obstacle, clause, other, now) }
-  }
-}
-
-proof fn way_goes_by_sends(clause: Clause, one: [Trip], other: [Trip], hour: Int) {
-  require has_same_sends(one, other)
-  claim blame.is_in_the_way(clause, one, hour) == blame.is_in_the_way(clause, other, hour)
 }

@@ -216,9 +216,6 @@ proof fn windows_are_within_limits(
     if clause.is_for(segment) { checks.is_within_limit(clause, trips, now) }
   } by {
     if clause.rule is :gap(hours) { gap_holds_one(clause, trips, hours, now) }
-    spec start = max(now - 167, 0)
-    prove promises.sent_between(clause, trips, now - 167, now)
-      <= promises.sent_between(clause, trips, start, start + 167)
   }
 }
 
