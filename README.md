@@ -21,22 +21,47 @@ Try this first: Maya misses all three flash sales, though Promotions ranks secon
 
 ## The rules that it keeps
 
-These are **proved** for any clauses and any customer's month, of every call that returns. The claims are on `play` in [queue.stet](site/src/rules/queue.stet), in the words of [promises.stet](site/src/rules/promises.stet), and in [inbox.stet](site/src/rules/inbox.stet).
+### Proved
+
+**The queue,** for any clauses and any customer's month. The claims are on `play` in [queue.stet](site/src/rules/queue.stet), in the words of [promises.stet](site/src/rules/promises.stet), and in [inbox.stet](site/src/rules/inbox.stet) and [clauses.stet](site/src/rules/clauses.stet).
 
 - Nobody gets marketing in or after the hour that they unsubscribe.
 - No seven days hold more emails than a cap allows, and no two emails are closer than a gap that covers both.
 - Every purchase has its receipt in the inbox in the same hour, whatever the clauses, and even after unsubscribing.
 - However long an email has waited, it isn't sent once its offer has expired, in its quiet hours, or after an event that cancels it. Nor is it sent before it's due.
-- Every email ends up sent or dropped, just once, and the reason given for dropping it is true. The inbox has exactly the marketing that was sent.
-- An email waits only in hours when a clause forbids sending it, and never because one of lower priority took its slot in that hour.
-- On time, late and never sent add up to all of the emails (`tally` in [runs.stet](site/src/reports/runs.stet)).
+- Every email ends up sent or dropped, just once. It's dropped in the first hour that it's due and there's a reason to, and the reason given is true. The inbox has exactly the marketing that was sent, newest first.
+- An email waits only in hours when a clause forbids sending it, and never because one further down the line took its slot in that hour. The line goes by priority, and then first come, first served.
+- A clause of any kind applies to just its own audience, teams and campaigns, and to nothing while it's switched off.
 
-These are **only tested**:
+**The crowding table and the totals,** in the words of [blame.stet](site/src/rules/blame.stet) and [squares.stet](site/src/reports/squares.stet), and in [runs.stet](site/src/reports/runs.stet).
 
-- Which clause and which campaign a wait is blamed on, and so the crowding table.
-- That emails of the same priority go first come, first served. The whole queue is also compared with a slow model, on generated months.
-- Telling on time from late, the other figures, the wording, and the made-up month itself.
-- All that the page draws and does, including handing the right clauses to the queue, editing, undo, saving, and two tabs at once.
+- Each hour of a wait is blamed on just one clause, and for a gap or a cap above 0 on one email, by the rule under "Where the brief was silent", ties included.
+- Each square counts exactly the late or expired emails of its row that waited longest behind its column.
+- No campaign is blamed unless one of its emails reached that customer before the loser left the queue.
+- On time, late and never sent each count just those emails, and add up to all of them.
+
+**The list of clauses,** in [rulebook.stet](site/src/rules/rulebook.stet).
+
+- Moving a clause puts it where it was asked to go. No clause is lost, repeated or changed, and the others keep their order.
+- Adding, changing or removing a clause leaves the others as they were, in order.
+
+### Where the proofs stop
+
+- They're about calls that return. That playing a month never panics, as it would if a wait named an unknown email, is only tested.
+- They end at the values that the page is given. No claim covers what it draws, or which clauses it hands to the queue.
+- A wait names an email by its id. The page's customers are proved never to have two emails with one id, but the `Customer` type doesn't enforce that for customers from anywhere else.
+- They take the table of campaigns and their teams as given.
+
+Saved clauses are **checked at run time** as they're read. A repeated id or a number out of range gives way to the house rules.
+
+### Only tested
+
+A [slow model](site/src/rules/model.tests), which shares no helper with the queue, has to agree with it on when each email is sent or dropped, why, and what each hour of its wait is blamed on. They're compared on generated months, 3,000 crowded ones, and the page's own month under each preset. The page's totals and every square that it draws are compared with the model too, under clauses that have audiences. These have tests and no proof:
+
+- Which reason is given when there are several for dropping an email, and which goes first of two with the same priority and due hour.
+- The busiest week, how many emails a clause holds up, the other figures, the wording, and the made-up month itself.
+- That a priority which can have no effect says so.
+- All that the page draws and does, including editing, dragging, undo, saving, and two tabs at once.
 
 ## Where the brief was silent
 
@@ -45,13 +70,15 @@ These are **only tested**:
 - Every clause that applies has to be satisfied, so a looser cap for VIPs doesn't lift one that's for everyone.
 - Receipts don't count toward a cap or start a gap.
 - A priority orders the emails that are waiting together. It doesn't save a slot for one that isn't due yet.
+- Emails with the same priority and due hour go in the order of the shop's calendar, and then those that the customer set off.
+- If there are several reasons to drop an email in one hour, unsubscribing is given first, then expiry, then the first cancellation.
 - An event cancels only the emails that are waiting, or come due, in its hour.
 - If several clauses hold an email, that hour is blamed on the one that will hold it longest, and a cap of 0 holds it forever. A tie goes to the clause that was added first. For a gap or a cap, it's "behind" the latest email that the clause counts, which within one hour is the last to go.
-- The crowding table counts each late or expired email once, against the campaign that it was behind for the most hours. Emails dropped by a cancellation or by unsubscribing aren't in it.
+- The crowding table counts each late or expired email once, against the campaign that it was behind for the most hours, or the first of those. Emails dropped by a cancellation or by unsubscribing aren't in it.
 
 ## The code
 
-In site/src, rules/ has the queue and its proofs, month/ makes up the campaigns and customers, and reports/ adds up the results. None of those has a var or a view. state/ has the page's state, and views/ draws it.
+In site/src, rules/ has the queue and its proofs, month/ makes up the campaigns and customers, and reports/ adds up the results and proves the crowding table. None of those has a var or a view. state/ has the page's state, and views/ draws it.
 
 The page uses Stet's look, data table, sortable list, undo, dialog, tabs, menus, tooltips, shortcuts, MultiSelect, avatar and icons. It leaves these parts:
 
