@@ -1,5 +1,5 @@
 import json
-import test_tabs { open_tab }
+import test_tabs { css, open_tab }
 
 with test_tabs
 
@@ -13,4 +13,39 @@ test "Undo doesn't erase clauses that another tab saved while this one was aslee
   tab.store(:local, "rulebook", theirs, is_heard: false)
   tab.click("Undo")
   expect tab.stored(:local, "rulebook") == theirs
+}
+
+type Control = undo | redo | switch | save | remove | move | add
+
+// Their clauses have the same ids as this tab's, so a change that goes by id hits the wrong one.
+test "no control changes a clause that its tab hasn't shown, and each brings the tab up to date" {
+  set_time_limit(120s)
+  control = Control.all[each(0..Control.all.size)]
+  tab = open_tab("/")
+  match control {
+    :undo => tab.click(gap_switch)
+    :redo => for target in [gap_switch, "Undo"] { tab.click(target) }
+    :save | :remove => tab.click("Edit: Leave 20 hours between marketing emails")
+    :add => tab.click("Add weekly cap")
+    :switch | :move => {}
+  }
+
+  theirs = Preset.gentle.rulebook().clauses + [Clause { id: 9, rule: :gap(3) }]
+  tab.store(:local, "rulebook", json.encode(Rulebook(theirs)), is_heard: false)
+  match control {
+    :undo => tab.click("Undo")
+    :redo => tab.click("Redo")
+    :switch => tab.click(gap_switch)
+    :save | :add => tab.click("Save")
+    :remove => tab.click("Remove")
+    :move => {
+      tab.press_in(css("#group-priority li:nth-child(2) > button"), "space")
+      for key in ["up", "space"] { tab.press(key) }
+    }
+  }
+
+  kept = if control == :add { theirs + [Clause { id: 10, rule: :cap(3) }] } else { theirs }
+  expect tab.stored(:local, "rulebook") == json.encode(Rulebook(kept))
+  expect tab.count(css(".clause")) == kept.size
+  expect tab.has_text(css("body"), "Another tab") == (control != :add)
 }
