@@ -41,6 +41,11 @@ view Page() {
           "Your saved clauses couldn't be read, so these are the house rules."
         </p>
       }
+      if desk.was_refused {
+        <p class="alert warning" role="alert">
+          "Another tab had changed the clauses, so your change wasn't made. These are the latest."
+        </p>
+      }
       <Summary/>
       <Results/>
     </main>

@@ -13,6 +13,9 @@ var history = undo.History<Rulebook>.new()
 // The totals as they were before the latest change, which show what that change did.
 pub var totals_before: Tally? = none
 
+// Whether the latest change was refused, because it was meant for clauses that had since changed.
+pub var was_refused = false
+
 pub live book = @saved.value
 pub live is_unreadable = @saved.is_unreadable
 pub live can_undo = @history.can_undo()
@@ -39,17 +42,30 @@ pub fn move(id: Int, before: Int?) { amend(book => book.move(id, before)) }
 pub fn start_from(preset: Preset) { amend(book => book = preset.rulebook()) }
 
 pub fn undo_change() {
+  if not may_change() { return }
   var next = copy @book
   if @history.undo(edit next) { adopt(next) }
 }
 
 pub fn redo_change() {
+  if not may_change() { return }
   var next = copy @book
   if @history.redo(edit next) { adopt(next) }
 }
 
+// A tab that was frozen, or in the back/forward cache, hasn't heard what other tabs have saved.
+pub fn catch_up() { @saved.read_again() }
+
+// A change is meant for the clauses on the screen, and an id may stand for another in newer ones.
+fn may_change() -> Bool {
+  shown = copy @book
+  catch_up()
+  @was_refused = @book != shown
+  not @was_refused
+}
+
 fn amend(make_change: fn(edit Rulebook)) {
-  @saved.read_again()
+  if not may_change() { return }
   var next = copy @book
   make_change(edit next)
   if next == @book { return }

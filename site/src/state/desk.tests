@@ -13,6 +13,9 @@ test "Undo doesn't erase clauses that another tab saved while this one was aslee
   tab.store(:local, "rulebook", theirs, is_heard: false)
   tab.click("Undo")
   expect tab.stored(:local, "rulebook") == theirs
+  expect tab.count(css(".alert")) == 1
+  tab.click(css("#group-gap input"))
+  expect tab.count(css(".alert")) == 0 and tab.count(css(".clause.off")) == 1
 }
 
 type Control = undo | redo | switch | save | remove | move | add

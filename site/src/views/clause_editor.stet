@@ -29,6 +29,7 @@ pub view ClauseEditor(start: ClauseDraft, on.close) {
   }
 
   fn save() {
+    desk.catch_up()
     if @problem is not none { return }
     desk.put(copy (@clause else return))
     on.close()
@@ -36,6 +37,8 @@ pub view ClauseEditor(start: ClauseDraft, on.close) {
 
   // The button that opened the editor goes with its clause, so the focus needs somewhere else.
   fn remove(id: Int) {
+    desk.catch_up()
+    if @is_stale { return }
     desk.remove(id)
     on.close()
     Window.focus("group-{start.kind.name}")
