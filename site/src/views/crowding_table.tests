@@ -81,3 +81,14 @@ test "every square that the page draws has the model's count" {
     }
   }
 }
+
+// Every flash sale runs from 09:00 to midnight, so these quiet hours would stop it in an empty
+// queue.
+test "no campaign is blamed for an email that quiet hours would have stopped anyway" {
+  all_day = Clause { id: 2, rule: :quiet(9, 0), senders: [:campaign(:flash_sale)] }
+  tab = open_with([Clause { id: 1, rule: :gap(20) }, all_day])
+  tab.click("Crowding out")
+  squares = css("tbody tr:first-child button.square")
+  expect tab.count(squares) == 1
+  expect tab.name_of(squares) == "Quiet hours or a cap of 0 held 284 Flash sale emails"
+}
