@@ -1,3 +1,6 @@
+import ../month/people
+import ../month/presets { Preset }
+import ../rules/sketches
 import ../rules/trips { Hold, Obstacle }
 import ./sample { sample_run }
 
@@ -21,4 +24,30 @@ test "separate waits behind one campaign add up, and a tie goes to the first" {
   expect main_rival(run, trip) == :newsletter
   trip.holds.push(hold_behind(1, 1))
   expect main_rival(run, trip) == :flash_sale
+}
+
+// This asks what a team would ask: had there been no other marketing, would ours have done better?
+fn compare_with_going_alone(clauses: [Clause], crowd: [Customer]) {
+  played = runs.play_all(clauses, crowd)
+  for case in find_cases(played) {
+    trip = played[case.customer].trip(case.email_id) else panic("a case names an unknown email")
+    alone = queue.play(clauses, Customer { ..crowd[case.customer], emails: [trip.email] })[0]
+    if case.rival is none {
+      expect alone.fate == trip.fate
+    } else {
+      expect alone.fate is :sent(at) and at < trip.ended_at()
+    }
+  }
+}
+
+test "an email has a rival just when it would have gone sooner alone" {
+  set_time_limit(120s)
+  for preset in Preset.all {
+    compare_with_going_alone(preset.rulebook().clauses, people.everyone())
+  }
+
+  for seed in 0..1000 {
+    sketch = sketches.crowded(seed)
+    compare_with_going_alone(sketch.clauses(), [sketch.customer()])
+  }
 }
