@@ -1,17 +1,18 @@
 // Works out which campaigns crowd out which others.
 import ../rules/campaigns { Campaign }
+import ../rules/checks { find_obstacle }
 import ../rules/clauses { Clause }
 import ../rules/customers { Customer }
 import ../rules/queue
 import ../rules/trips { Trip }
 import ./runs { Run, outcome }
-import ./squares { Square, cases_in, emails_in, is_main_rival, is_real, was_sent_before }
+import ./squares { Square, cases_in, emails_in, is_main_rival, is_real, is_rival, was_sent_before }
 
 part proofs/crowding
 
 pub type Harm = delayed | expired
 
-// An email that was late or expired. `rival` is none if only the clock or a cap of nothing held it.
+// An email that was late or expired. `rival` is none if it would have done no better alone.
 pub data Case { customer: Size, email_id: Int, campaign: Campaign, rival: Campaign?, harm: Harm }
 
 // An email that the customer's own act withdrew wasn't crowded out, so it isn't a case.
@@ -22,7 +23,7 @@ fn harm_to(trip: Trip) -> Harm? {
 
 // An email can wait behind several campaigns in turn. It's charged to the one that it waited behind
 // for longest, or the first of those, so that it counts just once.
-pub fn main_rival(run: Run, trip: Trip) -> Campaign? {
+fn main_rival(run: Run, trip: Trip) -> Campaign? {
   claim is_main_rival(run, trip.holds, result)
 
   var hours_behind = Map<Campaign, Int>()
@@ -39,29 +40,44 @@ pub fn main_rival(run: Run, trip: Trip) -> Campaign? {
   hours_behind.keys().first_where(campaign => hours_behind.get(campaign) == longest)
 }
 
-pub fn find_cases(runs: [Run]) -> List<Case> {
-  claim every square: Square {
-    cases_in(square, result) == runs.sum(run => emails_in(square, run, run.trips))
+// Whatever it stood behind, an email wasn't crowded out if it would have waited as long alone.
+fn rival_of(clauses: [Clause], run: Run, trip: Trip) -> Campaign? {
+  claim is_rival(clauses, run, trip, result)
+
+  for hour in trip.email.due..trip.ended_at() {
+    if find_obstacle(clauses, run.customer.segment, trip.email.campaign, [], hour) is none {
+      return main_rival(run, trip)
+    }
   }
 
-  claim every case in result { is_real(case, runs) }
+  none
+}
+
+// `clauses` are those that the runs were played under.
+pub fn find_cases(clauses: [Clause], runs: [Run]) -> List<Case> {
+  claim every square: Square {
+    cases_in(square, result) == runs.sum(run => emails_in(square, clauses, run, run.trips))
+  }
+
+  claim every case in result { is_real(case, clauses, runs) }
 
   var cases = List<Case>()
   for customer, run in runs {
-    invariant every case in cases { is_real(case, runs) }
+    invariant every case in cases { is_real(case, clauses, runs) }
     invariant every square: Square {
-      cases_in(square, cases) == runs[..customer].sum(past => emails_in(square, past, past.trips))
+      cases_in(square, cases)
+        == runs[..customer].sum(past => emails_in(square, clauses, past, past.trips))
     }
 
     spec earlier = cases
     for done, trip in run.trips {
       invariant every square: Square {
         cases_in(square, cases)
-          == cases_in(square, earlier) + emails_in(square, run, run.trips[..done])
+          == cases_in(square, earlier) + emails_in(square, clauses, run, run.trips[..done])
       }
 
       harm = harm_to(trip) else continue
-      (email, rival) = (trip.email, main_rival(run, trip))
+      (email, rival) = (trip.email, rival_of(clauses, run, trip))
       cases.push(Case { customer, email_id: email.id, campaign: email.campaign, rival, harm })
     }
   }
@@ -92,12 +108,32 @@ pub proof fn no_campaign_is_framed(clauses: [Clause], customer: Customer) {
 
   spec run = Run { customer, trips: queue.play(clauses, customer) }
   claim every loser in run.trips {
-    if main_rival(run, loser) returns some(rival) { was_sent_before(run, rival, loser.ended_at()) }
+    if rival_of(clauses, run, loser) returns some(rival) {
+      was_sent_before(run, rival, loser.ended_at())
+    }
   }
 
   prove every place in 0..run.trips.size {
     every hold in run.trips[place].holds { is_behind_a_send(run, run.trips[place], hold) }
   } by {
     hold_is_behind_a_send(clauses, run, place, hold)
+  }
+}
+
+// Nor is one blamed for an email that would have done no better with the queue to itself.
+pub proof fn a_rival_made_a_difference(
+  clauses: [Clause],
+  customer: Customer,
+  alone: Customer,
+  loser: Trip,
+) {
+  spec run = Run { customer, trips: queue.play(clauses, customer) }
+
+  require run.trips.has(loser)
+  require alone.emails == [loser.email]
+    and identical(alone, Customer { ..customer, emails: alone.emails })
+
+  claim if rival_of(clauses, run, loser) returns some(_) {
+    every trip in queue.play(clauses, alone) { trip.fate is :sent(at) and at < loser.ended_at() }
   }
 }

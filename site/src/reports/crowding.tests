@@ -2,15 +2,17 @@ import ../month/people
 import ../month/presets { Preset }
 import ../rules/sketches
 import ../rules/trips { Hold, Obstacle }
-import ./sample { sample_run }
+import ./sample { sample_clauses, sample_run }
 
 test "each late or expired email is charged to the campaign that it waited behind for longest" {
-  expect find_cases([sample_run()]).map(case => (case.campaign, case.harm, case.rival)) == [
-    (:flash_sale, :delayed, some(:newsletter)),
-    (:win_back, :delayed, some(:flash_sale)),
-    (:price_drop, :expired, some(:newsletter)),
-    (:growing_guide, :delayed, none),
-  ]
+  expect find_cases(sample_clauses, [sample_run()])
+      .map(case => (case.campaign, case.harm, case.rival))
+    == [
+      (:flash_sale, :delayed, some(:newsletter)),
+      (:win_back, :delayed, some(:flash_sale)),
+      (:price_drop, :expired, some(:newsletter)),
+      (:growing_guide, :delayed, none),
+    ]
 }
 
 fn hold_behind(email_id: Int, hours: Int) -> Hold {
@@ -29,7 +31,7 @@ test "separate waits behind one campaign add up, and a tie goes to the first" {
 // This asks what a team would ask: had there been no other marketing, would ours have done better?
 fn compare_with_going_alone(clauses: [Clause], crowd: [Customer]) {
   played = runs.play_all(clauses, crowd)
-  for case in find_cases(played) {
+  for case in find_cases(clauses, played) {
     trip = played[case.customer].trip(case.email_id) else panic("a case names an unknown email")
     alone = queue.play(clauses, Customer { ..crowd[case.customer], emails: [trip.email] })[0]
     if case.rival is none {

@@ -15,13 +15,14 @@ fn email(id: Int, campaign: Campaign, due: Hour, expires: Hour) -> Email {
   Email { id, campaign, subject: "", due, expires }
 }
 
+pub const sample_clauses: List<Clause> = [
+  Clause { id: 1, rule: :gap(10) },
+  Clause { id: 2, rule: :gap(3) },
+  Clause { id: 3, rule: :quiet(23, 0) },
+  Clause { id: 4, rule: :cancel(:purchase), senders: [:campaign(:cart_reminder)] },
+]
+
 pub fn sample_run() -> Run {
-  clauses = [
-    Clause { id: 1, rule: :gap(10) },
-    Clause { id: 2, rule: :gap(3) },
-    Clause { id: 3, rule: :quiet(23, 0) },
-    Clause { id: 4, rule: :cancel(:purchase), senders: [:campaign(:cart_reminder)] },
-  ]
   customer = Customer {
     name: "Ann",
     segment: :regular,
@@ -36,5 +37,5 @@ pub fn sample_run() -> Run {
     ],
   }
 
-  play_all(clauses, [customer])[0]
+  play_all(sample_clauses, [customer])[0]
 }

@@ -1,6 +1,8 @@
 // Which emails belong in each square of the crowding table. crowding.stet claims to follow this,
 // and shares no helper with it.
 import ../rules/campaigns { Campaign }
+import ../rules/clauses { Clause }
+import ../rules/promises { is_quiet }
 import ../rules/trips { Hold, Trip }
 import ./crowding { Case, Harm }
 import ./runs { Run }
@@ -27,6 +29,20 @@ pub spec fn is_main_rival(run: Run, holds: [Hold], rival: Campaign?) -> Bool {
   }
 }
 
+// In this hour, only another email could be in this one's way.
+pub spec fn is_open(clauses: [Clause], run: Run, trip: Trip, hour: Int) -> Bool {
+  every clause in clauses {
+    if clause.applies(run.customer.segment, trip.email.campaign) {
+      clause.rule != :cap(0) and not is_quiet(clause, hour)
+    }
+  }
+}
+
+pub spec fn is_rival(clauses: [Clause], run: Run, trip: Trip, rival: Campaign?) -> Bool {
+  had_a_chance = any hour in trip.email.due..trip.ended_at() { is_open(clauses, run, trip, hour) }
+  if had_a_chance { is_main_rival(run, trip.holds, rival) } else { rival is none }
+}
+
 // A square, as it is when the table is narrowed to one harm.
 pub data Square { campaign: Campaign, rival: Campaign?, harm: Harm }
 
@@ -34,7 +50,7 @@ spec fn square_of(case: Case) -> Square {
   Square { campaign: case.campaign, rival: case.rival, harm: case.harm }
 }
 
-spec fn belongs_in(square: Square, run: Run, trip: Trip) -> Bool {
+spec fn belongs_in(square: Square, clauses: [Clause], run: Run, trip: Trip) -> Bool {
   was_harmed = match square.harm {
     :delayed => trip.fate is :sent(at) and at != trip.email.due
     :expired => trip.fate is :dropped(_, :expired)
@@ -42,22 +58,22 @@ spec fn belongs_in(square: Square, run: Run, trip: Trip) -> Bool {
 
   was_harmed
     and trip.email.campaign == square.campaign
-    and is_main_rival(run, trip.holds, square.rival)
+    and is_rival(clauses, run, trip, square.rival)
 }
 
 pub spec fn cases_in(square: Square, cases: [Case]) -> Int {
   cases.count(case => square_of(case) == square)
 }
 
-pub spec fn emails_in(square: Square, run: Run, trips: [Trip]) -> Int {
-  trips.count(trip => belongs_in(square, run, trip))
+pub spec fn emails_in(square: Square, clauses: [Clause], run: Run, trips: [Trip]) -> Int {
+  trips.count(trip => belongs_in(square, clauses, run, trip))
 }
 
 // The case names an email of its customer's that does belong in its square.
-pub spec fn is_real(case: Case, runs: [Run]) -> Bool {
+pub spec fn is_real(case: Case, clauses: [Clause], runs: [Run]) -> Bool {
   run = runs.get(case.customer) else return false
   any trip in run.trips {
-    trip.email.id == case.email_id and belongs_in(square_of(case), run, trip)
+    trip.email.id == case.email_id and belongs_in(square_of(case), clauses, run, trip)
   }
 }
 

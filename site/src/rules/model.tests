@@ -113,8 +113,9 @@ pub fn Story.is_late(self) -> Bool { @fate is :sent(_) and not @waits.is_empty()
 
 pub fn Story.has_expired(self) -> Bool { @fate is :dropped(_, :expired) }
 
-// The campaign that the most hours were behind, or the first of those.
-pub fn Story.rival(self) -> Campaign? {
+// The campaign that the most hours were behind, or the first of those, if the others mattered.
+pub fn Story.rival(self, clauses: [Clause], customer: Customer) -> Campaign? {
+  if model(clauses, Customer { ..customer, emails: [@email] })[0].fate == @fate { return none }
   ahead = @waits.filter_map(wait => wait.behind?.campaign)
   ahead.min_by(campaign => -ahead.count(other => other == campaign))
 }

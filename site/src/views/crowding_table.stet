@@ -33,7 +33,7 @@ fn columns() -> List<data_table.Column> {
 
 pub view CrowdingTable() {
   var measure = Measure.both
-  live all_cases = find_cases(desk.played)
+  live all_cases = find_cases(desk.book.clauses, desk.played)
   live cases = @all_cases.filter(case => @measure.harm is none or @measure.harm == case.harm)
 
   <div class="report-heading">
@@ -41,6 +41,7 @@ pub view CrowdingTable() {
       <h2>"Who crowds out whom"</h2>
       <p>
         "Each email counts once, in the column of the campaign that it waited behind for longest."
+        " It has no rival if it would have done no better alone."
       </p>
     </hgroup>
     <div class="segmented" role="group" aria-label="Emails to count">

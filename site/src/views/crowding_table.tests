@@ -60,7 +60,10 @@ test "under the house rules, the squares add up to the summary, and one lists on
 
 test "every square that the page draws has the model's count" {
   set_time_limit(120s)
-  stories = people.everyone().flat_map(customer => model(mixed_clauses(), customer))
+  stories = people.everyone().flat_map(
+    customer => model(mixed_clauses(), customer)
+      .map(story => (story, story.rival(mixed_clauses(), customer)))
+  )
   rivals = Campaign.all.map(campaign => some(campaign)) + [none]
   tab = open_with(mixed_clauses())
   tab.click("Crowding out")
@@ -69,8 +72,8 @@ test "every square that the page draws has the model's count" {
   ]
   for (measure, has_late, has_expired) in measures {
     pairs = stories
-      .filter(story => has_late and story.is_late() or has_expired and story.has_expired())
-      .map(story => (story.email.campaign, story.rival()))
+      .filter(((story, _)) => has_late and story.is_late() or has_expired and story.has_expired())
+      .map(((story, rival)) => (story.email.campaign, rival))
     tab.click(measure)
     cells = tab.texts(css("tbody td"))
     for row, loser in Campaign.all {
@@ -82,8 +85,7 @@ test "every square that the page draws has the model's count" {
   }
 }
 
-// Every flash sale runs from 09:00 to midnight, so these quiet hours would stop it in an empty
-// queue.
+// Every flash sale runs from 09:00 to midnight, so these quiet hours leave it no chance.
 test "no campaign is blamed for an email that quiet hours would have stopped anyway" {
   all_day = Clause { id: 2, rule: :quiet(9, 0), senders: [:campaign(:flash_sale)] }
   tab = open_with([Clause { id: 1, rule: :gap(20) }, all_day])
