@@ -97,3 +97,11 @@ test "a cancellation follows the event that's chosen for it" {
   tab.click("Save")
   expect tab.is_visible("Cart reminder, due Thu 4 Mar, 13:00. 19 hours late.")
 }
+
+test "a misspelled campaign doesn't become a clause for all marketing" {
+  tab = open_tab("/")
+  tab.click("Add weekly cap")
+  tab.type("Teams and campaigns", "flsh")
+  tab.press("enter")
+  expect tab.count(css("#group-cap .clause")) == 1
+}
