@@ -1,4 +1,5 @@
 import test_tabs { css, open_tab }
+import ./helpers { open_with }
 
 with test_tabs
 
@@ -104,4 +105,25 @@ test "a misspelled campaign doesn't become a clause for all marketing" {
   tab.type("Teams and campaigns", "flsh")
   tab.press("enter")
   expect tab.count(css("#group-cap .clause")) == 1
+}
+
+test "a name that's typed and not chosen stops a save, until one is chosen or it's cleared" {
+  set_time_limit(120s)
+  (typed, way) =
+    each(("flsh", "enter"), ("flsh", "click"), ("Flash sale", "click"), ("flsh", "elsewhere"))
+  tab = open_with([])
+  tab.click("Add weekly cap")
+  tab.type("Teams and campaigns", typed)
+  match way {
+    "enter" => tab.press("enter")
+    "elsewhere" => tab.press_in("Most emails in any 7 days", "enter")
+    else => tab.click("Save")
+  }
+
+  expect tab.count(css(".clause")) == 0
+  (retyped, kind) = each(("flash", "Flash sale"), ("", "marketing"))
+  tab.type("Teams and campaigns", retyped)
+  if retyped != "" { tab.press("enter") }
+  tab.click("Save")
+  expect tab.texts(css(".clause .sentence")) == ["Send at most 3 {kind} emails in any 7 days"]
 }
