@@ -12,6 +12,7 @@ pub data ClauseDraft {
   until: HourOfDay = 8,
   by: Activity = :purchase,
   senders: List<Sender> = [],
+  search: Text = "",  // What's been typed to find a sender, which isn't one until it's chosen.
   audience: Segment? = none,
   is_on: Bool = true,
 }
@@ -58,6 +59,7 @@ pub fn ClauseDraft.problem(self) -> Text? {
     :gap if @hours is none => "Enter a whole number of hours, from 1 to {longest_gap}."
     :cap if @most is none => "Enter a whole number of emails, from 0 to {highest_cap}."
     :quiet if @from == @until => "Quiet hours have to start and end at different times."
+    _ if not @search.is_blank() => "Choose a team or campaign from the list, or clear what you typed."
     else => none
   }
 }

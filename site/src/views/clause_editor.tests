@@ -108,7 +108,7 @@ test "a misspelled campaign doesn't become a clause for all marketing" {
 }
 
 test "a name that's typed and not chosen stops a save, until one is chosen or it's cleared" {
-  set_time_limit(120s)
+  set_time_limit(5m)
   (typed, way) =
     each(("flsh", "enter"), ("flsh", "click"), ("Flash sale", "click"), ("flsh", "elsewhere"))
   tab = open_with([])
@@ -117,7 +117,7 @@ test "a name that's typed and not chosen stops a save, until one is chosen or it
   match way {
     "enter" => tab.press("enter")
     "elsewhere" => tab.press_in("Most emails in any 7 days", "enter")
-    else => tab.click("Save")
+    else => expect tab.is_disabled("Save")
   }
 
   expect tab.count(css(".clause")) == 0

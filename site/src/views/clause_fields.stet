@@ -22,7 +22,7 @@ pub view ClauseFields(edit draft: ClauseDraft) {
       </select>
     </label>
   </div>
-  <SendersField senders={edit @draft.senders}/>
+  <SendersField senders={edit @draft.senders} typed={edit @draft.search}/>
 }
 
 view RuleFields(edit draft: ClauseDraft) {
@@ -81,8 +81,7 @@ fn sender_for(option: Option) -> Sender? {
 
 expect all_senders().all(sender => sender_for(option_for(sender)) == sender)
 
-view SendersField(edit senders: List<Sender>) {
-  var typed = ""
+view SendersField(edit senders: List<Sender>, edit typed: Text) {
   live offered =
     all_senders().map(option_for).filter(option => text_search.contains(option.label, @typed))
 
