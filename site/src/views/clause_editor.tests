@@ -127,3 +127,16 @@ test "a name that's typed and not chosen stops a save, until one is chosen or it
   tab.click("Save")
   expect tab.texts(css(".clause .sentence")) == ["Send at most 3 {kind} emails in any 7 days"]
 }
+
+test "a click beside the editor, to close its list of campaigns, keeps the draft" {
+  set_time_limit(120s)
+  tab = open_tab("/")
+  tab.click("Add weekly cap")
+  tab.type("Teams and campaigns", "edit")
+  tab.press("enter")
+  tab.click("Teams and campaigns")
+  tab.point_at(css("dialog"), -100.0, 50.0)
+  tab.pointer_down()
+  tab.pointer_up()
+  expect tab.texts(css(".preview .sentence")) == ["Send at most 3 Editorial emails in any 7 days."]
+}
