@@ -44,7 +44,8 @@ pub view ClauseEditor(start: ClauseDraft, on.close) {
     Window.focus("group-{start.kind.name}")
   }
 
-  <dialog.Dialog class="editor" aria-label={@title} on.close={on.close()}>
+  // A plain Dialog would close at a click outside it, and lose the draft.
+  <dialog.AlertDialog class="editor" aria-label={@title} on.close={on.close()}>
     <form on.submit={save()}>
       <hgroup><h2>{@title}</h2><p class="muted">{explanation(start.kind)}</p></hgroup>
       <ClauseFields draft={edit @draft}/>
@@ -63,7 +64,7 @@ pub view ClauseEditor(start: ClauseDraft, on.close) {
         <button class="primary" disabled={@problem is not none}>"Save"</button>
       </footer>
     </form>
-  </dialog.Dialog>
+  </dialog.AlertDialog>
 }
 
 view Preview(clause: Clause) {
