@@ -1,6 +1,7 @@
 // Right of Way: build the clauses that share out a customer's inbox, and see what they do to a
 // month of competing campaigns.
 import icons { Icon }
+import widgets/dialog
 import widgets/shortcuts
 import widgets/tooltips
 import ./state/desk
@@ -9,6 +10,11 @@ import ./views/results { Results }
 import ./views/story { StoryDialog }
 import ./views/summary { Summary }
 import ./views/toolbar { Toolbar }
+
+// Undo doesn't outlast the page, so a preset replaces someone's own clauses only if they agree.
+claim before desk.start_from(_) {
+  desk.is_ready_made returned true or dialog.confirm returned true
+}
 
 type Shortcut = undo | redo
 

@@ -39,6 +39,12 @@ pub fn remove(id: Int) { amend(book => book.remove(id)) }
 
 pub fn move(id: Int, before: Int?) { amend(book => book.move(id, before)) }
 
+// Whether the saved clauses are a preset's, and so can always be had again.
+pub fn is_ready_made() -> Bool {
+  catch_up()
+  Preset.all.any(preset => preset.rulebook() == @book)
+}
+
 pub fn start_from(preset: Preset) { amend(book => book = preset.rulebook()) }
 
 pub fn undo_change() {
