@@ -56,6 +56,7 @@ view Page() {
       <Results/>
     </main>
     <StoryDialog/>
+    <dialog.ConfirmDialog/>
     <tooltips.Tooltips/>
   </div>
 }

@@ -59,7 +59,8 @@ pub fn ClauseDraft.problem(self) -> Text? {
     :gap if @hours is none => "Enter a whole number of hours, from 1 to {longest_gap}."
     :cap if @most is none => "Enter a whole number of emails, from 0 to {highest_cap}."
     :quiet if @from == @until => "Quiet hours have to start and end at different times."
-    _ if not @search.is_blank() => "Choose a team or campaign from the list, or clear what you typed."
+    _ if not @search.is_blank() =>
+      "Choose a team or campaign from the list, or clear what you typed."
     else => none
   }
 }

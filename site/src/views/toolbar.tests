@@ -1,4 +1,7 @@
+import json
 import test_tabs { css, open_tab }
+import ../rules/rulebook { Rulebook }
+import ./helpers { keep_points_from_arrivals }
 
 with test_tabs
 
@@ -7,4 +10,17 @@ test "clauses of one's own aren't lost by choosing a ready-made set and then lea
   for target in ["Add weekly cap", "Save", "Start from", "Free-for-all"] { tab.click(target) }
   tab.reload()
   expect tab.count(css(".clause")) == 9
+}
+
+test "a preset waits for a yes, even over clauses that this tab hadn't heard of, and can be undone" {
+  set_time_limit(120s)
+  own = json.encode(Rulebook([keep_points_from_arrivals(5)]))
+  tab = open_tab("/")
+  tab.store(:local, "rulebook", own, is_heard: each(true, false))
+  for target in ["Start from", "Sales first", "Cancel"] { tab.click(target) }
+  expect tab.stored(:local, "rulebook") == own
+  for target in ["Start from", "Sales first", "Replace"] { tab.click(target) }
+  expect tab.count(css(".clause")) == 5
+  tab.click("Undo")
+  expect tab.stored(:local, "rulebook") == own
 }
