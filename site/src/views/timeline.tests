@@ -1,4 +1,4 @@
-import test_tabs { css, open_tab, wait }
+import test_tabs { css, open_tab, role, wait }
 
 with test_tabs
 
@@ -59,4 +59,12 @@ test "each email is in its campaign's lane, marked with what became of it" {
   expect tab.attribute(css("{lane} .on_time"), "aria-label")
     == "Growing guide, due Sat 6 Mar, 09:00. On time."
   expect tab.count(css("{lane} .late")) == 2 and tab.count(css("{lane} .lost")) == 1
+}
+
+test "the keyboard can find out what a customer did, and when" {
+  set_time_limit(120s)
+  tab = open_tab("/")
+  tab.press_in("Hour of the month", "tab")
+  wait(1s)
+  expect tab.texts(role(:tooltip)) == ["Fri 12 Mar, 08:00: visited the shop"]
 }
