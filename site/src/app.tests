@@ -78,6 +78,17 @@ test "every report can be reached, and fits the width of a phone or a laptop" {
   }
 }
 
+test "whatever has a tooltip can take the focus, in every report" {
+  set_time_limit(120s)
+  tab = open_tab("/")
+  tab.click("Priya")
+  for report in ["Crowding out", "Campaigns", "Customers", "Inboxes"] {
+    tab.click(role(:tab, report))
+    focusable = tab.count(css(`button[data-tip], [data-tip][tabindex="0"]`))
+    expect focusable > 0 and focusable == tab.count(css("[data-tip]"))
+  }
+}
+
 test "the summary's bar is divided as its figures are" {
   set_time_limit(120s)
   tab = open_tab("/")
