@@ -106,7 +106,14 @@ view Deeds(customer: Customer) {
 view Deed(icon: icons.Drawing, at: Hour, words: Str) {
   label = "{moment_text(at)}: {words}"
 
-  <span class="deed" role="img" aria-label={label} data-tip={label} style.left="{percent(at)}%">
+  <span
+    class="deed"
+    role="img"
+    tabindex="0"
+    aria-label={label}
+    data-tip={label}
+    style.left="{percent(at)}%"
+  >
     <Icon name={icon}/>
   </span>
 }
