@@ -82,3 +82,11 @@ test "the totals are the model's as a clause for one audience is switched off an
   tab.click(lapsed_switch)
   expect tab.texts(css(".summary .count")) == model_totals(mixed_clauses())
 }
+
+test "a new priority for all marketing says that it does nothing" {
+  tab = open_tab("/")
+  tab.click("Add priority")
+  tab.click("Save")
+  expect tab.texts(css("#group-priority .effect"))[3]
+    == "Rank 4 of 4. Puts no email ahead of another"
+}
