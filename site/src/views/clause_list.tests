@@ -1,8 +1,12 @@
+import json
 import test_tabs { css, open_tab }
 import ../month/people
 import ../rules/calendar { march }
-import ../rules/clauses { Clause }
+import ../rules/campaigns { Team }
+import ../rules/clauses { Clause, Sender }
+import ../rules/customers { Segment }
 import ../rules/model { model }
+import ../rules/rulebook { Rulebook }
 import ./helpers { keep_points_from_arrivals, mixed_clauses, open_with, subscribers }
 
 with test_tabs
@@ -89,4 +93,28 @@ test "a new priority for all marketing says that it does nothing" {
   tab.click("Save")
   expect tab.texts(css("#group-priority .effect"))[3]
     == "Rank 4 of 4. Puts no email ahead of another"
+}
+
+fn lines_under(clauses: [Clause]) -> List<Int> {
+  people.everyone().flat_map(customer => model(clauses, customer).map(story => story.email.id))
+}
+
+test "the lowest priority has a note just when it changes nobody's line" {
+  set_time_limit(5m)
+  scopes: List<List<Sender>> = [
+    [],
+    Team.all.map(team => :team(team)),
+    [:campaign(:win_back)],
+    [:campaign(:bonus_points), :campaign(:flash_sale)],
+  ]
+  top = Clause { id: 1, rule: :priority, senders: [:team(:promotions)] }
+  tab = open_tab("/")
+  for senders in scopes {
+    for audience in Segment.all.map(segment => some(segment)) + [none] {
+      ladder = [top, Clause { id: 2, rule: :priority, senders, audience }]
+      tab.store(:local, "rulebook", json.encode(Rulebook(ladder)))
+      has_note = tab.texts(css(".effect"))[1] != "Rank 2 of 2"
+      expect has_note == (lines_under(ladder) == lines_under([top]))
+    }
+  }
 }
