@@ -1,6 +1,7 @@
 // The rulebook, with a group for each kind of clause.
 import icons { Icon }
 import extra/sortable { Sortable }
+import ../reports/priorities { puts_any_ahead }
 import ../reports/runs { count_stopped_by }
 import ../reports/wording { clause_text }
 import ../rules/clauses { Clause, Kind, is_outranked }
@@ -96,7 +97,11 @@ view Effect(clause: Clause) {
     "Switched off"
   } else if @ladder.find(clause) is some(place) {
     "Rank {place + 1} of {@ladder.size}"
-    if is_outranked(@ladder, place) { ". No effect unless it's moved up" }
+    if is_outranked(@ladder, place) {
+      ". No effect unless it's moved up"
+    } else if not puts_any_ahead(@ladder, place) {
+      ". Puts no email ahead of another"
+    }
   } else if clause.rule is :cancel(_) {
     "Cancels {@stopped}"
   } else {
