@@ -52,3 +52,14 @@ test "no control changes a clause that its tab hasn't shown, and each brings the
   expect tab.count(css(".clause")) == kept.size
   expect tab.has_text(css("body"), "Another tab") == (control != :add)
 }
+
+const unreadable = `{"clauses":[{"id":1,"rule":{"gap":0}}]}`
+
+test "choosing the house rules clears the warning about unreadable clauses" {
+  tab = open_tab("/")
+  tab.store(:local, "rulebook", unreadable)
+  expect tab.count(css(".alert")) == 1
+  for target in ["Start from", "House rules"] { tab.click(target) }
+  tab.reload()
+  expect tab.count(css(".alert")) == 0
+}
