@@ -55,11 +55,15 @@ test "no control changes a clause that its tab hasn't shown, and each brings the
 
 const unreadable = `{"clauses":[{"id":1,"rule":{"gap":0}}]}`
 
-test "choosing the house rules clears the warning about unreadable clauses" {
+test "any preset is saved in place of unreadable clauses, whose text is kept" {
+  set_time_limit(120s)
+  preset = Preset.all[each(0..Preset.all.size)]
   tab = open_tab("/")
   tab.store(:local, "rulebook", unreadable)
   expect tab.count(css(".alert")) == 1
-  for target in ["Start from", "House rules"] { tab.click(target) }
+  for target in ["Start from", preset.label] { tab.click(target) }
   tab.reload()
+  expect tab.stored(:local, "rulebook") == json.encode(preset.rulebook())
+  expect tab.stored(:local, "rulebook.unread") == unreadable
   expect tab.count(css(".alert")) == 0
 }
