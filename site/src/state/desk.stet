@@ -45,7 +45,16 @@ pub fn is_ready_made() -> Bool {
   Preset.all.any(preset => preset.rulebook() == @book)
 }
 
-pub fn start_from(preset: Preset) { amend(book => book = preset.rulebook()) }
+pub fn start_from(preset: Preset) {
+  amend(book => book = preset.rulebook())
+
+  // A slot doesn't save the value that it already shows, even one that stands in for unreadable
+  // text, so the house rules get there by way of another.
+  if @is_unreadable and not @was_refused {
+    @saved.set(Rulebook([]))
+    @saved.set(preset.rulebook())
+  }
+}
 
 pub fn undo_change() {
   if not may_change() { return }
