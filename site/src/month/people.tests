@@ -20,3 +20,8 @@ test "a deed sets off its email, unless the offer would run into April" {
   expect scheduled == 12
   expect set_off == [(:cart_reminder, 11, 59), (:review_request, 92, 188)]
 }
+
+test "someone who unsubscribes twice has left from the first time" {
+  deeds: List<(Hour, Deed)> = [(10, :unsubscribes), (500, :unsubscribes)]
+  expect customer_who("Ann", :regular, each(deeds, deeds.reversed())).unsubscribed_at == 10
+}
