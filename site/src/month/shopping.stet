@@ -14,6 +14,12 @@ pub type Deed =
 pub fn customer_who(name: Str, segment: Segment, deeds: [(Hour, Deed)]) -> Customer {
   claim is_numbered(result.emails)
 
+  // The queue's promises go by this hour, so it's the first in which they unsubscribed.
+  claim if result.unsubscribed_at is some(left) { deeds.has((left, :unsubscribes)) }
+  claim every deed in deeds {
+    if deed.1 is :unsubscribes { result.unsubscribed_at is some(left) and left <= deed.0 }
+  }
+
   var customer = Customer { name, segment }
   for (due, campaign, subject) in schedule.mailings {
     if schedule.is_mailed(campaign, segment) { plan_email(edit customer, campaign, due, subject) }
