@@ -44,7 +44,7 @@ fn record(edit customer: Customer, at: Hour, deed: Deed) {
       plan_email(edit customer, :review_request, at + 3 * day_hours, "How's your new {product}?")
     }
     :complains => customer.events.push(Event { activity: :complaint, at })
-    :unsubscribes => customer.unsubscribed_at = at
+    :unsubscribes => customer.unsubscribed_at = min(at, customer.unsubscribed_at else at)
   }
 }
 
