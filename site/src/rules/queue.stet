@@ -12,6 +12,7 @@ part proofs/queue
 
 // Returns what became of each of the customer's emails, in the order that they stood in line.
 pub fn play(clauses: [Clause], customer: Customer) -> List<Trip> {
+  claim never panics
   claim is_permutation(result.map(trip => trip.email), customer.emails)
   claim every trip in result {
     trip.rank == rank(clauses, customer.segment, trip.email.campaign)
