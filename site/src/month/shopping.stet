@@ -20,6 +20,13 @@ pub fn customer_who(name: Str, segment: Segment, deeds: [(Hour, Deed)]) -> Custo
     if deed.1 is :unsubscribes { result.unsubscribed_at is some(left) and left <= deed.0 }
   }
 
+  // Its promises about receipts and expiry go by these.
+  claim every deed in deeds {
+    if deed.1 is :buys(_) { result.events.has(Event { activity: :purchase, at: deed.0 }) }
+  }
+
+  claim every email in result.emails { email.expires == email.due + email.campaign.offer_hours }
+
   var customer = Customer { name, segment }
   for (due, campaign, subject) in schedule.mailings {
     if schedule.is_mailed(campaign, segment) { plan_email(edit customer, campaign, due, subject) }
