@@ -4,7 +4,7 @@ import ../rules/campaigns { Campaign }
 import ../rules/clauses { Clause, rank }
 import ../rules/customers { Segment }
 
-// Whether some customers are sent both a campaign that this priority ranks and one that ranks lower.
+// Whether anyone is sent both a campaign that this priority ranks and one that ranks lower.
 pub fn puts_any_ahead(clauses: [Clause], place: Size) -> Bool {
   Segment.all.any(segment => {
     mailed = Campaign.all.filter(campaign => is_mailed(campaign, segment))

@@ -92,11 +92,9 @@ pub fn rank(clauses: [Clause], segment: Segment, campaign: Campaign) -> Int {
 
 // Whether higher priorities have already ranked every email that the one at this place applies to.
 pub fn is_outranked(clauses: [Clause], place: Size) -> Bool {
-  // The page never says "No effect" of a priority that ranks some email for some customer.
-  claim every segment: Segment {
-    every campaign: Campaign {
-      if rank(clauses, segment, campaign) == place { not result }
-    }
+  // The page says "No effect" of a priority just when it ranks no email for any customer.
+  claim result == every segment: Segment {
+    every campaign: Campaign { rank(clauses, segment, campaign) != place }
   }
 
   Segment.all.all(
