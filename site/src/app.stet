@@ -16,6 +16,9 @@ claim before desk.start_from(_) {
   desk.is_ready_made returned true or dialog.confirm returned true
 }
 
+// No change is saved over clauses that this tab hasn't shown.
+claim before desk.adopt(_) { desk.may_change returned true }
+
 type Shortcut = undo | redo
 
 const commands = [
