@@ -8,6 +8,15 @@ It's written in Stet, whose pages are experimental. It has no server, and has on
     stet test
     stet prove
 
+## Questions for the owner
+
+The figures are for the house rules.
+
+1. **Should a cap's blame be shared?** Several emails fill a cap, and the table names only the latest. So 193 of its 831 emails would have fared the same without the campaign that's named. It could split the blame among them, or name a campaign only if leaving it out would help.
+2. **Should the month run on into April?** An email whose offer would outlast March is left out. That's nine that customers set off late in the month, and they'd change what becomes of at least three others. It could play on until they end.
+3. **Should an event also pause later emails?** A cancellation drops only what's waiting, so four emails arrive within a day of a complaint. A clause could have a length of time.
+4. **Is the browser a safe enough home for the clauses?** One that's killed can lose a minute of saves, and one unreadable clause puts the house rules in place of them all. There could be an export, or a store that outlasts a crash.
+
 ## Using it
 
 - **Clauses** set priorities, minimum gaps, weekly caps, quiet hours, and events that cancel a waiting email. Each can be limited to some teams or campaigns, and to one kind of customer. Click one to edit it, and the editor shows the month's new totals before you save. Drag priorities to rank them.
@@ -15,7 +24,7 @@ It's written in Stet, whose pages are experimental. It has no server, and has on
 - **Crowding out** is the table of which campaigns delay or displace which others. Click a square for its emails.
 - **Campaigns** and **Customers** have the results for each.
 
-Your clauses are saved in the browser. "Start from" replaces them with a ready-made set, and Undo (Ctrl+Z or ⌘Z) takes a change back.
+Your clauses are saved in the browser. "Start from" replaces them with a ready-made set, and asks first if they're your own. Undo (Ctrl+Z or ⌘Z) takes a change back, until you reload or another tab saves. A tab that has missed another's save catches up, and refuses a change that was meant for the old clauses.
 
 Try this first: Maya misses all three flash sales, though Promotions ranks second. Find out why, and get them to her.
 
@@ -32,12 +41,15 @@ Try this first: Maya misses all three flash sales, though Promotions ranks secon
 - Every email ends up sent or dropped, just once. It's dropped in the first hour that it's due and there's a reason to, and the reason given is true. The inbox has exactly the marketing that was sent, newest first.
 - An email waits only in hours when a clause forbids sending it, and never because one further down the line took its slot in that hour. The line goes by priority, and then first come, first served.
 - A clause of any kind applies to just its own audience, teams and campaigns, and to nothing while it's switched off.
+- Playing a month never panics.
+
+The page's customers reach the queue with every purchase, the first hour that they unsubscribed, and offers of the right length ([shopping.stet](site/src/month/shopping.stet)).
 
 **The crowding table and the totals,** in the words of [blame.stet](site/src/rules/blame.stet) and [squares.stet](site/src/reports/squares.stet), and in [runs.stet](site/src/reports/runs.stet).
 
 - Each hour of a wait is blamed on just one clause, and for a gap or a cap above 0 on one email, by the rule under "Where the brief was silent", ties included.
-- Each square counts exactly the late or expired emails of its row that waited longest behind its column.
-- No campaign is blamed unless one of its emails reached that customer before the loser left the queue.
+- Each square counts exactly the late or expired emails of its row that waited longest behind its column. One that quiet hours or a cap of 0 would have held for its whole wait is under "No rival".
+- No campaign is blamed unless one of its emails reached that customer before the loser left the queue, and the loser would have been sent sooner with the queue to itself.
 - On time, late and never sent each count just those emails, and add up to all of them.
 
 **The list of clauses,** in [rulebook.stet](site/src/rules/rulebook.stet).
@@ -47,12 +59,13 @@ Try this first: Maya misses all three flash sales, though Promotions ranks secon
 
 ### Where the proofs stop
 
-- They're about calls that return. That playing a month never panics, as it would if a wait named an unknown email, is only tested.
-- They end at the values that the page is given. No claim covers what it draws, or which clauses it hands to the queue.
-- A wait names an email by its id. The page's customers are proved never to have two emails with one id, but the `Customer` type doesn't enforce that for customers from anywhere else.
+- They're about calls that return. That the reports never panic, as they would if a wait named an unknown email, is only tested.
+- They end at the values that the page is given. No claim covers what it draws, or which clauses it hands to the queue and the table.
+- Two claims in [app.stet](site/src/app.stet) prove that the page checks for another tab's saves before it adopts a change, and for a yes or a ready-made set before it starts from a preset. That those checks answer rightly is only tested.
+- A wait names an email by its id. The page's customers are proved never to have two emails with one id, but the `Customer` type doesn't enforce that for customers from anywhere else, for whom a repeated id could get the wrong campaign blamed.
 - They take the table of campaigns and their teams as given.
 
-Saved clauses are **checked at run time** as they're read. A repeated id or a number out of range gives way to the house rules.
+Saved clauses are **checked at run time** as they're read. A repeated id or a number out of range gives way to the house rules, and the next save keeps the old text in the browser's storage as "rulebook.unread".
 
 ### Only tested
 
@@ -60,7 +73,7 @@ A [slow model](site/src/rules/model.tests), which shares no helper with the queu
 
 - Which reason is given when there are several for dropping an email, and which goes first of two with the same priority and due hour.
 - The busiest week, how many emails a clause holds up, the other figures, the wording, and the made-up month itself.
-- That a priority which can have no effect says so.
+- That a priority says so if it's outranked, or puts no email ahead of another.
 - All that the page draws and does, including editing, dragging, undo, saving, and two tabs at once.
 
 ## Where the brief was silent
@@ -74,7 +87,7 @@ A [slow model](site/src/rules/model.tests), which shares no helper with the queu
 - If there are several reasons to drop an email in one hour, unsubscribing is given first, then expiry, then the first cancellation.
 - An event cancels only the emails that are waiting, or come due, in its hour.
 - If several clauses hold an email, that hour is blamed on the one that will hold it longest, and a cap of 0 holds it forever. A tie goes to the clause that was added first. For a gap or a cap, it's "behind" the latest email that the clause counts, which within one hour is the last to go.
-- The crowding table counts each late or expired email once, against the campaign that it was behind for the most hours, or the first of those. Emails dropped by a cancellation or by unsubscribing aren't in it.
+- The crowding table counts each late or expired email once, against the campaign that it was behind for the most hours, or the first of those. It has no rival if it would have done no better alone, though its story still says what it stood behind. Emails dropped by a cancellation or by unsubscribing aren't in it.
 
 ## The code
 
