@@ -1,5 +1,6 @@
 import ../month/people
 import ../month/presets { Preset }
+import ../rules/calendar { march }
 import ../rules/sketches
 import ../rules/trips { Hold, Obstacle }
 import ./sample { sample_clauses, sample_run }
@@ -52,4 +53,14 @@ test "an email has a rival just when it would have gone sooner alone" {
     sketch = sketches.crowded(seed)
     compare_with_going_alone(sketch.clauses(), [sketch.customer()])
   }
+}
+
+test "Maya's growing guide is put down to the campaign that she'd have to do without" {
+  clauses = Preset.gentle.rulebook().clauses
+  played = runs.play_all(clauses, people.everyone()[..1])
+  guide = played[0].customer.emails.first_where(
+    email => email.campaign == :growing_guide and email.due == march(6, 9)
+  ) else panic("Maya has no such email")
+  named = find_cases(clauses, played).first_where(case => case.email_id == guide.id)?.rival
+  expect named == :newsletter
 }
