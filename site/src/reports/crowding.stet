@@ -44,6 +44,9 @@ fn main_rival(run: Run, trip: Trip) -> Campaign? {
 fn rival_of(clauses: [Clause], run: Run, trip: Trip) -> Campaign? {
   claim is_rival(clauses, run, trip, result)
 
+  // No team is asked to give way unless that would help.
+  claim if result is some(named) { squares.stood_in_the_way(clauses, run, trip, named) }
+
   for hour in trip.email.due..trip.ended_at() {
     if find_obstacle(clauses, run.customer.segment, trip.email.campaign, [], hour) is none {
       return main_rival(run, trip)

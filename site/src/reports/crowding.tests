@@ -55,6 +55,39 @@ test "an email has a rival just when it would have gone sooner alone" {
   }
 }
 
+// And then: had the campaign that's named given way, would that have been enough?
+fn compare_with_giving_way(clauses: [Clause], crowd: [Customer]) {
+  played = runs.play_all(clauses, crowd)
+  for case in find_cases(clauses, played) {
+    customer = crowd[case.customer]
+    trip = played[case.customer].trip(case.email_id) else panic("a case names an unknown email")
+    in_the_way = Campaign.all.filter(campaign => {
+      emails = customer.emails.filter(email => email.campaign != campaign or email == trip.email)
+      queue.play(clauses, Customer { ..customer, emails }).any(
+        other => other.email == trip.email and other.fate is :sent(at) and at < trip.ended_at()
+      )
+    })
+
+    if case.rival is some(named) {
+      expect in_the_way.has(named)
+    } else {
+      expect in_the_way.is_empty()
+    }
+  }
+}
+
+test "a campaign is named only if leaving it out would help, and one is whenever any would" {
+  set_time_limit(120s)
+  for preset in Preset.all {
+    compare_with_giving_way(preset.rulebook().clauses, people.everyone()[..20])
+  }
+
+  for seed in 0..300 {
+    sketch = sketches.crowded(seed)
+    compare_with_giving_way(sketch.clauses(), [sketch.customer()])
+  }
+}
+
 test "Maya's growing guide is put down to the campaign that she'd have to do without" {
   clauses = Preset.gentle.rulebook().clauses
   played = runs.play_all(clauses, people.everyone()[..1])

@@ -2,7 +2,9 @@
 // and shares no helper with it.
 import ../rules/campaigns { Campaign }
 import ../rules/clauses { Clause }
+import ../rules/customers { Customer }
 import ../rules/promises { is_quiet }
+import ../rules/queue
 import ../rules/trips { Hold, Trip }
 import ./crowding { Case, Harm }
 import ./runs { Run }
@@ -27,6 +29,19 @@ pub spec fn is_main_rival(run: Run, holds: [Hold], rival: Campaign?) -> Bool {
       }
     }
   }
+}
+
+// The hour in which the email would have gone, had the campaign's other emails been left out of the
+// customer's whole month, if that's sooner than it did leave the queue.
+pub spec fn sooner_without(clauses: [Clause], run: Run, trip: Trip, campaign: Campaign) -> Int? {
+  emails = run.customer.emails.filter(email => email.campaign != campaign or email == trip.email)
+  replay = queue.play(clauses, Customer { ..run.customer, emails })
+  again = try replay.first_where(other => other.email == trip.email)
+  if again.fate is :sent(at) and at < trip.ended_at() { at } else { none }
+}
+
+pub spec fn stood_in_the_way(clauses: [Clause], run: Run, trip: Trip, campaign: Campaign) -> Bool {
+  sooner_without(clauses, run, trip, campaign) is not none
 }
 
 // In this hour, only another email could be in this one's way.
