@@ -12,10 +12,9 @@ It's written in Stet, whose pages are experimental. It has no server, and has on
 
 The figures are for the house rules.
 
-1. **Should a cap's blame be shared?** Several emails fill a cap, and the table names only the latest. So 193 of its 831 emails would have fared the same without the campaign that's named. It could split the blame among them, or name a campaign only if leaving it out would help.
-2. **Should the month run on into April?** An email whose offer would outlast March is left out. That's nine that customers set off late in the month, and they'd change what becomes of at least three others. It could play on until they end.
-3. **Should an event also pause later emails?** A cancellation drops only what's waiting, so four emails arrive within a day of a complaint. A clause could have a length of time.
-4. **Is the browser a safe enough home for the clauses?** One that's killed can lose a minute of saves, and one unreadable clause puts the house rules in place of them all. There could be an export, or a store that outlasts a crash.
+1. **Should the month run on into April?** An email whose offer would outlast March is left out. That's nine that customers set off late in the month, and they'd change what becomes of at least three others. It could play on until they end.
+2. **Should an event also pause later emails?** A cancellation drops only what's waiting, so four emails arrive within a day of a complaint. A clause could have a length of time.
+3. **Is the browser a safe enough home for the clauses?** One that's killed can lose a minute of saves, and one unreadable clause puts the house rules in place of them all. There could be an export, or a store that outlasts a crash.
 
 ## Using it
 
@@ -27,6 +26,16 @@ The figures are for the house rules.
 Your clauses are saved in the browser. "Start from" replaces them with a ready-made set, and asks first if they're your own. Undo (Ctrl+Z or ⌘Z) takes a change back, until you reload or another tab saves. A tab that has missed another's save catches up, and refuses a change that was meant for the old clauses.
 
 Try this first: Maya misses all three flash sales, though Promotions ranks second. Find out why, and get them to her.
+
+## Who crowded an email out
+
+The table counts each late or expired email once, in its own campaign's row. Emails dropped by a cancellation or by unsubscribing aren't in it.
+
+A campaign **stood in the way** of an email if, with that campaign's emails left out of the customer's whole month, the email would have been sent in an earlier hour. For an expired email, being sent at all is enough. For the email's own campaign, all its other emails are left out. The email's column is:
+
+1. "No rival", if it would have done no better alone.
+2. Otherwise, of the campaigns that stood in its way, the one without which it would have gone soonest. A tie goes to the one that it waited behind for the most hours, and then to the leftmost column.
+3. "Several together", if no campaign stood in its way.
 
 ## The rules that it keeps
 
@@ -87,7 +96,6 @@ A [slow model](site/src/rules/model.tests), which shares no helper with the queu
 - If there are several reasons to drop an email in one hour, unsubscribing is given first, then expiry, then the first cancellation.
 - An event cancels only the emails that are waiting, or come due, in its hour.
 - If several clauses hold an email, that hour is blamed on the one that will hold it longest, and a cap of 0 holds it forever. A tie goes to the clause that was added first. For a gap or a cap, it's "behind" the latest email that the clause counts, which within one hour is the last to go.
-- The crowding table counts each late or expired email once, against the campaign that it was behind for the most hours, or the first of those. It has no rival if it would have done no better alone, though its story still says what it stood behind. Emails dropped by a cancellation or by unsubscribing aren't in it.
 
 ## The code
 

@@ -1,4 +1,5 @@
 // Works out which campaigns crowd out which others.
+import ../rules/calendar { Hour }
 import ../rules/campaigns { Campaign }
 import ../rules/checks { find_obstacle }
 import ../rules/clauses { Clause }
@@ -6,14 +7,18 @@ import ../rules/customers { Customer }
 import ../rules/queue
 import ../rules/trips { Trip }
 import ./runs { Run, outcome }
-import ./squares { Square, cases_in, emails_in, is_main_rival, is_real, is_rival, was_sent_before }
-
-part proofs/crowding
+import ./squares {
+  Square, cases_in, emails_in, is_real, is_rival, stood_in_the_way, was_sent_before,
+}
 
 pub type Harm = delayed | expired
 
-// An email that was late or expired. `rival` is none if it would have done no better alone.
-pub data Case { customer: Size, email_id: Int, campaign: Campaign, rival: Campaign?, harm: Harm }
+// A column of the table. It's `several` if no one campaign stood in the email's way, and `nobody`
+// if it would have done no better alone.
+pub type Rival = one(Campaign) | several | nobody
+
+// An email that was late or expired.
+pub data Case { customer: Size, email_id: Int, campaign: Campaign, rival: Rival, harm: Harm }
 
 // An email that the customer's own act withdrew wasn't crowded out, so it isn't a case.
 fn harm_to(trip: Trip) -> Harm? {
@@ -21,39 +26,59 @@ fn harm_to(trip: Trip) -> Harm? {
   if outcome(trip) == :late { :delayed } else { none }
 }
 
-// An email can wait behind several campaigns in turn. It's charged to the one that it waited behind
-// for longest, or the first of those, so that it counts just once.
-fn main_rival(run: Run, trip: Trip) -> Campaign? {
-  claim is_main_rival(run, trip.holds, result)
+// When the email would have gone without the campaign's other emails, if that's any sooner.
+fn sent_without(clauses: [Clause], run: Run, trip: Trip, campaign: Campaign) -> Hour? {
+  claim result == squares.sooner_without(clauses, run, trip, campaign)
 
-  var hours_behind = Map<Campaign, Int>()
-  for done, hold in trip.holds {
-    invariant has_totals(hours_behind, run, trip.holds, done)
-    invariant is_in_order_met(run, trip.holds, hours_behind.keys())
-
-    ahead = run.trip(hold.obstacle.behind else continue) else panic("a hold names an unknown email")
-    hours_behind.get_or_insert(ahead.email.campaign, 0) += hold.hours
-  }
-
-  longest = try hours_behind.values().max()
-  proof first_of_longest_is_main_rival(hours_behind, run, trip.holds, longest)
-  hours_behind.keys().first_where(campaign => hours_behind.get(campaign) == longest)
+  emails =
+    run.customer.emails.filter(email => email.campaign != campaign or email.id == trip.email.id)
+  replay = queue.play(clauses, Customer { ..run.customer, emails })
+  at = try replay.first_where(other => other.email.id == trip.email.id)?.sent_at()
+  if at < trip.ended_at() { at } else { none }
 }
 
-// Whatever it stood behind, an email wasn't crowded out if it would have waited as long alone.
-fn rival_of(clauses: [Clause], run: Run, trip: Trip) -> Campaign? {
-  claim is_rival(clauses, run, trip, result)
+fn hours_behind(run: Run, trip: Trip, campaign: Campaign) -> Int {
+  claim result == squares.time_behind(run, trip.holds, campaign)
 
-  // No team is asked to give way unless that would help.
-  claim if result is some(named) { squares.stood_in_the_way(clauses, run, trip, named) }
+  var hours = 0
+  for hold in trip.holds {
+    ahead = run.trip(hold.obstacle.behind else continue) else panic("a hold names an unknown email")
+    if ahead.email.campaign == campaign { hours += hold.hours }
+  }
 
+  hours
+}
+
+fn had_a_chance(clauses: [Clause], run: Run, trip: Trip) -> Bool {
   for hour in trip.email.due..trip.ended_at() {
     if find_obstacle(clauses, run.customer.segment, trip.email.campaign, [], hour) is none {
-      return main_rival(run, trip)
+      return true
     }
   }
 
-  none
+  false
+}
+
+// What an email waited behind may not be what kept it out, since a cap is filled by several emails,
+// and one wait leads to another. So each campaign is left out in turn, to see which would help
+// most.
+fn rival_of(clauses: [Clause], run: Run, trip: Trip) -> Rival {
+  claim is_rival(clauses, run, trip, result)
+
+  // No team is asked to give way unless that would help.
+  claim if result is :one(named) { stood_in_the_way(clauses, run, trip, named) }
+
+  if not had_a_chance(clauses, run, trip) { return :nobody }
+  var rival = Rival.several, soonest = trip.ended_at(), longest = 0
+  for campaign in Campaign.all {
+    at = sent_without(clauses, run, trip, campaign) else continue
+    hours = hours_behind(run, trip, campaign)
+    if at < soonest or at == soonest and hours > longest {
+      (rival, soonest, longest) = (:one(campaign), at, hours)
+    }
+  }
+
+  rival
 }
 
 // `clauses` are those that the runs were played under.
@@ -89,7 +114,7 @@ pub fn find_cases(clauses: [Clause], runs: [Run]) -> List<Case> {
 }
 
 // A square of the table, whose row is the campaign that lost out and whose column is its rival.
-pub data Pair { campaign: Campaign, rival: Campaign? }
+pub data Pair { campaign: Campaign, rival: Rival }
 
 pub fn Case.pair(self) -> Pair { Pair { campaign: @campaign, rival: @rival } }
 
@@ -111,15 +136,9 @@ pub proof fn no_campaign_is_framed(clauses: [Clause], customer: Customer) {
 
   spec run = Run { customer, trips: queue.play(clauses, customer) }
   claim every loser in run.trips {
-    if rival_of(clauses, run, loser) returns some(rival) {
+    if rival_of(clauses, run, loser) returns :one(rival) {
       was_sent_before(run, rival, loser.ended_at())
     }
-  }
-
-  prove every place in 0..run.trips.size {
-    every hold in run.trips[place].holds { is_behind_a_send(run, run.trips[place], hold) }
-  } by {
-    hold_is_behind_a_send(clauses, run, place, hold)
   }
 }
 
@@ -136,7 +155,7 @@ pub proof fn a_rival_made_a_difference(
   require alone.emails == [loser.email]
     and identical(alone, Customer { ..customer, emails: alone.emails })
 
-  claim if rival_of(clauses, run, loser) returns some(_) {
+  claim if rival_of(clauses, run, loser) returns :one(_) | :several {
     every trip in queue.play(clauses, alone) { trip.fate is :sent(at) and at < loser.ended_at() }
   }
 }

@@ -1,32 +1,21 @@
 import ../month/people
 import ../month/presets { Preset }
 import ../rules/calendar { march }
+import ../rules/model { model }
 import ../rules/sketches
-import ../rules/trips { Hold, Obstacle }
 import ./sample { sample_clauses, sample_run }
 
-test "each late or expired email is charged to the campaign that it waited behind for longest" {
+// The win-back would have gone at 10 without the flash sale, and at 11 without the newsletter. The
+// price drop is fourth in line, and only two emails can go before it expires.
+test "each late or expired email is charged to the campaign without which it would go soonest" {
   expect find_cases(sample_clauses, [sample_run()])
       .map(case => (case.campaign, case.harm, case.rival))
     == [
-      (:flash_sale, :delayed, some(:newsletter)),
-      (:win_back, :delayed, some(:flash_sale)),
-      (:price_drop, :expired, some(:newsletter)),
-      (:growing_guide, :delayed, none),
+      (:flash_sale, :delayed, :one(:newsletter)),
+      (:win_back, :delayed, :one(:flash_sale)),
+      (:price_drop, :expired, :several),
+      (:growing_guide, :delayed, :nobody),
     ]
-}
-
-fn hold_behind(email_id: Int, hours: Int) -> Hold {
-  Hold { obstacle: Obstacle { clause_id: 1, behind: email_id, lifts_at: 99 }, from: 0, hours }
-}
-
-test "separate waits behind one campaign add up, and a tie goes to the first" {
-  run = sample_run()
-  var trip = copy run.trips[2]
-  trip.holds = [hold_behind(0, 5), hold_behind(1, 5)]
-  expect main_rival(run, trip) == :newsletter
-  trip.holds.push(hold_behind(1, 1))
-  expect main_rival(run, trip) == :flash_sale
 }
 
 // This asks what a team would ask: had there been no other marketing, would ours have done better?
@@ -35,7 +24,7 @@ fn compare_with_going_alone(clauses: [Clause], crowd: [Customer]) {
   for case in find_cases(clauses, played) {
     trip = played[case.customer].trip(case.email_id) else panic("a case names an unknown email")
     alone = queue.play(clauses, Customer { ..crowd[case.customer], emails: [trip.email] })[0]
-    if case.rival is none {
+    if case.rival is :nobody {
       expect alone.fate == trip.fate
     } else {
       expect alone.fate is :sent(at) and at < trip.ended_at()
@@ -68,7 +57,7 @@ fn compare_with_giving_way(clauses: [Clause], crowd: [Customer]) {
       )
     })
 
-    if case.rival is some(named) {
+    if case.rival is :one(named) {
       expect in_the_way.has(named)
     } else {
       expect in_the_way.is_empty()
@@ -88,12 +77,41 @@ test "a campaign is named only if leaving it out would help, and one is whenever
   }
 }
 
+test "each email's column is the model's, in crowded months where ties are common" {
+  set_time_limit(120s)
+  for seed in 0..300 {
+    sketch = sketches.crowded(seed)
+    (clauses, customer) = (sketch.clauses(), sketch.customer())
+    losers = model(clauses, customer).filter(story => story.is_late() or story.has_expired())
+    expect find_cases(clauses, runs.play_all(clauses, [customer]))
+        .map(case => (case.email_id, case.rival))
+      == losers.map(story => (story.email.id, story.rival(clauses, customer)))
+  }
+}
+
+fn column_of(preset: Preset, name: Str, campaign: Campaign, due: Hour) -> Rival? {
+  clauses = preset.rulebook().clauses
+  played = runs.play_all(clauses, people.everyone().filter(customer => customer.name == name))
+  wanted = try played[0].customer.emails.first_where(
+    email => email.campaign == campaign and email.due == due
+  )
+  find_cases(clauses, played).first_where(case => case.email_id == wanted.id)?.rival
+}
+
 test "Maya's growing guide is put down to the campaign that she'd have to do without" {
-  clauses = Preset.gentle.rulebook().clauses
-  played = runs.play_all(clauses, people.everyone()[..1])
-  guide = played[0].customer.emails.first_where(
-    email => email.campaign == :growing_guide and email.due == march(6, 9)
-  ) else panic("Maya has no such email")
-  named = find_cases(clauses, played).first_where(case => case.email_id == guide.id)?.rival
-  expect named == :newsletter
+  expect column_of(:gentle, "Maya Okafor", :growing_guide, march(6, 9)) == some(:one(:newsletter))
+}
+
+test "an email may be crowded out by one campaign, by several, by its own or by none" {
+  expect column_of(:house, "Maya Okafor", :flash_sale, march(12, 9)) == some(:one(:cart_reminder))
+  expect column_of(:house, "Maya Okafor", :flash_sale, march(22, 9)) == some(:several)
+  expect column_of(:house, "Gwen Ivanov", :review_request, march(21, 8))
+    == some(:one(:review_request))
+  expect column_of(:house, "Leo Marchetti", :review_request, march(5, 1)) == some(:nobody)
+}
+
+test "the soonest hour decides, then the longest wait, and then the leftmost column" {
+  expect column_of(:house, "Leo Marchetti", :new_arrivals, march(12, 9)) == some(:one(:newsletter))
+  expect column_of(:house, "Maya Okafor", :flash_sale, march(31, 9)) == some(:one(:growing_guide))
+  expect column_of(:house, "Hugo Huang", :flash_sale, march(22, 9)) == some(:one(:newsletter))
 }

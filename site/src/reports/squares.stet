@@ -6,29 +6,16 @@ import ../rules/customers { Customer }
 import ../rules/promises { is_quiet }
 import ../rules/queue
 import ../rules/trips { Hold, Trip }
-import ./crowding { Case, Harm }
+import ./crowding { Case, Harm, Rival }
 import ./runs { Run }
 
-pub spec fn campaign_ahead(run: Run, hold: Hold) -> Campaign? {
+spec fn campaign_ahead(run: Run, hold: Hold) -> Campaign? {
   id = try hold.obstacle.behind
   run.trips.first_where(trip => trip.email.id == id)?.email.campaign
 }
 
 pub spec fn time_behind(run: Run, holds: [Hold], rival: Campaign) -> Int {
   holds.sum(hold => if campaign_ahead(run, hold) == rival { hold.hours } else { 0 })
-}
-
-// No campaign was ahead for longer, and none that was ahead for as long was met sooner.
-pub spec fn is_main_rival(run: Run, holds: [Hold], rival: Campaign?) -> Bool {
-  main = rival else return every hold in holds { campaign_ahead(run, hold) is none }
-  any first, hold in holds {
-    campaign_ahead(run, hold) == main and every i, other_hold in holds {
-      if campaign_ahead(run, other_hold) is some(other) {
-        lead = time_behind(run, holds, main) - time_behind(run, holds, other)
-        lead > 0 or lead == 0 and first <= i
-      }
-    }
-  }
 }
 
 // The hour in which the email would have gone, had the campaign's other emails been left out of the
@@ -44,6 +31,21 @@ pub spec fn stood_in_the_way(clauses: [Clause], run: Run, trip: Trip, campaign: 
   sooner_without(clauses, run, trip, campaign) is not none
 }
 
+// The campaign stood in the way. If the other did too, then the email would have gone later without
+// that, or as soon but waited behind it less, or the same again and its column isn't further left.
+pub spec fn comes_before(
+  clauses: [Clause],
+  run: Run,
+  trip: Trip,
+  campaign: Campaign,
+  other: Campaign,
+) -> Bool {
+  at = sooner_without(clauses, run, trip, campaign) else return false
+  other_at = sooner_without(clauses, run, trip, other) else return true
+  lead = time_behind(run, trip.holds, campaign) - time_behind(run, trip.holds, other)
+  at < other_at or at == other_at and (lead > 0 or lead == 0 and Int(campaign) <= Int(other))
+}
+
 // In this hour, only another email could be in this one's way.
 pub spec fn is_open(clauses: [Clause], run: Run, trip: Trip, hour: Int) -> Bool {
   every clause in clauses {
@@ -53,13 +55,17 @@ pub spec fn is_open(clauses: [Clause], run: Run, trip: Trip, hour: Int) -> Bool 
   }
 }
 
-pub spec fn is_rival(clauses: [Clause], run: Run, trip: Trip, rival: Campaign?) -> Bool {
+pub spec fn is_rival(clauses: [Clause], run: Run, trip: Trip, rival: Rival) -> Bool {
   had_a_chance = any hour in trip.email.due..trip.ended_at() { is_open(clauses, run, trip, hour) }
-  if had_a_chance { is_main_rival(run, trip.holds, rival) } else { rival is none }
+  match rival {
+    :nobody => not had_a_chance
+    :one(named) => had_a_chance and every other: Campaign { comes_before(clauses, run, trip, named, other) }
+    :several => had_a_chance and every campaign: Campaign { not stood_in_the_way(clauses, run, trip, campaign) }
+  }
 }
 
 // A square, as it is when the table is narrowed to one harm.
-pub data Square { campaign: Campaign, rival: Campaign?, harm: Harm }
+pub data Square { campaign: Campaign, rival: Rival, harm: Harm }
 
 spec fn square_of(case: Case) -> Square {
   Square { campaign: case.campaign, rival: case.rival, harm: case.harm }

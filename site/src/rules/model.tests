@@ -3,6 +3,7 @@
 // the queue's helpers, so that a slip in one of those can't be in both.
 import ../month/people
 import ../month/presets { Preset }
+import ../reports/crowding { Rival }
 import ../reports/runs { Run, count_stopped_by }
 import ./campaigns { Campaign }
 import ./clauses { Clause }
@@ -113,11 +114,25 @@ pub fn Story.is_late(self) -> Bool { @fate is :sent(_) and not @waits.is_empty()
 
 pub fn Story.has_expired(self) -> Bool { @fate is :dropped(_, :expired) }
 
-// The campaign that the most hours were behind, or the first of those, if the others mattered.
-pub fn Story.rival(self, clauses: [Clause], customer: Customer) -> Campaign? {
-  if model(clauses, Customer { ..customer, emails: [@email] })[0].fate == @fate { return none }
-  ahead = @waits.filter_map(wait => wait.behind?.campaign)
-  ahead.min_by(campaign => -ahead.count(other => other == campaign))
+// The hour in which the email would have gone in a month of just these emails, if that's better.
+fn Story.better_among(self, emails: [Email], clauses: [Clause], customer: Customer) -> Int? {
+  again = try model(clauses, Customer { ..customer, emails }).first_where(story => story.email == @email)
+  :sent(at) = again.fate else return none
+  if @fate is :sent(was) and was <= at { none } else { at }
+}
+
+// The column of a late or expired email, in the order of the README's rule.
+pub fn Story.rival(self, clauses: [Clause], customer: Customer) -> Rival {
+  if @better_among([@email], clauses, customer) is none { return :nobody }
+  var in_the_way = List<(Int, Int, Int)>()
+  for column, campaign in Campaign.all {
+    rest = customer.emails.filter(email => email == @email or email.campaign != campaign)
+    at = @better_among(rest, clauses, customer) else continue
+    in_the_way.push((at, -@waits.count(wait => wait.behind?.campaign == campaign), column))
+  }
+
+  (_, _, column) = in_the_way.min() else return :several
+  :one(Campaign.all[column])
 }
 
 fn Story.names(self, clause: Clause) -> Bool {

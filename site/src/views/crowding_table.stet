@@ -1,7 +1,7 @@
 // The table of which campaigns crowd out which others, and the emails behind any one square of it.
 import fields
 import extra/data_table
-import ../reports/crowding { Case, Harm, Pair, count_pairs, find_cases }
+import ../reports/crowding { Case, Harm, Pair, Rival, count_pairs, find_cases }
 import ../reports/runs { outcome }
 import ../reports/wording { fate_text }
 import ../rules/calendar { date_text }
@@ -26,9 +26,15 @@ fn columns() -> List<data_table.Column> {
     all.push(data_table.column(rival.name, rival.label, has_data: false))
   }
 
+  all.push(data_table.column("several", "Several together", has_data: false))
   all.push(data_table.column("nobody", "No rival", has_data: false))
   all.push(data_table.column("total", "Total", sortable: false))
   all
+}
+
+fn rival_in(field: Str) -> Rival {
+  if Campaign.from_name(field) is some(campaign) { return :one(campaign) }
+  if field == "several" { :several } else { :nobody }
 }
 
 pub view CrowdingTable() {
@@ -40,8 +46,9 @@ pub view CrowdingTable() {
     <hgroup>
       <h2>"Who crowds out whom"</h2>
       <p>
-        "Each email counts once, in the column of the campaign that it waited behind for longest."
-        " It has no rival if it would have done no better alone."
+        "Each email counts once, under the campaign without which it would have gone soonest."
+        " It's under “Several together” if leaving out any one campaign wouldn't have helped,"
+        " and has no rival if it would have done no better alone."
       </p>
     </hgroup>
     <div class="segmented" role="group" aria-label="Emails to count">
@@ -82,7 +89,7 @@ view Matrix(cases: List<Case>) {
     cards={false}
   >
     view cell(row, field) {
-      pair = Pair { campaign: row.campaign, rival: Campaign.from_name(field) }
+      pair = Pair { campaign: row.campaign, rival: rival_in(field) }
       match field {
         "campaign" => <CampaignName campaign={row.campaign}/>
         "total" => <b class="total">{row.total}</b>
@@ -120,8 +127,9 @@ view Square(pair: Pair, count: Int, most: Int, ...button) {
 fn pair_text(pair: Pair, count: Int) -> Text {
   emails = count.with_noun("{pair.campaign.label} email", "{pair.campaign.label} emails")
   match pair.rival {
-    some(rival) => "{rival.label} crowded out {emails}"
-    none => "Quiet hours or a cap of 0 held {emails}"
+    :one(rival) => "{rival.label} crowded out {emails}"
+    :several => "Several campaigns together crowded out {emails}"
+    :nobody => "Quiet hours or a cap of 0 held {emails}"
   }
 }
 

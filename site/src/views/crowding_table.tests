@@ -1,5 +1,7 @@
-import test_tabs { css, open_tab }
+import test_tabs { BrowserTab, css, open_tab }
 import ../month/people
+import ../month/presets { Preset }
+import ../reports/crowding { Rival }
 import ../rules/calendar { march }
 import ../rules/campaigns { Campaign }
 import ../rules/clauses { Clause }
@@ -62,9 +64,10 @@ test "every square that the page draws has the model's count" {
   set_time_limit(120s)
   stories = people.everyone().flat_map(
     customer => model(mixed_clauses(), customer)
+      .filter(story => story.is_late() or story.has_expired())
       .map(story => (story, story.rival(mixed_clauses(), customer)))
   )
-  rivals = Campaign.all.map(campaign => some(campaign)) + [none]
+  rivals = Campaign.all.map(campaign => Rival.one(campaign)) + [:several, :nobody]
   tab = open_with(mixed_clauses())
   tab.click("Crowding out")
   measures = [
@@ -79,10 +82,45 @@ test "every square that the page draws has the model's count" {
     for row, loser in Campaign.all {
       counts = rivals.map(rival => pairs.count(pair => pair == (loser, rival)))
       squares: List<Text> = counts.map(count => if count == 0 { "" } else { "{count}" })
-      expect cells.chunks(13).list()[row].join("|")
+      expect cells.chunks(14).list()[row].join("|")
         == "{loser.label}|{squares.join("|")}|{counts.sum()}"
     }
   }
+}
+
+fn row(tab: BrowserTab, loser: Campaign) -> Text {
+  tab.texts(css("tbody td")).chunks(14).list()[Int(loser)].join("|")
+}
+
+fn column_total(tab: BrowserTab, heading: Str) -> Int {
+  column = tab.texts(css("thead th")).find(heading) else panic("the column is missing")
+  tab.texts(css("tbody td")).chunks(14).list().filter_map(cells => cells[column].to_int()).sum()
+}
+
+test "going gently, the growing guide loses mostly to the newsletter" {
+  tab = open_with(Preset.gentle.rulebook().clauses)
+  tab.click("Crowding out")
+  expect tab.texts(css("thead th"))[10..]
+    == ["Growing guide", "Several together", "No rival", "Total"]
+  expect row(tab, :growing_guide) == "Growing guide||5|6|||4|||195||44||254"
+  expect ["Several together", "No rival", "Total"].map(name => column_total(tab, name))
+    == [556, 6, 1325]
+}
+
+test "under the house rules, squares of several together open and filter like the others" {
+  tab = open_tab("/")
+  tab.click("Crowding out")
+  expect row(tab, :weekly_deals) == "Weekly deals|2||7|||1||1|21|1|69||102"
+  expect ["Several together", "No rival", "Total"].map(name => column_total(tab, name))
+    == [158, 25, 831]
+  expect tab.texts(css(".summary .count")) == ["962", "557", "383"]
+  words = "Several campaigns together crowded out 69 Weekly deals emails"
+  tab.click(words)
+  expect tab.texts(css(".cases h3")) == [words] and tab.count(css(".cases li")) == 69
+  tab.click("Only late")
+  expect column_total(tab, "Several together") == 102
+  tab.click("Only expired")
+  expect column_total(tab, "Several together") == 56
 }
 
 // Every flash sale runs from 09:00 to midnight, so these quiet hours leave it no chance.
