@@ -30,11 +30,16 @@ fn harm_to(trip: Trip) -> Harm? {
 fn sent_without(clauses: [Clause], run: Run, trip: Trip, campaign: Campaign) -> Hour? {
   claim result == squares.sooner_without(clauses, run, trip, campaign)
 
+  // Emails that hadn't gone by then can't have changed anything, so there's nothing to play.
+  end = trip.ended_at()
+  has_sent = run.trips.any(
+    other => other.email.campaign == campaign and other.fate is :sent(at) and at < end
+  )
+  if not has_sent { return none }
+
   emails =
     run.customer.emails.filter(email => email.campaign != campaign or email.id == trip.email.id)
-  replay = queue.play(clauses, Customer { ..run.customer, emails })
-  at = try replay.first_where(other => other.email.id == trip.email.id)?.sent_at()
-  if at < trip.ended_at() { at } else { none }
+  queue.sent_before(clauses, Customer { ..run.customer, emails }, trip.email, end)
 }
 
 fn hours_behind(run: Run, trip: Trip, campaign: Campaign) -> Int {

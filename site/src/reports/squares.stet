@@ -59,8 +59,10 @@ pub spec fn is_rival(clauses: [Clause], run: Run, trip: Trip, rival: Rival) -> B
   had_a_chance = any hour in trip.email.due..trip.ended_at() { is_open(clauses, run, trip, hour) }
   match rival {
     :nobody => not had_a_chance
-    :one(named) => had_a_chance and every other: Campaign { comes_before(clauses, run, trip, named, other) }
-    :several => had_a_chance and every campaign: Campaign { not stood_in_the_way(clauses, run, trip, campaign) }
+    :one(named) => had_a_chance
+      and every other: Campaign { comes_before(clauses, run, trip, named, other) }
+    :several => had_a_chance
+      and every campaign: Campaign { not stood_in_the_way(clauses, run, trip, campaign) }
   }
 }
 

@@ -116,7 +116,8 @@ pub fn Story.has_expired(self) -> Bool { @fate is :dropped(_, :expired) }
 
 // The hour in which the email would have gone in a month of just these emails, if that's better.
 fn Story.better_among(self, emails: [Email], clauses: [Clause], customer: Customer) -> Int? {
-  again = try model(clauses, Customer { ..customer, emails }).first_where(story => story.email == @email)
+  again =
+    try model(clauses, Customer { ..customer, emails }).first_where(story => story.email == @email)
   :sent(at) = again.fate else return none
   if @fate is :sent(was) and was <= at { none } else { at }
 }
@@ -162,11 +163,22 @@ fn story_of(run: Run, trip: Trip) -> Story {
   story
 }
 
+// A replay finds the hour of a send, so long as it's allowed to go past that hour.
+fn compare_replay(clauses: [Clause], customer: Customer, story: Story) {
+  if story.fate is :sent(at) {
+    expect queue.sent_before(clauses, customer, story.email, at + 1) == at
+    expect queue.sent_before(clauses, customer, story.email, at) is none
+  } else {
+    expect queue.sent_before(clauses, customer, story.email, 744) is none
+  }
+}
+
 fn compare(clauses: [Clause], customer: Customer) {
   run = Run { customer, trips: queue.play(clauses, customer) }
   stories = model(clauses, customer)
   expect run.trips.size == stories.size
   for place, trip in run.trips { expect story_of(run, trip) == stories[place] }
+  for story in stories { compare_replay(clauses, customer, story) }
   expect run.busiest_week() == busiest_week(stories)
   for clause in clauses {
     expect count_stopped_by(clause.id, run.trips) == stories.count(story => story.names(clause))

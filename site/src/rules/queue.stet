@@ -7,6 +7,7 @@ import ./customers { Customer }
 import ./promises { had_to_wait, has_fair_fate, is_in_order, is_wanted, keeps_caps, keeps_gaps }
 import ./trips { Trip }
 
+part replay
 part proofs/holds
 part proofs/queue
 

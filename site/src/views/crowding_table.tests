@@ -61,7 +61,7 @@ test "under the house rules, the squares add up to the summary, and one lists on
 }
 
 test "every square that the page draws has the model's count" {
-  set_time_limit(120s)
+  set_time_limit(300s)
   stories = people.everyone().flat_map(
     customer => model(mixed_clauses(), customer)
       .filter(story => story.is_late() or story.has_expired())

@@ -1,0 +1,27 @@
+// Finds when one email would go. The crowding table asks that thousands of times for each change of
+// the clauses, so this skips the hours in which nothing can happen, and keeps no record of waits.
+part of queue
+
+import ./customers { Email }
+
+// The hour in which `play` would send the email, if that's before `end`.
+pub fn sent_before(clauses: [Clause], customer: Customer, email: Email, end: Hour) -> Hour? {
+  var trips = line_up(clauses, customer)
+
+  // The next hour in which each email might go, which is `end` once it has left the queue.
+  var turns: List<Int> = trips.map(trip => trip.email.due)
+  while turns.min() is some(now) and now < end {
+    place = turns.find(now) else panic("the earliest turn is nobody's")
+    campaign = trips[place].email.campaign
+    turns[place] = end
+    if find_loss(clauses, customer, trips[place].email, now) is not none { continue }
+    if find_obstacle(clauses, customer.segment, campaign, trips, now) is some(obstacle) {
+      turns[place] = obstacle.lifts_at else end
+    } else {
+      if trips[place].email.id == email.id { return now }
+      trips[place].fate = :sent(now)
+    }
+  }
+
+  none
+}
