@@ -21,13 +21,13 @@ pub type Rival = one(Campaign) | several | nobody
 pub data Case { customer: Size, email_id: Int, campaign: Campaign, rival: Rival, harm: Harm }
 
 // An email that the customer's own act withdrew wasn't crowded out, so it isn't a case.
-fn harm_to(trip: Trip) -> Harm? {
+pub fn harm_to(trip: Trip) -> Harm? {
   if trip.fate is :dropped(_, :expired) { return :expired }
   if outcome(trip) == :late { :delayed } else { none }
 }
 
 // When the email would have gone without the campaign's other emails, if that's any sooner.
-fn sent_without(clauses: [Clause], run: Run, trip: Trip, campaign: Campaign) -> Hour? {
+pub fn sent_without(clauses: [Clause], run: Run, trip: Trip, campaign: Campaign) -> Hour? {
   claim result == squares.sooner_without(clauses, run, trip, campaign)
 
   // Emails that hadn't gone by then can't have changed anything, so there's nothing to play.
@@ -67,7 +67,7 @@ fn had_a_chance(clauses: [Clause], run: Run, trip: Trip) -> Bool {
 // What an email waited behind may not be what kept it out, since a cap is filled by several emails,
 // and one wait leads to another. So each campaign is left out in turn, to see which would help
 // most.
-fn rival_of(clauses: [Clause], run: Run, trip: Trip) -> Rival {
+pub fn rival_of(clauses: [Clause], run: Run, trip: Trip) -> Rival {
   claim is_rival(clauses, run, trip, result)
 
   // No team is asked to give way unless that would help.

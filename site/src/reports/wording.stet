@@ -3,6 +3,7 @@ import ../rules/calendar { moment_text, span_text, time_text }
 import ../rules/clauses { Clause, Sender }
 import ../rules/rulebook { Rulebook }
 import ../rules/trips { Loss, Obstacle, Trip }
+import ./crowding { harm_to, rival_of, sent_without }
 import ./runs { Run }
 
 pub fn sender_label(sender: Sender) -> Text {
@@ -65,6 +66,25 @@ pub fn fate_text(trip: Trip) -> Text {
     :sent(at) => "{span_text(at - trip.email.due)} late"
     :dropped(_, loss) => loss_text(loss)
     :waiting => "Waiting"
+  }
+}
+
+// Explains the column of a late or expired email, unless it has no rival.
+pub fn rival_text(clauses: [Clause], run: Run, trip: Trip) -> Text? {
+  if harm_to(trip) is none { return none }
+  match rival_of(clauses, run, trip) {
+    :one(rival) => {
+      at = sent_without(clauses, run, trip, rival) else panic("a rival wasn't in the way")
+      left_out = if rival == trip.email.campaign {
+        "the other {rival.label} emails"
+      } else {
+        "{rival.label}"
+      }
+
+      "Without {left_out}, it would have gone on {moment_text(at)}."
+    }
+    :several => "Leaving out any one campaign wouldn't have helped."
+    :nobody => none
   }
 }
 

@@ -1,5 +1,6 @@
 p { display: flex; align-items: center; gap: .3rem; margin: 0; }
 h2 { margin: .4rem 0 1rem; font: 600 1.35rem var(--font-heading); }
+.closing { margin-bottom: 1rem; padding: .5rem .75rem; border-radius: 8px; background: var(--well); }
 ol { margin: 0; padding: 0; list-style: none; }
 
 /* The steps are beads on a thread, and only the last has its outcome's color. */

@@ -1,7 +1,7 @@
 // Tells why one email went when it did, or never went, from the hour that it was due.
 import widgets/dialog
 import ../reports/runs { Run, outcome }
-import ../reports/wording { clause_text, fate_text, obstacle_text }
+import ../reports/wording { clause_text, fate_text, obstacle_text, rival_text }
 import ../rules/calendar { Hour, moment_text, span_text }
 import ../rules/trips { Trip }
 import ../state/desk
@@ -20,6 +20,9 @@ pub view StoryDialog() {
       </p>
       <h2>{trip.email.subject}</h2>
       <Steps owner={owner} trip={trip}/>
+      if rival_text(desk.book.clauses, owner, trip) is some(sentence) {
+        <p class="closing">{sentence}</p>
+      }
       <footer class="row">
         <button on.click={player.go_to(customer, trip.email.due)}>"Go to when it was due"</button>
         <button class="primary end" autofocus on.click={player.close_email()}>"Close"</button>

@@ -1,4 +1,6 @@
 import test_tabs { css, open_tab }
+import ../month/presets { Preset }
+import ./helpers { open_with }
 
 with test_tabs
 
@@ -32,4 +34,60 @@ test "a canceled email's story quotes the clause, and leads to its place in the 
   tab.click("Go to when it was due")
   expect tab.texts(css(".clock")) == ["Thu 4 Mar, 13:00"]
   expect tab.texts(css("#waiting b")) == ["Cart reminder"]
+}
+
+test "a story's steps say what it waited behind, and it ends with what stood in its way" {
+  tab = open_with(Preset.gentle.rulebook().clauses)
+  tab.click(css(`[aria-label^="Growing guide, due Sat 6 Mar, 09:00"]`))
+  expect tab.has_text(css("dialog ol"), "behind Weekly deals")
+  expect tab.texts(css("dialog .when")).last() == "Tue 9 Mar, 08:00"
+  expect tab.texts(css(".closing"))
+    == ["Without Newsletter, it would have gone on Sat 6 Mar, 10:00."]
+}
+
+test "only the story of a late or expired email that has a rival gains a sentence" {
+  stories: List<(Text, Text, Text)> = [
+    (
+      "Maya Okafor",
+      "Flash sale, due Fri 12 Mar, 09:00",
+      "Without Cart reminder, it would have gone on Fri 12 Mar, 09:00.",
+    ),
+    (
+      "Maya Okafor",
+      "Flash sale, due Mon 22 Mar, 09:00",
+      "Leaving out any one campaign wouldn't have helped.",
+    ),
+    (
+      "Maya Okafor",
+      "Flash sale, due Wed 31 Mar, 09:00",
+      "Without Growing guide, it would have gone on Wed 31 Mar, 09:00.",
+    ),
+    (
+      "Leo Marchetti",
+      "New arrivals, due Fri 12 Mar, 09:00",
+      "Without Newsletter, it would have gone on Mon 15 Mar, 08:00.",
+    ),
+    (
+      "Hugo Huang",
+      "Flash sale, due Mon 22 Mar, 09:00",
+      "Without Newsletter, it would have gone on Mon 22 Mar, 09:00.",
+    ),
+    (
+      "Gwen Ivanov",
+      "Review request, due Sun 21 Mar, 08:00",
+      "Without the other Review request emails, it would have gone on Sun 21 Mar, 08:00.",
+    ),
+    ("Leo Marchetti", "Review request, due Fri 5 Mar, 01:00", ""),
+    ("Maya Okafor", "Newsletter, due Tue 2 Mar, 08:00. On time", ""),
+    ("Tom Lindqvist", "Cart reminder, due Thu 4 Mar, 13:00. Canceled", ""),
+  ]
+  tab = open_tab("/")
+  for (name, email, sentence) in stories {
+    tab.click("Customers")
+    tab.type(css(`input[type="search"]`), name)
+    tab.click(name)
+    tab.click(css("[aria-label^=\"{email}\"]"))
+    expect tab.texts(css(".closing")) == if sentence == "" { [] } else { [sentence] }
+    tab.press("escape")
+  }
 }
