@@ -1,8 +1,8 @@
 .matrix :global(table) { width: 100%; min-width: 54rem; table-layout: fixed; }
-.matrix :global(th) { padding: .3rem .3rem; font-size: .72rem; line-height: 1.2; text-align: center; white-space: normal; }
+.matrix :global(th) { padding: .3rem .1rem; font-size: .7rem; line-height: 1.2; text-align: center; white-space: normal; }
 .matrix :global(td) { height: auto; padding: 1.5px; border: 0; }
-.matrix :global(th:first-child) { width: 9.5rem; text-align: start; }
-.matrix :global(th:last-child) { width: 3rem; text-align: end; }
+.matrix :global(th:first-child) { width: 9rem; padding-inline: .3rem; text-align: start; }
+.matrix :global(th:last-child) { width: 2.5rem; text-align: end; }
 
 .square { --heat: 0%; display: grid; place-content: center; width: 100%; height: 2.1rem; border-radius: 5px; background: color-mix(in oklab, #c2362a var(--heat), var(--well)); font-variant-numeric: tabular-nums; }
 .heat-1 { --heat: 12%; }

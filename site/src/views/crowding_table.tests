@@ -132,3 +132,18 @@ test "no campaign is blamed for an email that quiet hours would have stopped any
   expect tab.count(squares) == 1
   expect tab.name_of(squares) == "Quiet hours or a cap of 0 held 284 Flash sale emails"
 }
+
+test "the whole table fits a screen 1366 pixels wide, and no heading is cut off even on a phone" {
+  set_time_limit(120s)
+  tab = open_tab("/")
+  tab.resize(1366, 768)
+  tab.click("Crowding out")
+  (table, report) = (tab.bounding_box(css(".matrix table")), tab.bounding_box(css(".report")))
+  expect table.x + table.width <= report.x + report.width <= 1366
+  for width in [1366, 360] {
+    tab.resize(width, 768)
+    for column in 1..=14 {
+      expect not tab.overflows_horizontally(css("th:nth-child({column})"))
+    }
+  }
+}
