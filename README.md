@@ -48,7 +48,7 @@ A campaign **stood in the way** of an email if, with that campaign's emails left
 - Every purchase has its receipt in the inbox in the same hour, whatever the clauses, and even after unsubscribing.
 - However long an email has waited, it isn't sent once its offer has expired, in its quiet hours, or after an event that cancels it. Nor is it sent before it's due.
 - Every email ends up sent or dropped, just once. It's dropped in the first hour that it's due and there's a reason to, and the reason given is true. The inbox has exactly the marketing that was sent, newest first.
-- An email waits only in hours when a clause forbids sending it, and never because one further down the line took its slot in that hour. The line goes by priority, and then first come, first served.
+- An email waits only in hours when a clause forbids sending it, and never because one further down the line took its slot in that hour. The line goes by priority, then first come, first served, and then by the emails' ids.
 - A clause of any kind applies to just its own audience, teams and campaigns, and to nothing while it's switched off.
 - Playing a month never panics.
 
@@ -71,7 +71,6 @@ The page's customers reach the queue with every purchase, the first hour that th
 - They're about calls that return. That the reports never panic, as they would if a wait named an unknown email, is only tested.
 - They end at the values that the page is given. No claim covers what it draws, or which clauses it hands to the queue and the table.
 - Two claims in [app.stet](site/src/app.stet) prove that the page checks for another tab's saves before it adopts a change, and for a yes or a ready-made set before it starts from a preset. That those checks answer rightly is only tested.
-- A wait names an email by its id. The page's customers are proved never to have two emails with one id, but the `Customer` type doesn't enforce that for customers from anywhere else, for whom a repeated id could get the wrong campaign blamed.
 - They take the table of campaigns and their teams as given.
 
 Saved clauses are **checked at run time** as they're read. A repeated id or a number out of range gives way to the house rules, and the next save keeps the old text in the browser's storage as "rulebook.unread".
@@ -80,7 +79,7 @@ Saved clauses are **checked at run time** as they're read. A repeated id or a nu
 
 A [slow model](site/src/rules/model.tests), which shares no helper with the queue, has to agree with it on when each email is sent or dropped, why, and what each hour of its wait is blamed on. They're compared on generated months, 3,000 crowded ones, and the page's own month under each preset. The page's totals and every square that it draws are compared with the model too, under clauses that have audiences. These have tests and no proof:
 
-- Which reason is given when there are several for dropping an email, and which goes first of two with the same priority and due hour.
+- Which reason is given when there are several for dropping an email.
 - The busiest week, how many emails a clause holds up, the other figures, the wording, and the made-up month itself.
 - That a priority says so if it's outranked, or puts no email ahead of another.
 - All that the page draws and does, including editing, dragging, undo, saving, and two tabs at once.

@@ -59,5 +59,7 @@ fn record(edit customer: Customer, at: Hour, deed: Deed) {
 fn plan_email(edit customer: Customer, campaign: Campaign, due: Int, subject: Str) {
   expires = due + campaign.offer_hours
   if expires > month_hours { return }
+
+  // allow(slow-guard): a customer has about twenty emails, and is made once.
   customer.emails.push(Email { id: customer.emails.size, campaign, subject, due, expires })
 }

@@ -32,8 +32,11 @@ pub data Customer {
   events: List<Event> = [],
   unsubscribed_at: Hour? = none,
 }
+  // A hold and a replay name an email by its id, so no two may share one.
+  where every j in 0..emails.size {
+    every i in 0..j { emails[i].id < emails[j].id }
+  }
 
-// A hold names the email that it's behind by id, so no two of a customer's emails may share one.
 pub spec fn is_numbered(emails: [Email]) -> Bool {
   every place, email in emails { email.id == place }
 }

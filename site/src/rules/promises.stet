@@ -82,33 +82,43 @@ pub spec fn keeps_gaps(clauses: [Clause], segment: Segment, trips: [Trip]) -> Bo
   }
 }
 
-// The better rank stands further up the line, and within a rank, the email that was due first.
+// The better rank stands further up the line, then the email that was due first, then the lower id.
+pub spec fn standing(trip: Trip) -> (Int, Int, Int) { (trip.rank, trip.email.due, trip.email.id) }
+
 pub spec fn is_in_order(trips: [Trip]) -> Bool {
   every j in 0..trips.size {
-    every i in 0..j {
-      trips[i].rank < trips[j].rank
-        or trips[i].rank == trips[j].rank and trips[i].email.due <= trips[j].email.due
-    }
+    every i in 0..j { standing(trips[i]) < standing(trips[j]) }
   }
 }
 
-// This leaves out what's sent in the last hour with a worse rank, which is no excuse for a wait.
-pub spec fn sent_ahead(clause: Clause, trips: [Trip], rank: Int, first: Int, last: Int) -> Int {
+// This leaves out what's sent in the last hour from further back, which is no excuse for a wait.
+pub spec fn sent_ahead(
+  clause: Clause,
+  trips: [Trip],
+  spot: (Int, Int, Int),
+  first: Int,
+  last: Int,
+) -> Int {
   trips.count(
-    trip => is_sent_between(clause, trip, first, if trip.rank <= rank { last } else { last - 1 })
+    trip => is_sent_between(
+      clause,
+      trip,
+      first,
+      if standing(trip) < spot { last } else { last - 1 },
+    )
   )
 }
 
-pub spec fn forbids(clause: Clause, trips: [Trip], rank: Int, hour: Int) -> Bool {
+pub spec fn forbids(clause: Clause, trips: [Trip], spot: (Int, Int, Int), hour: Int) -> Bool {
   match clause.rule {
-    :gap(hours) => sent_ahead(clause, trips, rank, hour - hours + 1, hour) >= 1
-    :cap(most) => sent_ahead(clause, trips, rank, hour - 167, hour) >= most
+    :gap(hours) => sent_ahead(clause, trips, spot, hour - hours + 1, hour) >= 1
+    :cap(most) => sent_ahead(clause, trips, spot, hour - 167, hour) >= most
     else => is_quiet(clause, hour)
   }
 }
 
-// A clause forbade sending this email in this hour, and not because a worse rank had jumped the
-// line.
+// A clause forbade sending this email in this hour, and not because one from further back had
+// jumped the line.
 pub spec fn had_to_wait(
   clauses: [Clause],
   segment: Segment,
@@ -117,6 +127,6 @@ pub spec fn had_to_wait(
   hour: Int,
 ) -> Bool {
   any clause in clauses {
-    clause.applies(segment, trip.email.campaign) and forbids(clause, trips, trip.rank, hour)
+    clause.applies(segment, trip.email.campaign) and forbids(clause, trips, standing(trip), hour)
   }
 }

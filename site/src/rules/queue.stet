@@ -72,7 +72,7 @@ fn line_up(clauses: [Clause], customer: Customer) -> List<Trip> {
     rank: rank(clauses, customer.segment, email.campaign),
   })
 
-  trips.sort_by(trip => (trip.rank, trip.email.due))
+  trips.sort_by(trip => (trip.rank, trip.email.due, trip.email.id))
   trips
 }
 

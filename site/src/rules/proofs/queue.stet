@@ -182,7 +182,7 @@ proof fn turn_keeps_waits_needed(
 
   prove every clause in clauses {
     if blame.is_in_the_way(clause, before, now) {
-      promises.forbids(clause, before, before[place].rank, now)
+      promises.forbids(clause, before, promises.standing(before[place]), now)
     }
   } by {
     nobody_has_jumped(clause, before, place, now)
@@ -202,7 +202,7 @@ proof fn turn_keeps_waits_needed(
 proof fn nobody_has_jumped(clause: Clause, trips: [Trip], place: Int, now: Hour) {
   require 0 <= place < trips.size and is_in_order(trips) and is_up_to_date(trips, now, place)
   claim blame.is_in_the_way(clause, trips, now)
-    == promises.forbids(clause, trips, trips[place].rank, now)
+    == promises.forbids(clause, trips, promises.standing(trips[place]), now)
 }
 
 proof fn windows_are_within_limits(
