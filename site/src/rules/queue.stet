@@ -10,10 +10,12 @@ import ./trips { Trip }
 part replay
 part proofs/holds
 part proofs/queue
+part proofs/replay
 
 // Returns what became of each of the customer's emails, in the order that they stood in line.
 pub fn play(clauses: [Clause], customer: Customer) -> List<Trip> {
   claim never panics
+  claim terminates
   claim is_permutation(result.map(trip => trip.email), customer.emails)
   claim every trip in result {
     trip.rank == rank(clauses, customer.segment, trip.email.campaign)
@@ -31,7 +33,7 @@ pub fn play(clauses: [Clause], customer: Customer) -> List<Trip> {
     }
   }
 
-  claim is_in_order(result)
+  claim is_in_order(result) and is_same_line(line_up(clauses, customer), result)
 
   // An email isn't dropped before it's due, and doesn't linger once there's a reason to drop it.
   claim every trip in result {
@@ -110,6 +112,7 @@ fn take_turn(
     and trips[place].fate is :waiting
     and trips[place].email.due <= now
   proved require is_played_to(clauses, customer, trips, now, place)
+  proved require trips[place].holds.size <= now
   claim is_turn(clauses, customer, old trips, trips, place, now)
   claim records_wait(clauses, customer.segment, old trips, trips, place, now)
 

@@ -6,19 +6,29 @@ import ./customers { Email }
 
 // The hour in which `play` would send the email, if that's before `end`.
 pub fn sent_before(clauses: [Clause], customer: Customer, email: Email, end: Hour) -> Hour? {
+  spec month = play(clauses, customer)
+  claim every hour: Int {
+    (result == hour) == (hour < end and has_send(month, email, hour))
+  }
+
   var trips = line_up(clauses, customer)
+  prove is_month(clauses, customer, month)
 
   // The next hour in which each email might go, which is `end` once it has left the queue.
   var turns: List<Int> = trips.map(trip => trip.email.due)
   while turns.min() is some(now) and now < end {
+    invariant keeps_up(month, trips, turns, end)
+    invariant every trip in trips { trip.email != email or trip.fate is :waiting }
+
     place = turns.find(now) else panic("the earliest turn is nobody's")
+    proof turn_matches_month(clauses, customer, month, trips, turns, place, now, end)
     campaign = trips[place].email.campaign
     turns[place] = end
     if find_loss(clauses, customer, trips[place].email, now) is not none { continue }
     if find_obstacle(clauses, customer.segment, campaign, trips, now) is some(obstacle) {
       turns[place] = obstacle.lifts_at else end
     } else {
-      if trips[place].email.id == email.id { return now }
+      if trips[place].email == email { return now }
       trips[place].fate = :sent(now)
     }
   }

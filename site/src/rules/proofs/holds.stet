@@ -6,14 +6,15 @@ import ../campaigns
 
 spec fn holds_are_up_to_date(trips: [Trip], now: Int, place: Int) -> Bool {
   every i, trip in trips {
-    holds_fill(
-      trip,
-      if trip.fate is :waiting {
-        max(next_turn(i, now, place), trip.email.due)
-      } else {
-        trip.ended_at()
-      },
-    )
+    trip.holds.size <= next_turn(i, now, place)
+      and holds_fill(
+        trip,
+        if trip.fate is :waiting {
+          max(next_turn(i, now, place), trip.email.due)
+        } else {
+          trip.ended_at()
+        },
+      )
   }
 }
 
