@@ -9,6 +9,7 @@ import ./trips { Trip }
 
 part replay
 part proofs/holds
+part proofs/leaving_out
 part proofs/queue
 part proofs/replay
 
