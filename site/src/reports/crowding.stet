@@ -8,8 +8,10 @@ import ../rules/queue
 import ../rules/trips { Trip }
 import ./runs { Run, outcome }
 import ./squares {
-  Square, cases_in, emails_in, is_real, is_rival, stood_in_the_way, was_sent_before,
+  Square, cases_in, emails_in, is_played, is_real, is_rival, stood_in_the_way, was_sent_before,
 }
+
+part proofs/crowding
 
 pub type Harm = delayed | expired
 
@@ -28,6 +30,7 @@ pub fn harm_to(trip: Trip) -> Harm? {
 
 // When the email would have gone without the campaign's other emails, if that's any sooner.
 pub fn sent_without(clauses: [Clause], run: Run, trip: Trip, campaign: Campaign) -> Hour? {
+  proved require is_played(clauses, run) and run.trips.has(trip)
   claim result == squares.sooner_without(clauses, run, trip, campaign)
 
   // Emails that hadn't gone by then can't have changed anything, so there's nothing to play.
@@ -35,11 +38,13 @@ pub fn sent_without(clauses: [Clause], run: Run, trip: Trip, campaign: Campaign)
   has_sent = run.trips.any(
     other => other.email.campaign == campaign and other.fate is :sent(at) and at < end
   )
-  if not has_sent { return none }
+  if not has_sent {
+    proof silent_campaign_is_not_in_the_way(clauses, run, trip, campaign)
+    return none
+  }
 
-  emails =
-    run.customer.emails.filter(email => email.campaign != campaign or email.id == trip.email.id)
-  queue.sent_before(clauses, Customer { ..run.customer, emails }, trip.email, end)
+  proof sooner_is_a_send(clauses, run, trip, campaign)
+  queue.sent_before(clauses, run.customer.without(campaign, trip.email), trip.email, end)
 }
 
 fn hours_behind(run: Run, trip: Trip, campaign: Campaign) -> Int {
@@ -55,6 +60,9 @@ fn hours_behind(run: Run, trip: Trip, campaign: Campaign) -> Int {
 }
 
 fn had_a_chance(clauses: [Clause], run: Run, trip: Trip) -> Bool {
+  claim result
+    == any hour in trip.email.due..trip.ended_at() { squares.is_open(clauses, run, trip, hour) }
+
   for hour in trip.email.due..trip.ended_at() {
     if find_obstacle(clauses, run.customer.segment, trip.email.campaign, [], hour) is none {
       return true
@@ -68,14 +76,35 @@ fn had_a_chance(clauses: [Clause], run: Run, trip: Trip) -> Bool {
 // and one wait leads to another. So each campaign is left out in turn, to see which would help
 // most.
 pub fn rival_of(clauses: [Clause], run: Run, trip: Trip) -> Rival {
+  proved require is_played(clauses, run) and run.trips.has(trip)
   claim is_rival(clauses, run, trip, result)
 
   // No team is asked to give way unless that would help.
   claim if result is :one(named) { stood_in_the_way(clauses, run, trip, named) }
 
-  if not had_a_chance(clauses, run, trip) { return :nobody }
+  // And one is named whenever that would.
+  claim every campaign: Campaign {
+    if stood_in_the_way(clauses, run, trip, campaign) { result is :one(_) }
+  }
+
+  if not had_a_chance(clauses, run, trip) {
+    prove every campaign: Campaign { not stood_in_the_way(clauses, run, trip, campaign) } by {
+      hopeless_email_has_none_in_the_way(clauses, run, trip, campaign)
+    }
+
+    return :nobody
+  }
+
   var rival = Rival.several, soonest = trip.ended_at(), longest = 0
-  for campaign in Campaign.all {
+  for column, campaign in Campaign.all {
+    invariant leads_so_far(clauses, run, trip, rival, column)
+    invariant if rival is :one(named) {
+      squares.sooner_without(clauses, run, trip, named) == soonest
+        and squares.time_behind(run, trip.holds, named) == longest
+    } else {
+      soonest == trip.ended_at()
+    }
+
     at = sent_without(clauses, run, trip, campaign) else continue
     hours = hours_behind(run, trip, campaign)
     if at < soonest or at == soonest and hours > longest {
@@ -86,13 +115,16 @@ pub fn rival_of(clauses: [Clause], run: Run, trip: Trip) -> Rival {
   rival
 }
 
-// `clauses` are those that the runs were played under.
 pub fn find_cases(clauses: [Clause], runs: [Run]) -> List<Case> {
+  proved require every run in runs { is_played(clauses, run) }
   claim every square: Square {
     cases_in(square, result) == runs.sum(run => emails_in(square, clauses, run, run.trips))
   }
 
   claim every case in result { is_real(case, clauses, runs) }
+
+  // No email is in two squares, or in none.
+  claim result.size == runs.sum(run => squares.count_late_or_expired(run.trips))
 
   var cases = List<Case>()
   for customer, run in runs {
@@ -137,12 +169,18 @@ pub fn count_pairs(cases: [Case]) -> Map<Pair, Int> {
 // The harm, as a team would see it. No rulebook gets a campaign blamed unless one of its emails
 // really reached that customer before the one that lost out had left the queue.
 pub proof fn no_campaign_is_framed(clauses: [Clause], customer: Customer) {
-  require customers.is_numbered(customer.emails)
-
   spec run = Run { customer, trips: queue.play(clauses, customer) }
   claim every loser in run.trips {
     if rival_of(clauses, run, loser) returns :one(rival) {
       was_sent_before(run, rival, loser.ended_at())
+    }
+  } by {
+    prove every campaign: Campaign {
+      if not was_sent_before(run, campaign, loser.ended_at()) {
+        not stood_in_the_way(clauses, run, loser, campaign)
+      }
+    } by {
+      silent_campaign_is_not_in_the_way(clauses, run, loser, campaign)
     }
   }
 }

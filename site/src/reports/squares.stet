@@ -2,7 +2,6 @@
 // and shares no helper with it.
 import ../rules/campaigns { Campaign }
 import ../rules/clauses { Clause }
-import ../rules/customers { Customer }
 import ../rules/promises { is_quiet }
 import ../rules/queue
 import ../rules/trips { Hold, Trip }
@@ -18,11 +17,13 @@ pub spec fn time_behind(run: Run, holds: [Hold], rival: Campaign) -> Int {
   holds.sum(hold => if campaign_ahead(run, hold) == rival { hold.hours } else { 0 })
 }
 
-// The hour in which the email would have gone, had the campaign's other emails been left out of the
-// customer's whole month, if that's sooner than it did leave the queue.
+pub spec fn is_played(clauses: [Clause], run: Run) -> Bool {
+  run.trips == queue.play(clauses, run.customer)
+}
+
+// The hour in which the email would have gone without the campaign, if that's an earlier one.
 pub spec fn sooner_without(clauses: [Clause], run: Run, trip: Trip, campaign: Campaign) -> Int? {
-  emails = run.customer.emails.filter(email => email.campaign != campaign or email == trip.email)
-  replay = queue.play(clauses, Customer { ..run.customer, emails })
+  replay = queue.play(clauses, run.customer.without(campaign, trip.email))
   again = try replay.first_where(other => other.email == trip.email)
   if again.fate is :sent(at) and at < trip.ended_at() { at } else { none }
 }
@@ -82,6 +83,12 @@ spec fn belongs_in(square: Square, clauses: [Clause], run: Run, trip: Trip) -> B
   was_harmed
     and trip.email.campaign == square.campaign
     and is_rival(clauses, run, trip, square.rival)
+}
+
+pub spec fn count_late_or_expired(trips: [Trip]) -> Int {
+  trips.count(
+    trip => trip.fate is :sent(at) and at != trip.email.due or trip.fate is :dropped(_, :expired)
+  )
 }
 
 pub spec fn cases_in(square: Square, cases: [Case]) -> Int {

@@ -5,6 +5,7 @@ import ../rules/rulebook { Rulebook }
 import ../rules/trips { Loss, Obstacle, Trip }
 import ./crowding { harm_to, rival_of, sent_without }
 import ./runs { Run }
+import ./squares
 
 pub fn sender_label(sender: Sender) -> Text {
   match sender {
@@ -71,6 +72,8 @@ pub fn fate_text(trip: Trip) -> Text {
 
 // Explains the column of a late or expired email, unless it has no rival.
 pub fn rival_text(clauses: [Clause], run: Run, trip: Trip) -> Text? {
+  proved require squares.is_played(clauses, run) and run.trips.has(trip)
+
   if harm_to(trip) is none { return none }
   match rival_of(clauses, run, trip) {
     :one(rival) => {

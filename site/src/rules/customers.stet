@@ -37,6 +37,18 @@ pub data Customer {
     every i in 0..j { emails[i].id < emails[j].id }
   }
 
+// The same customer, with the campaign's emails left out of their whole month, apart from one.
+pub fn Customer.without(self, campaign: Campaign, kept: Email) -> Customer {
+  // The crowding table and its claims both call this, so only these would notice a slip in it.
+  claim identical(result, Customer { ..self, emails: result.emails })
+  claim every email in result.emails { @emails.has(email) }
+  claim every email in @emails {
+    result.emails.has(email) == (email == kept or email.campaign != campaign)
+  }
+
+  Customer { ..self, emails: @emails.filter(email => email.campaign != campaign or email == kept) }
+}
+
 pub spec fn is_numbered(emails: [Email]) -> Bool {
   every place, email in emails { email.id == place }
 }

@@ -6,9 +6,13 @@ import ./customers { Email }
 
 // The hour in which `play` would send the email, if that's before `end`.
 pub fn sent_before(clauses: [Clause], customer: Customer, email: Email, end: Hour) -> Hour? {
+  claim never panics
+  claim terminates
+
   spec month = play(clauses, customer)
-  claim every hour: Int {
-    (result == hour) == (hour < end and has_send(month, email, hour))
+  claim if result is some(at) { at < end and has_send(month, email, at) }
+  claim every trip in month {
+    if trip.email == email and trip.fate is :sent(at) and at < end { result == at }
   }
 
   var trips = line_up(clauses, customer)
@@ -17,6 +21,7 @@ pub fn sent_before(clauses: [Clause], customer: Customer, email: Email, end: Hou
   // The next hour in which each email might go, which is `end` once it has left the queue.
   var turns: List<Int> = trips.map(trip => trip.email.due)
   while turns.min() is some(now) and now < end {
+    decreases turns.sum(turn => max(end - turn, 0))
     invariant keeps_up(month, trips, turns, end)
     invariant every trip in trips { trip.email != email or trip.fate is :waiting }
 

@@ -12,6 +12,7 @@ pub view StoryDialog() {
   (customer, email_id) = player.opened else return
   owner = desk.played[customer]
   trip = owner.trip(email_id) else return
+  closing = rival_text(desk.book.clauses, owner, trip)
 
   <dialog.Dialog aria-label="What happened to this email" on.close={player.close_email()}>
     <div class="story">
@@ -20,9 +21,7 @@ pub view StoryDialog() {
       </p>
       <h2>{trip.email.subject}</h2>
       <Steps owner={owner} trip={trip}/>
-      if rival_text(desk.book.clauses, owner, trip) is some(sentence) {
-        <p class="closing">{sentence}</p>
-      }
+      if closing is some(sentence) { <p class="closing">{sentence}</p> }
       <footer class="row">
         <button on.click={player.go_to(customer, trip.email.due)}>"Go to when it was due"</button>
         <button class="primary end" autofocus on.click={player.close_email()}>"Close"</button>

@@ -1,0 +1,77 @@
+// What follows from the queue's claims for a month that's played again without one campaign.
+part of crowding
+
+import ../../rules/promises
+import ../squares { comes_before, is_open, sooner_without }
+
+// The rival is the right one, of the campaigns that are left of this column.
+spec fn leads_so_far(clauses: [Clause], run: Run, trip: Trip, rival: Rival, column: Int) -> Bool {
+  match rival {
+    :one(named) => Int(named) < column and every other: Campaign {
+      Int(other) >= column or comes_before(clauses, run, trip, named, other)
+    }
+    :several => every other: Campaign {
+      Int(other) >= column or not stood_in_the_way(clauses, run, trip, other)
+    }
+    :nobody => false
+  }
+}
+
+// An email has just one trip, so the first that's found is the one.
+proof fn sooner_is_a_send(clauses: [Clause], run: Run, trip: Trip, campaign: Campaign) {
+  spec replay = queue.play(clauses, run.customer.without(campaign, trip.email))
+  claim if sooner_without(clauses, run, trip, campaign) is some(at) {
+    at < trip.ended_at() and queue.has_send(replay, trip.email, at)
+  }
+
+  claim every again in replay {
+    if again.email == trip.email and again.fate is :sent(at) and at < trip.ended_at() {
+      sooner_without(clauses, run, trip, campaign) == at
+    }
+  }
+
+  prove queue.has_own_ids(replay)
+}
+
+proof fn silent_campaign_is_not_in_the_way(
+  clauses: [Clause],
+  run: Run,
+  trip: Trip,
+  campaign: Campaign,
+) {
+  require is_played(clauses, run) and run.trips.has(trip)
+  require not was_sent_before(run, campaign, trip.ended_at())
+  claim not stood_in_the_way(clauses, run, trip, campaign)
+
+  spec fewer = run.customer.without(campaign, trip.email)
+  queue.unsent_emails_change_nothing(clauses, run.customer, fewer, trip.ended_at())
+  sooner_is_a_send(clauses, run, trip, campaign)
+  prove queue.has_own_ids(run.trips)
+}
+
+// Any hour in which the email goes was open to it.
+proof fn hopeless_email_has_none_in_the_way(
+  clauses: [Clause],
+  run: Run,
+  trip: Trip,
+  campaign: Campaign,
+) {
+  require every hour in trip.email.due..trip.ended_at() { not is_open(clauses, run, trip, hour) }
+  claim not stood_in_the_way(clauses, run, trip, campaign)
+
+  spec replay = queue.play(clauses, run.customer.without(campaign, trip.email))
+  sooner_is_a_send(clauses, run, trip, campaign)
+  prove every again in replay {
+    if again.email == trip.email and again.fate is :sent(at) {
+      trip.email.due <= at and is_open(clauses, run, trip, at)
+    }
+  } by {
+    if again.fate is :sent(hour) {
+      prove every clause in clauses {
+        if clause.applies(run.customer.segment, trip.email.campaign) { clause.rule != :cap(0) }
+      } by {
+        prove promises.sent_between(clause, replay, hour, hour + 167) >= 1
+      }
+    }
+  }
+}
