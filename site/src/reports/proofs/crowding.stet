@@ -29,8 +29,6 @@ proof fn sooner_is_a_send(clauses: [Clause], run: Run, trip: Trip, campaign: Cam
       sooner_without(clauses, run, trip, campaign) == at
     }
   }
-
-  prove queue.has_own_ids(replay)
 }
 
 proof fn silent_campaign_is_not_in_the_way(
@@ -60,7 +58,6 @@ proof fn hopeless_email_has_none_in_the_way(
   claim not stood_in_the_way(clauses, run, trip, campaign)
 
   spec replay = queue.play(clauses, run.customer.without(campaign, trip.email))
-  sooner_is_a_send(clauses, run, trip, campaign)
   prove every again in replay {
     if again.email == trip.email and again.fate is :sent(at) {
       trip.email.due <= at and is_open(clauses, run, trip, at)

@@ -23,8 +23,6 @@ pub proof fn unsent_emails_change_nothing(
 
   prove is_month(clauses, customer, month)
   prove is_month(clauses, fewer, other)
-  prove is_month(clauses, customer, other)
-  prove lacks_only_unsent(month, other, end)
   months_agree(clauses, customer, month, other, end, end, 0)
 }
 

@@ -93,6 +93,8 @@ proof fn blocked_email_stays(
     spec first = if clause.rule is :gap(hours) { hour - hours + 1 } else { hour - 167 }
     spec others = month.with_item_at(place, Trip { ..month[place], fate: :waiting })
     sends_are_counted(clause, seen, others, first, hour)
+
+    // This email would be one too many.
     prove sent_between(clause, month, first, hour) == sent_between(clause, others, first, hour) + 1
   }
 }
