@@ -8,22 +8,16 @@ It's written in Stet, whose pages are experimental. It has no server, and has on
     stet test
     stet prove
 
-## Questions for the owner
-
-The figures are for the house rules.
-
-1. **Should the month run on into April?** An email whose offer would outlast March is left out. That's nine that customers set off late in the month, and they'd change what becomes of at least three others. It could play on until they end.
-2. **Should an event also pause later emails?** A cancellation drops only what's waiting, so four emails arrive within a day of a complaint. A clause could have a length of time.
-3. **Is the browser a safe enough home for the clauses?** One that's killed can lose a minute of saves, and one unreadable clause puts the house rules in place of them all. There could be an export, or a store that outlasts a crash.
-
 ## Using it
 
 - **Clauses** set priorities, minimum gaps, weekly caps, quiet hours, and events that cancel a waiting email. Each can be limited to some teams or campaigns, and to one kind of customer. Click one to edit it, and the editor shows the month's new totals before you save. Drag priorities to rank them.
-- **Inboxes** plays one customer's month. Click a marketing email to see what held it, and for how long.
+- **Inboxes** plays one customer's month. Click a marketing email to see what held it and for how long, and which campaign stood in its way.
 - **Crowding out** is the table of which campaigns delay or displace which others. Click a square for its emails.
 - **Campaigns** and **Customers** have the results for each.
 
 Your clauses are saved in the browser. "Start from" replaces them with a ready-made set, and asks first if they're your own. Undo (Ctrl+Z or ⌘Z) takes a change back, until you reload or another tab saves. A tab that has missed another's save catches up, and refuses a change that was meant for the old clauses.
+
+The browser's storage is the clauses' only home, which has two risks. A browser that's killed can lose a minute of saves, and one unreadable clause puts the house rules in place of them all.
 
 Try this first: Maya misses all three flash sales, though Promotions ranks second. Find out why, and get them to her.
 
@@ -36,6 +30,8 @@ A campaign **stood in the way** of an email if, with that campaign's emails left
 1. "No rival", if it would have done no better alone.
 2. Otherwise, of the campaigns that stood in its way, the one without which it would have gone soonest. A tie goes to the one that it waited behind for the most hours, and then to the leftmost column.
 3. "Several together", if no campaign stood in its way.
+
+An email's story says what it waited behind, which may not be its column. So unless it has no rival, the story ends by saying when it would have gone without the campaign that's named, or that leaving out any one wouldn't have helped.
 
 ## The rules that it keeps
 
@@ -50,15 +46,16 @@ A campaign **stood in the way** of an email if, with that campaign's emails left
 - Every email ends up sent or dropped, just once. It's dropped in the first hour that it's due and there's a reason to, and the reason given is true. The inbox has exactly the marketing that was sent, newest first.
 - An email waits only in hours when a clause forbids sending it, and never because one further down the line took its slot in that hour. The line goes by priority, then first come, first served, and then by the emails' ids.
 - A clause of any kind applies to just its own audience, teams and campaigns, and to nothing while it's switched off.
-- Playing a month never panics.
+- Playing a month always ends, and never panics.
 
 The page's customers reach the queue with every purchase, the first hour that they unsubscribed, and offers of the right length ([shopping.stet](site/src/month/shopping.stet)).
 
-**The crowding table and the totals,** in the words of [blame.stet](site/src/rules/blame.stet) and [squares.stet](site/src/reports/squares.stet), and in [runs.stet](site/src/reports/runs.stet).
+**The crowding table and the totals,** in the words of [blame.stet](site/src/rules/blame.stet) and [squares.stet](site/src/reports/squares.stet), and in [crowding.stet](site/src/reports/crowding.stet) and [runs.stet](site/src/reports/runs.stet).
 
 - Each hour of a wait is blamed on just one clause, and for a gap or a cap above 0 on one email, by the rule under "Where the brief was silent", ties included.
-- Each square counts exactly the late or expired emails of its row that waited longest behind its column. One that quiet hours or a cap of 0 would have held for its whole wait is under "No rival".
-- No campaign is blamed unless one of its emails reached that customer before the loser left the queue, and the loser would have been sent sooner with the queue to itself.
+- A campaign is named for an email only if it stood in that email's way, and one is named whenever any did. The table finds that out by a quick [replay](site/src/rules/replay.stet), which gives the same hour as playing the whole month without the campaign.
+- Every late or expired email counts in exactly one square, by the rule under "Who crowded an email out", ties included. It's under "No rival" just when quiet hours or a cap of 0 would have held it for its whole wait, and any other would have been sent sooner with the queue to itself.
+- No campaign is named unless one of its emails reached that customer before the loser left the queue.
 - On time, late and never sent each count just those emails, and add up to all of them.
 
 **The list of clauses,** in [rulebook.stet](site/src/rules/rulebook.stet).
@@ -69,23 +66,24 @@ The page's customers reach the queue with every purchase, the first hour that th
 ### Where the proofs stop
 
 - They're about calls that return. That the reports never panic, as they would if a wait named an unknown email, is only tested.
-- They end at the values that the page is given. No claim covers what it draws, or which clauses it hands to the queue and the table.
+- They end at the values that the page is given. The table and the stories are proved to get months that were played under the clauses that they're given. No claim covers what the page draws, or which clauses it hands to the queue.
 - Two claims in [app.stet](site/src/app.stet) prove that the page checks for another tab's saves before it adopts a change, and for a yes or a ready-made set before it starts from a preset. That those checks answer rightly is only tested.
 - They take the table of campaigns and their teams as given.
 
-Saved clauses are **checked at run time** as they're read. A repeated id or a number out of range gives way to the house rules, and the next save keeps the old text in the browser's storage as "rulebook.unread".
+Saved clauses are **checked at run time** as they're read. A repeated id or a number out of range gives way to the house rules, and the next save keeps the old text in the browser's storage as "rulebook.unread". A customer's emails are checked too, as each is added, to have rising ids.
 
 ### Only tested
 
-A [slow model](site/src/rules/model.tests), which shares no helper with the queue, has to agree with it on when each email is sent or dropped, why, and what each hour of its wait is blamed on. They're compared on generated months, 3,000 crowded ones, and the page's own month under each preset. The page's totals and every square that it draws are compared with the model too, under clauses that have audiences. These have tests and no proof:
+A [slow model](site/src/rules/model.tests), which shares no helper with the queue, has to agree with it on when each email is sent or dropped, why, and what each hour of its wait is blamed on. It checks the quick replay too. They're compared on generated months, 3,000 crowded ones, and the page's own month under each preset. The page's totals and every square that it draws are compared with the model too, under clauses that have audiences, and so is each email's column in 300 crowded months. These have tests and no proof:
 
 - Which reason is given when there are several for dropping an email.
-- The busiest week, how many emails a clause holds up, the other figures, the wording, and the made-up month itself.
+- The busiest week, how many emails a clause holds up, the other figures, the wording (including a story's closing sentence), and the made-up month itself.
 - That a priority says so if it's outranked, or puts no email ahead of another.
 - All that the page draws and does, including editing, dragging, undo, saving, and two tabs at once.
 
 ## Where the brief was silent
 
+- The month ends with March. An email whose offer would outlast it is left out of the queue and of every figure.
 - Time moves in whole hours. What a customer does in an hour comes before that hour's sending.
 - A week is any 168 hours in a row, and every customer starts March with an empty one.
 - Every clause that applies has to be satisfied, so a looser cap for VIPs doesn't lift one that's for everyone.
@@ -93,7 +91,7 @@ A [slow model](site/src/rules/model.tests), which shares no helper with the queu
 - A priority orders the emails that are waiting together. It doesn't save a slot for one that isn't due yet.
 - Emails with the same priority and due hour go in the order of the shop's calendar, and then those that the customer set off.
 - If there are several reasons to drop an email in one hour, unsubscribing is given first, then expiry, then the first cancellation.
-- An event cancels only the emails that are waiting, or come due, in its hour.
+- A cancellation drops only the emails that are waiting, or come due, in its hour. It doesn't pause later ones.
 - If several clauses hold an email, that hour is blamed on the one that will hold it longest, and a cap of 0 holds it forever. A tie goes to the clause that was added first. For a gap or a cap, it's "behind" the latest email that the clause counts, which within one hour is the last to go.
 
 ## The code

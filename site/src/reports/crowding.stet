@@ -73,8 +73,7 @@ fn had_a_chance(clauses: [Clause], run: Run, trip: Trip) -> Bool {
 }
 
 // What an email waited behind may not be what kept it out, since a cap is filled by several emails,
-// and one wait leads to another. So each campaign is left out in turn, to see which would help
-// most.
+// and one wait leads to another. So this leaves out each campaign in turn.
 pub fn rival_of(clauses: [Clause], run: Run, trip: Trip) -> Rival {
   proved require is_played(clauses, run) and run.trips.has(trip)
   claim is_rival(clauses, run, trip, result)

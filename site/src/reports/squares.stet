@@ -1,5 +1,5 @@
 // Which emails belong in each square of the crowding table. crowding.stet claims to follow this,
-// and shares no helper with it.
+// and shares with it only helpers that have claims of their own.
 import ../rules/campaigns { Campaign }
 import ../rules/clauses { Clause }
 import ../rules/promises { is_quiet }

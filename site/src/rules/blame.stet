@@ -1,4 +1,4 @@
-// What a wait may be blamed on, which is what the crowding table is made from. Like promises.stet,
+// What a wait may be blamed on, which is what an email's story is made from. Like promises.stet,
 // this is kept apart from the code that finds it, and says "longest" by trying each hour in turn.
 import ./campaigns { Campaign }
 import ./clauses { Clause }
