@@ -10,7 +10,7 @@ It's written in Stet, whose pages are experimental. It has no server, and has on
 
 ## Using it
 
-- **Clauses** set priorities, minimum gaps, weekly caps, quiet hours, and events that cancel a waiting email. Each can be limited to some teams or campaigns, and to one kind of customer. Click one to edit it, and the editor shows the month's new totals before you save. Drag priorities to rank them.
+- **Clauses** set priorities, minimum gaps, weekly caps, quiet hours, and events that cancel a waiting email. Each can be limited to some teams or campaigns, and to one kind of customer. Click one to edit it, and the editor shows the month's new totals before you save. Drag priorities to rank them. A priority can also save slots for its calendar emails.
 - **Inboxes** plays one customer's month. Click a marketing email to see what held it and for how long, and which campaign stood in its way.
 - **Crowding out** is the table of which campaigns delay or displace which others. Click a square for its emails.
 - **Campaigns** and **Customers** have the results for each.
@@ -21,11 +21,28 @@ The browser's storage is the clauses' only home, which has two risks. A browser 
 
 Try this first: Maya misses all three flash sales, though Promotions ranks second. Find out why, and get them to her.
 
+## Saved slots
+
+A priority's editor has a box, "Save slots for its calendar emails". It starts unticked, also in the ready-made sets and in clauses that were saved before there was a box.
+
+An email **has a slot** if it's on the shop's calendar, and the priority that ranks it for that customer is ticked. Cart reminders, price drops and review requests never have one. Its slot is the first hour, from when it's due until its offer ends, in which neither quiet hours nor a cap of 0 would hold it. If there's no such hour, it has no slot.
+
+A slot **stands** from the start of March until its hour comes or its email is dropped. It never moves, and isn't renewed if its email misses it. The queue can't foresee a cancellation or an unsubscription.
+
+An email gives way only to the standing slots of emails that rank strictly higher. With those counted as if they were sent, a slot is **in its way** in any hour in which:
+
+- a gap covers them both, and the slot is fewer hours away than the gap; or
+- a cap covers them both, and some 168 hours in a row that include this hour and the slot already hold as many as the cap allows.
+
+It then waits, is checked again each hour, and may expire. An email with a slot still has to pass every clause itself.
+
+Of the slots in its way, take the soonest, and on a tie the one further up the line. The hour is blamed on that slot's priority, and counts as an hour behind that slot's campaign, unless another clause will hold the email until the slot's hour or longer. A ticked priority's card says how many emails have an hour blamed on it.
+
 ## Who crowded an email out
 
 The table counts each late or expired email once, in its own campaign's row. Emails dropped by a cancellation or by unsubscribing aren't in it.
 
-A campaign **stood in the way** of an email if, with that campaign's emails left out of the customer's whole month, the email would have been sent in an earlier hour. For an expired email, being sent at all is enough. For the email's own campaign, all its other emails are left out. The email's column is:
+A campaign **stood in the way** of an email if, with that campaign's emails left out of the customer's whole month, the email would have been sent in an earlier hour. For an expired email, being sent at all is enough. For the email's own campaign, all its other emails are left out. Leaving emails out frees their slots, so a campaign can stand in the way though none of its emails arrived. The email's column is:
 
 1. "No rival", if it would have done no better alone.
 2. Otherwise, of the campaigns that stood in its way, the one without which it would have gone soonest. A tie goes to the one that it waited behind for the most hours, and then to the leftmost column.
@@ -88,7 +105,7 @@ A [slow model](site/src/rules/model.tests), which shares no helper with the queu
 - A week is any 168 hours in a row, and every customer starts March with an empty one.
 - Every clause that applies has to be satisfied, so a looser cap for VIPs doesn't lift one that's for everyone.
 - Receipts don't count toward a cap or start a gap.
-- A priority orders the emails that are waiting together. It doesn't save a slot for one that isn't due yet.
+- A priority orders the emails that are waiting together. Unless its box is ticked, it doesn't save a slot for one that isn't due yet.
 - Emails with the same priority and due hour go in the order of the shop's calendar, and then those that the customer set off.
 - If there are several reasons to drop an email in one hour, unsubscribing is given first, then expiry, then the first cancellation.
 - A cancellation drops only the emails that are waiting, or come due, in its hour. It doesn't pause later ones.
