@@ -8,7 +8,9 @@ dl > div { display: block; }
 dt { color: var(--muted-foreground); font-size: .8rem; }
 dd { margin: 0; }
 .count { color: var(--tone-text); font: 700 1.9rem/1.1 var(--font-heading); font-variant-numeric: lining-nums; }
-.change { padding: .1rem .35rem; border-radius: 1rem; background: color-mix(in srgb, var(--tone) 15%, transparent); color: var(--tone-text); font-size: .75rem; font-weight: 600; vertical-align: .3rem; }
+
+/* A change doesn't take its total's color, since fewer emails on time would then look like good news. */
+.change { padding: .1rem .35rem; border-radius: 1rem; background: color-mix(in srgb, var(--foreground) 10%, transparent); color: var(--foreground); font-size: .75rem; font-weight: 600; vertical-align: .3rem; }
 
 .shares { display: flex; gap: 2px; min-width: 7rem; height: .5rem; }
 .shares span { border-radius: 3px; background: var(--tone); transition: flex-grow .3s; }
