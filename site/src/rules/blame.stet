@@ -88,6 +88,7 @@ pub spec fn as_found(trips: [Trip], place: Int, hour: Int) -> [Trip] {
     Trip {
       email: trips[i].email,
       rank: trips[i].rank,
+      slot: trips[i].slot,
       fate: if had_gone { trips[i].fate } else { :waiting },
     }
   })

@@ -24,5 +24,10 @@ pub table Campaign | label: Str       | team: Team     | offer_hours: Int {
   growing_guide    | "Growing guide"  | :editorial     | 72
 }
 
+// The shop knows these weeks ahead. The customer sets off the others, so nobody can foresee them.
+pub fn Campaign.is_on_calendar(self) -> Bool {
+  self is not :cart_reminder | :price_drop | :review_request
+}
+
 pub Team is Json
 pub Campaign is Json

@@ -43,6 +43,7 @@ pub data Clause {
   senders: List<Sender> = [],  // With no senders, the clause is about all marketing.
   audience: Segment? = none,   // With no audience, it's for everyone.
   is_on: Bool = true,
+  saves_slots: Bool = false,  // This only means something for a priority.
 }
 
 pub Rule is Json

@@ -15,6 +15,7 @@ pub data ClauseDraft {
   search: Text = "",  // What's been typed to find a sender, which isn't one until it's chosen.
   audience: Segment? = none,
   is_on: Bool = true,
+  saves_slots: Bool = false,
 }
 
 pub fn draft_of(clause: Clause) -> ClauseDraft {
@@ -27,6 +28,7 @@ pub fn draft_of(clause: Clause) -> ClauseDraft {
     senders: clause.senders,
     audience: clause.audience,
     is_on: clause.is_on,
+    saves_slots: clause.saves_slots,
   }
 
   match clause.rule {
@@ -50,7 +52,14 @@ pub fn ClauseDraft.finish(self, new_id: Int) -> Clause? {
     :cancel => :cancel(@by)
   }
 
-  Clause { id: @id else new_id, rule, senders: @senders, audience: @audience, is_on: @is_on }
+  Clause {
+    id: @id else new_id,
+    rule,
+    senders: @senders,
+    audience: @audience,
+    is_on: @is_on,
+    saves_slots: @saves_slots,
+  }
 }
 
 // Why the draft can't be saved, if it can't.

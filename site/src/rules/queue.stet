@@ -5,6 +5,8 @@ import ./checks { find_loss, find_obstacle }
 import ./clauses { Clause, rank }
 import ./customers { Customer }
 import ./promises { had_to_wait, has_fair_fate, is_in_order, is_wanted, keeps_caps, keeps_gaps }
+import ./room { is_slot_of }
+import ./slots { find_slot }
 import ./trips { Trip }
 
 part replay
@@ -22,6 +24,7 @@ pub fn play(clauses: [Clause], customer: Customer) -> List<Trip> {
     trip.rank == rank(clauses, customer.segment, trip.email.campaign)
   }
 
+  claim every trip in result { is_slot_of(trip.slot, clauses, customer, trip.email) }
   claim every trip in result {
     trip.fate != :waiting and has_fair_fate(clauses, customer, trip)
   }
@@ -67,12 +70,14 @@ fn line_up(clauses: [Clause], customer: Customer) -> List<Trip> {
     trip.rank == rank(clauses, customer.segment, trip.email.campaign)
   }
 
+  claim every trip in result { is_slot_of(trip.slot, clauses, customer, trip.email) }
   claim every trip in result { trip.fate is :waiting and trip.holds.is_empty() }
   claim is_in_order(result)
 
   var trips = customer.emails.map(email => Trip {
     email,
     rank: rank(clauses, customer.segment, email.campaign),
+    slot: find_slot(clauses, customer, email),
   })
 
   trips.sort_by(trip => (trip.rank, trip.email.due, trip.email.id))

@@ -13,7 +13,17 @@ pub data Obstacle { clause_id: Int, behind: Int?, lifts_at: Int? }
 // A run of hours for which an email waited at the same obstacle.
 pub data Hold { obstacle: Obstacle, from: Hour, hours: Int }
 
-pub data Trip { email: Email, rank: Int, fate: Fate = :waiting, holds: List<Hold> = [] }
+// The hour that a priority saves for an email. It stands in each hour before `ends`, which is that
+// same hour unless the email is dropped sooner. What's sent can't depend on `ends` until it comes.
+pub data Slot { clause_id: Int, at: Hour, ends: Hour } where ends <= at
+
+pub data Trip {
+  email: Email,
+  rank: Int,
+  slot: Slot? = none,
+  fate: Fate = :waiting,
+  holds: List<Hold> = [],
+}
 
 pub fn Trip.sent_at(self) -> Hour? {
   if @fate is :sent(at) { at } else { none }

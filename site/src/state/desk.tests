@@ -67,3 +67,15 @@ test "any preset is saved in place of unreadable clauses, whose text is kept" {
   expect tab.stored(:local, "rulebook.unread") == unreadable
   expect tab.count(css(".alert")) == 0
 }
+
+test "clauses that were saved before a priority could save slots still open, and are unticked" {
+  tab = open_tab("/")
+  tab.store(
+    :local,
+    "rulebook",
+    `{"clauses":[{"id":4,"rule":"priority","senders":[],"is_on":true}]}`,
+  )
+  tab.reload()
+  expect tab.count(css(".alert")) == 0
+  expect tab.texts(css(".sentence")) == ["Give priority to marketing emails"]
+}

@@ -4,7 +4,9 @@ part of queue
 
 spec fn is_same_line(before: [Trip], after: [Trip]) -> Bool {
   after.size == before.size and every i in 0..after.size {
-    after[i].email == before[i].email and after[i].rank == before[i].rank
+    after[i].email == before[i].email
+      and after[i].rank == before[i].rank
+      and after[i].slot == before[i].slot
   }
 }
 
