@@ -4,6 +4,7 @@ import ./campaigns { Campaign }
 import ./clauses { Clause }
 import ./customers { Segment }
 import ./promises { is_quiet, sent_between }
+import ./room { gives_way, gives_way_to }
 import ./trips { Obstacle, Trip }
 
 pub spec fn is_in_the_way(clause: Clause, trips: [Trip], now: Int) -> Bool {
@@ -81,6 +82,57 @@ pub spec fn is_to_blame(
   }
 }
 
+// Of the slots in the email's way, that of the trip at `place` is the soonest, or the first of
+// those.
+pub spec fn is_soonest_slot(
+  clauses: [Clause],
+  segment: Segment,
+  trips: [Trip],
+  trip: Trip,
+  place: Int,
+  now: Int,
+) -> Bool {
+  owner = trips.get(place) else return false
+  slot = owner.slot else return false
+  gives_way_to(clauses, segment, trips, trip, owner, now) and every i, other in trips {
+    if gives_way_to(clauses, segment, trips, trip, other, now) and other.slot is some(rival) {
+      slot.at < rival.at or slot.at == rival.at and place <= i
+    }
+  }
+}
+
+pub spec fn names_slot(obstacle: Obstacle, owner: Trip) -> Bool {
+  slot = owner.slot else return false
+  obstacle.clause_id == slot.clause_id
+    and obstacle.behind == owner.email.id
+    and obstacle.lifts_at == slot.at
+}
+
+// The soonest slot in the way takes the blame, unless a clause will hold the email until its hour.
+pub spec fn explains_wait(
+  obstacle: Obstacle,
+  clauses: [Clause],
+  segment: Segment,
+  trips: [Trip],
+  trip: Trip,
+  now: Int,
+) -> Bool {
+  campaign = trip.email.campaign
+  is_clause_to_blame = is_to_blame(obstacle, clauses, segment, campaign, trips, now)
+  if not gives_way(clauses, segment, trips, trip, now) { return is_clause_to_blame }
+  any place, owner in trips {
+    is_soonest_slot(clauses, segment, trips, trip, place, now)
+      and owner.slot is some(slot)
+      and if any clause in clauses {
+        clause.applies(segment, campaign) and holds_through(clause, trips, now, slot.at - 1)
+      } {
+        is_clause_to_blame
+      } else {
+        names_slot(obstacle, owner)
+      }
+  }
+}
+
 // The line as the email at `place` found it in this hour, with every later send taken back.
 pub spec fn as_found(trips: [Trip], place: Int, hour: Int) -> [Trip] {
   range_list(0, trips.size).map(i => {
@@ -99,14 +151,7 @@ pub spec fn blames_rightly(clauses: [Clause], segment: Segment, trips: [Trip]) -
   every place, trip in trips {
     every hold in trip.holds {
       every hour in hold.from..hold.from + hold.hours {
-        is_to_blame(
-          hold.obstacle,
-          clauses,
-          segment,
-          trip.email.campaign,
-          as_found(trips, place, hour),
-          hour,
-        )
+        explains_wait(hold.obstacle, clauses, segment, as_found(trips, place, hour), trip, hour)
       }
     }
   }

@@ -96,7 +96,7 @@ pub fn find_obstacle(
   longest
 }
 
-fn outlasts(one: Obstacle, other: Obstacle) -> Bool {
+pub fn outlasts(one: Obstacle, other: Obstacle) -> Bool {
   other_end = other.lifts_at else return false
   end = one.lifts_at else return true
   end > other_end

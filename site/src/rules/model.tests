@@ -3,6 +3,7 @@
 // the queue's helpers, so that a slip in one of those can't be in both.
 import ../month/people
 import ../month/presets { Preset }
+import ../month/schedule
 import ../reports/crowding { Rival }
 import ../reports/runs { Run, count_stopped_by }
 import ./campaigns { Campaign }
@@ -13,6 +14,7 @@ import ./sketches { Sketch }
 import ./trips { Fate, Loss, Trip }
 
 data Delivery { at: Int, email: Email }
+data Saved { at: Int, email: Email, rank: Int, clause_id: Int }
 pub data Wait { hour: Int, clause_id: Int, behind: Email? }
 pub data Story { email: Email, fate: Fate = :waiting, waits: List<Wait> = [] }
 
@@ -69,10 +71,48 @@ fn first_chance(clause: Clause, inbox: [Delivery], now: Int) -> Int {
   hours[last]
 }
 
-// Returns none if every clause would let the email go now.
-fn wait_for(clauses: [Clause], inbox: [Delivery], email: Email, now: Int) -> Wait? {
+fn rank_of(priorities: [Clause], email: Email) -> Int {
+  priorities.find_where(clause => is_about(clause, email.campaign)) else 999
+}
+
+fn slot_for(clauses: [Clause], priorities: [Clause], email: Email) -> Saved? {
+  rank = rank_of(priorities, email)
+  priority = try priorities.get(rank)
+  is_scheduled = schedule.mailings.any(mailing => mailing.1 == email.campaign)
+  if not priority.saves_slots or not is_scheduled { return none }
+  for at in email.due..email.expires {
+    if clauses.all(clause => not is_about(clause, email.campaign) or is_lawful(clause, [at])) {
+      return Saved { at, email, rank, clause_id: priority.id }
+    }
+  }
+
+  none
+}
+
+// Whether one more email now would break the clause together with this slot, were the slots sent.
+fn clashes(clause: Clause, inbox: [Delivery], slots: [Saved], slot: Saved, now: Int) -> Bool {
+  if not is_about(clause, slot.email.campaign) { return false }
+  if clause.rule is :gap(_) { return not is_lawful(clause, [now, slot.at]) }
+  :cap(most) = clause.rule else return false
+  future = slots.map(saved => Delivery { at: saved.at, email: saved.email })
+  hours = counted_hours(clause, inbox + future) + [now]
+  hours.any(
+    start => start <= now
+      and slot.at < start + 168
+      and hours.count(hour => start <= hour < start + 168) > most
+  )
+}
+
+// Returns none if every clause would let the email go now. It has to give way to these slots.
+fn wait_for(clauses: [Clause], inbox: [Delivery], slots: [Saved], email: Email, now: Int) -> Wait? {
   binding = clauses.filter(clause => is_about(clause, email.campaign))
   blamed = try binding.min_by(clause => -first_chance(clause, inbox, now))
+  in_the_way = slots.filter(slot => binding.any(clause => clashes(clause, inbox, slots, slot, now)))
+  if in_the_way.min_by(slot => slot.at) is some(slot)
+      and first_chance(blamed, inbox, now) < slot.at {
+    return Wait { hour: now, clause_id: slot.clause_id, behind: slot.email }
+  }
+
   if first_chance(blamed, inbox, now) == now { return none }
   latest = inbox.last_where(sent => is_about(blamed, sent.email.campaign))
   behind = if blamed.rule is :quiet(_, _) { none } else { latest?.email }
@@ -84,21 +124,19 @@ pub fn model(all_clauses: [Clause], customer: Customer) -> List<Story> {
     clause => clause.is_on and (clause.audience else customer.segment) == customer.segment
   )
   priorities = clauses.filter(clause => clause.rule == :priority)
-  line = customer.emails.sorted_by(
-    email => (
-      priorities.find_where(clause => is_about(clause, email.campaign)) else 999,
-      email.due,
-      email.id,
-    )
-  )
+  line = customer.emails.sorted_by(email => (rank_of(priorities, email), email.due, email.id))
+  var slots = line.filter_map(email => slot_for(clauses, priorities, email))
   var stories = line.map(email => Story { email })
   var inbox = List<Delivery>()
   for now in 0..=744 {
     for edit story in stories {
       if now < story.email.due or story.fate != :waiting { continue }
+      rank = rank_of(priorities, story.email)
+      above = slots.filter(slot => slot.rank < rank and now < slot.at)
       if reasons_to_drop(clauses, customer, story.email, now).first() is some(reason) {
         story.fate = :dropped(now, reason)
-      } else if wait_for(clauses, inbox, story.email, now) is some(wait) {
+        slots.retain(slot => slot.email != story.email)
+      } else if wait_for(clauses, inbox, above, story.email, now) is some(wait) {
         story.waits.push(wait)
       } else {
         inbox.push(Delivery { at: now, email: story.email })
@@ -202,5 +240,21 @@ test "the queue agrees with the model in the page's own month" {
   set_time_limit(120s)
   for preset in Preset.all {
     for customer in people.everyone() { compare(preset.rulebook().clauses, customer) }
+  }
+}
+
+test "the queue agrees with the model in a thousand crowded months with saved slots" {
+  set_time_limit(120s)
+  for seed in 0..1000 {
+    sketch = sketches.saving(seed)
+    compare(sketch.clauses(), sketch.customer())
+  }
+}
+
+test "the queue agrees with the model in the page's own month, with every box ticked" {
+  set_time_limit(120s)
+  for preset in [Preset.house, :sales_first, :gentle] {
+    clauses = preset.rulebook().clauses.map(clause => Clause { ..clause, saves_slots: true })
+    for customer in people.everyone() { compare(clauses, customer) }
   }
 }

@@ -5,8 +5,8 @@ import ./checks { find_loss, find_obstacle }
 import ./clauses { Clause, rank }
 import ./customers { Customer }
 import ./promises { had_to_wait, has_fair_fate, is_in_order, is_wanted, keeps_caps, keeps_gaps }
-import ./room { is_slot_of }
-import ./slots { find_slot }
+import ./room { gives_way, is_slot_of, keeps_slots }
+import ./slots { find_hold, find_slot, find_slot_in_the_way, next_release }
 import ./trips { Trip }
 
 part replay
@@ -31,9 +31,11 @@ pub fn play(clauses: [Clause], customer: Customer) -> List<Trip> {
 
   claim keeps_caps(clauses, customer.segment, result)
   claim keeps_gaps(clauses, customer.segment, result)
+  claim keeps_slots(clauses, customer.segment, result)
   claim every trip in result {
     every hour in trip.email.due..trip.ended_at() {
       had_to_wait(clauses, customer.segment, result, trip, hour)
+        or gives_way(clauses, customer.segment, result, trip, hour)
     }
   }
 
@@ -123,10 +125,9 @@ fn take_turn(
   claim records_wait(clauses, customer.segment, old trips, trips, place, now)
 
   proof windows_are_within_limits(clauses, customer.segment, trips, now)
-  (segment, campaign) = (customer.segment, trips[place].email.campaign)
   if find_loss(clauses, customer, trips[place].email, now) is some(loss) {
     trips[place].fate = :dropped(now, loss)
-  } else if find_obstacle(clauses, segment, campaign, trips, now) is some(obstacle) {
+  } else if find_hold(clauses, customer.segment, trips, trips[place], now) is some(obstacle) {
     trips[place].wait_an_hour(obstacle, now)
   } else {
     trips[place].fate = :sent(now)

@@ -143,3 +143,49 @@ test "in the real month, a trip's holds fill its wait, each behind the latest em
     }
   }
 }
+
+const flash_first = Clause {
+  id: 9,
+  rule: :priority,
+  senders: [:campaign(:flash_sale)],
+  saves_slots: true,
+}
+
+test "an email gives way to a slot that's fewer hours away than the gap" {
+  customer = owed([(:newsletter, 0, 99), (:flash_sale, 10, 25)])
+  expect fates([flash_first] + for_all([:gap(10)]), customer) == [:sent(0), :sent(10)]
+  expect fates([flash_first] + for_all([:gap(11)]), customer) == [:sent(21), :sent(10)]
+}
+
+test "an email gives way if any week with both it and the slot is full, counting other slots" {
+  clauses = [flash_first] + for_all([:cap(2)])
+  expect fates(clauses, owed([(:newsletter, 0, 9), (:flash_sale, 10, 25), (:flash_sale, 168, 183)]))
+    == [:sent(0), :sent(10), :sent(168)]
+  expect fates(clauses, owed([(:newsletter, 1, 9), (:flash_sale, 10, 25), (:flash_sale, 168, 183)]))
+    == [:dropped(9, :expired), :sent(10), :sent(168)]
+  expect fates(clauses, owed([(:newsletter, 0, 9), (:win_back, 5, 9), (:flash_sale, 167, 182)]))
+    == [:sent(0), :dropped(9, :expired), :sent(167)]
+}
+
+test "a slot isn't renewed when its email misses it" {
+  top = Clause { id: 8, rule: :priority, senders: [:campaign(:cart_reminder)] }
+  sales = Clause { id: 1, rule: :gap(20), senders: [:team(:lifecycle), :campaign(:flash_sale)] }
+  others = Clause { id: 2, rule: :gap(20), senders: [:team(:editorial), :campaign(:flash_sale)] }
+  customer = owed([(:cart_reminder, 9, 99), (:flash_sale, 10, 99), (:newsletter, 5, 99)])
+  expect fates([top, flash_first, sales, others], customer) == [:sent(9), :sent(30), :sent(10)]
+}
+
+test "a slot takes the blame for an hour unless a clause will hold the email until its hour" {
+  customer = owed([(:newsletter, 0, 99), (:flash_sale, 10, 25)])
+  (until, blamed) = each((9, 9), (10, 1), (11, 1))
+  quiet = Clause { id: 1, rule: :quiet(0, until), senders: [:team(:editorial)] }
+  waited = play([flash_first, quiet] + for_all([:gap(20)]), customer)[1]
+  expect waited.holds[0].obstacle.clause_id == blamed
+}
+
+test "of two slots in the same hour, a wait is behind the one further up the line" {
+  customer = owed([(:newsletter, 0, 99), (:win_back, 10, 99), (:flash_sale, 10, 25)])
+  second = Clause { id: 8, rule: :priority, senders: [:team(:lifecycle)], saves_slots: true }
+  expect play([flash_first, second] + for_all([:gap(20)]), customer)[2].holds[0]
+    == Hold { obstacle: Obstacle { clause_id: 9, behind: 2, lifts_at: 10 }, from: 0, hours: 10 }
+}

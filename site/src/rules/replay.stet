@@ -32,6 +32,9 @@ pub fn sent_before(clauses: [Clause], customer: Customer, email: Email, end: Hou
     if find_loss(clauses, customer, trips[place].email, now) is not none { continue }
     if find_obstacle(clauses, customer.segment, campaign, trips, now) is some(obstacle) {
       turns[place] = obstacle.lifts_at else end
+    } else if find_slot_in_the_way(clauses, customer.segment, trips, trips[place], now)
+        is not none {
+      turns[place] = next_release(trips, trips[place].rank, now) else end
     } else {
       if trips[place].email == email { return now }
       trips[place].fate = :sent(now)

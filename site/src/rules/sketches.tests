@@ -10,7 +10,15 @@ type Small = Int where 0 <= it <= 4
 // Whom a clause is for, from the point of view of the month's one customer.
 type Reach = everyone | own_segment | other_segment | off | off_for_own_segment
 
-data ClauseSketch { kind: Kind, size: Small, is_long: Bool, scope: Small, reach: Reach }
+data ClauseSketch {
+  kind: Kind,
+  size: Small,
+  is_long: Bool,
+  scope: Small,
+  reach: Reach,
+  saves_slots: Bool,
+}
+
 data EmailSketch { rival: Small, start: Small, life: Small, is_next_week: Bool }
 
 pub type Sketch {
@@ -54,7 +62,14 @@ fn clause_from(id: Int, sketch: ClauseSketch, segment: Segment) -> Clause {
   }
 
   is_on = sketch.reach is not :off | :off_for_own_segment
-  Clause { id, rule, senders: scopes[sketch.scope], audience, is_on }
+  Clause {
+    id,
+    rule,
+    senders: scopes[sketch.scope],
+    audience,
+    is_on,
+    saves_slots: sketch.saves_slots,
+  }
 }
 
 // The ids count down, so that a clause's place can't pass for its id.
@@ -89,6 +104,7 @@ pub fn crowded(seed: Int) -> Sketch {
       is_long: rng.chance(0.3),
       scope: rng.below(5),
       reach: if rng.chance(0.5) { :everyone } else { Reach.all[rng.below(5)] },
+      saves_slots: false,
     }),
     emails: List.filled_by(12, _ => EmailSketch {
       rival: rng.below(5),
@@ -101,4 +117,23 @@ pub fn crowded(seed: Int) -> Sketch {
     segment: Segment.all[rng.below(4)],
     opening: rng.below(5),
   }
+}
+
+// The same, with up to three more priorities on top, most of which save slots. Quiet hours and a
+// cancellation are often added too, so that an email can be dropped before its slot.
+pub fn saving(seed: Int) -> Sketch {
+  var sketch = crowded(seed), rng = random.new(-1 - seed)
+  var kinds = List.filled(1 + rng.below(3), Kind.priority) + [Kind.all[1 + rng.below(2)]]
+  if rng.chance(0.4) { kinds.extend([:quiet, :cancel]) }
+  extras = kinds.map(kind => ClauseSketch {
+    kind,
+    size: rng.below(5),
+    is_long: rng.chance(0.2),
+    scope: if kind is :gap | :cap { 0 } else { 2 + rng.below(3) },
+    reach: :everyone,
+    saves_slots: rng.chance(0.8),
+  })
+
+  sketch.rules = extras + sketch.rules
+  sketch
 }

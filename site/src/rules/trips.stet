@@ -7,7 +7,8 @@ pub type Fate = waiting | sent(at: Hour) | dropped(at: Hour, why: Loss)
 
 // What a clause holds against an email. `behind` is the id of the email that took the last slot,
 // and `lifts_at` is when the clause will let go, unless something else is sent first. That's none
-// for a cap of nothing, which never does.
+// for a cap of nothing, which never does. For a priority, they're the email that it has saved a
+// slot for, and that slot's hour.
 pub data Obstacle { clause_id: Int, behind: Int?, lifts_at: Int? }
 
 // A run of hours for which an email waited at the same obstacle.

@@ -55,7 +55,7 @@ spec fn records_wait(
   if trip.fate is not :waiting { return trip.holds == was.holds }
   hold = trip.holds.last() else return false
   adds_hour(was.holds, trip.holds, now)
-    and blame.is_to_blame(hold.obstacle, clauses, segment, trip.email.campaign, before, now)
+    and blame.explains_wait(hold.obstacle, clauses, segment, before, was, now)
 }
 
 proof fn turn_keeps_blame(

@@ -30,7 +30,10 @@ spec fn are_waits_needed(
 ) -> Bool {
   every i, trip in trips {
     every hour in trip.email.due..trip.ended_at() {
-      if hour < next_turn(i, now, place) { had_to_wait(clauses, segment, trips, trip, hour) }
+      if hour < next_turn(i, now, place) {
+        had_to_wait(clauses, segment, trips, trip, hour)
+          or gives_way(clauses, segment, trips, trip, hour)
+      }
     }
   }
 }
@@ -61,6 +64,7 @@ spec fn is_played_to(
     and is_up_to_date(trips, now, place)
     and keeps_caps(clauses, customer.segment, trips)
     and keeps_gaps(clauses, customer.segment, trips)
+    and keeps_slots(clauses, customer.segment, trips)
     and are_waits_needed(clauses, customer.segment, trips, now, place)
     and are_waits_wanted(clauses, customer, trips, now, place)
     and every trip in trips { has_fair_fate(clauses, customer, trip) }
@@ -93,6 +97,16 @@ spec fn is_blocked(
   }
 }
 
+spec fn is_held(
+  clauses: [Clause],
+  segment: customers.Segment,
+  trips: [Trip],
+  trip: Trip,
+  now: Int,
+) -> Bool {
+  is_blocked(clauses, segment, trips, trip, now) or gives_way(clauses, segment, trips, trip, now)
+}
+
 spec fn is_turn(
   clauses: [Clause],
   customer: Customer,
@@ -104,8 +118,8 @@ spec fn is_turn(
   is_step(before, after, place, now)
     and has_fair_fate(clauses, customer, after[place])
     and match after[place].fate {
-      :sent(_) => not is_blocked(clauses, customer.segment, before, before[place], now)
-      :waiting => is_blocked(clauses, customer.segment, before, before[place], now)
+      :sent(_) => not is_held(clauses, customer.segment, before, before[place], now)
+      :waiting => is_held(clauses, customer.segment, before, before[place], now)
         and is_wanted(clauses, customer, before[place].email, now)
       :dropped(_, _) => true
     }

@@ -22,6 +22,7 @@ spec fn is_month(clauses: [Clause], customer: Customer, month: [Trip]) -> Bool {
         and has_fair_fate(clauses, customer, trip)
         and every hour in trip.email.due..trip.ended_at() {
           had_to_wait(clauses, customer.segment, month, trip, hour)
+            or gives_way(clauses, customer.segment, month, trip, hour)
         }
     }
 }
