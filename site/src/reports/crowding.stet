@@ -8,7 +8,8 @@ import ../rules/queue
 import ../rules/trips { Trip }
 import ./runs { Run, outcome }
 import ./squares {
-  Square, cases_in, emails_in, is_played, is_real, is_rival, stood_in_the_way, was_sent_before,
+  Square, cases_in, emails_in, had_a_slot, is_played, is_real, is_rival, stood_in_the_way,
+  was_sent_before,
 }
 
 part proofs/crowding
@@ -33,12 +34,13 @@ pub fn sent_without(clauses: [Clause], run: Run, trip: Trip, campaign: Campaign)
   proved require is_played(clauses, run) and run.trips.has(trip)
   claim result == squares.sooner_without(clauses, run, trip, campaign)
 
-  // Emails that hadn't gone by then can't have changed anything, so there's nothing to play.
+  // Emails that had no slot and hadn't gone by then changed nothing, so there's nothing to play.
   end = trip.ended_at()
-  has_sent = run.trips.any(
-    other => other.email.campaign == campaign and other.fate is :sent(at) and at < end
+  took_room = run.trips.any(
+    other => other.email.campaign == campaign
+      and (other.slot is not none or other.fate is :sent(at) and at < end)
   )
-  if not has_sent {
+  if not took_room {
     proof silent_campaign_is_not_in_the_way(clauses, run, trip, campaign)
     return none
   }
@@ -166,16 +168,16 @@ pub fn count_pairs(cases: [Case]) -> Map<Pair, Int> {
 }
 
 // The harm, as a team would see it. No rulebook gets a campaign blamed unless one of its emails
-// really reached that customer before the one that lost out had left the queue.
+// had a slot for that customer, or really reached them before the loser had left the queue.
 pub proof fn no_campaign_is_framed(clauses: [Clause], customer: Customer) {
   spec run = Run { customer, trips: queue.play(clauses, customer) }
   claim every loser in run.trips {
     if rival_of(clauses, run, loser) returns :one(rival) {
-      was_sent_before(run, rival, loser.ended_at())
+      had_a_slot(run, rival) or was_sent_before(run, rival, loser.ended_at())
     }
   } by {
     prove every campaign: Campaign {
-      if not was_sent_before(run, campaign, loser.ended_at()) {
+      if not had_a_slot(run, campaign) and not was_sent_before(run, campaign, loser.ended_at()) {
         not stood_in_the_way(clauses, run, loser, campaign)
       }
     } by {

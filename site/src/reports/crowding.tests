@@ -39,8 +39,9 @@ test "an email has a rival just when it would have gone sooner alone" {
   }
 
   for seed in 0..1000 {
-    sketch = sketches.crowded(seed)
-    compare_with_going_alone(sketch.clauses(), [sketch.customer()])
+    for sketch in [sketches.crowded(seed), sketches.saving(seed)] {
+      compare_with_going_alone(sketch.clauses(), [sketch.customer()])
+    }
   }
 }
 
@@ -72,15 +73,17 @@ test "a campaign is named only if leaving it out would help, and one is whenever
   }
 
   for seed in 0..300 {
-    sketch = sketches.crowded(seed)
-    compare_with_giving_way(sketch.clauses(), [sketch.customer()])
+    for sketch in [sketches.crowded(seed), sketches.saving(seed)] {
+      compare_with_giving_way(sketch.clauses(), [sketch.customer()])
+    }
   }
 }
 
 test "each email's column is the model's, in crowded months where ties are common" {
   set_time_limit(120s)
+  saves_slots = each(false, true)
   for seed in 0..300 {
-    sketch = sketches.crowded(seed)
+    sketch = if saves_slots { sketches.saving(seed) } else { sketches.crowded(seed) }
     (clauses, customer) = (sketch.clauses(), sketch.customer())
     losers = model(clauses, customer).filter(story => story.is_late() or story.has_expired())
     expect find_cases(clauses, runs.play_all(clauses, [customer]))

@@ -112,3 +112,7 @@ pub spec fn was_sent_before(run: Run, campaign: Campaign, hour: Int) -> Bool {
     trip.email.campaign == campaign and trip.fate is :sent(at) and at < hour
   }
 }
+
+pub spec fn had_a_slot(run: Run, campaign: Campaign) -> Bool {
+  any trip in run.trips { trip.email.campaign == campaign and trip.slot is not none }
+}

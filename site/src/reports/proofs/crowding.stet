@@ -38,7 +38,7 @@ proof fn silent_campaign_is_not_in_the_way(
   campaign: Campaign,
 ) {
   require is_played(clauses, run) and run.trips.has(trip)
-  require not was_sent_before(run, campaign, trip.ended_at())
+  require not had_a_slot(run, campaign) and not was_sent_before(run, campaign, trip.ended_at())
   claim not stood_in_the_way(clauses, run, trip, campaign)
 
   spec fewer = run.customer.without(campaign, trip.email)
