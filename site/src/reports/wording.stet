@@ -27,6 +27,7 @@ pub fn clause_text(clause: Clause) -> Text {
   }
 
   order = match clause.rule {
+    :priority if clause.saves_slots => "Give priority to {kind} emails, and save their slots"
     :priority => "Give priority to {kind} emails"
     :gap(hours) => "Leave {span_text(hours)} between {kind} emails"
     :cap(0) => "Send no {kind} emails"
@@ -42,15 +43,21 @@ pub fn clause_text(clause: Clause) -> Text {
 // Names what's in an email's way, in words that can follow "held by".
 pub fn obstacle_text(book: Rulebook, run: Run, obstacle: Obstacle) -> Text {
   clause = book.get(obstacle.clause_id) else panic("a hold names an unknown clause")
+  ahead = obstacle.behind.map(id => run.trip(id) else panic("a hold names an unknown email"))
   name = match clause.rule {
+    :priority => return slot_text(ahead else panic("a slot is saved for no email"))
     :gap(hours) => "the {hours}-hour gap"
     :cap(most) => "the cap of {most} a week"
     :quiet(_, _) => "quiet hours"
-    :priority | :cancel(_) => panic("this kind of clause never holds an email")
+    :cancel(_) => panic("this kind of clause never holds an email")
   }
 
-  ahead = run.trip(obstacle.behind else return name) else panic("a hold names an unknown email")
-  "{name}, behind {ahead.email.campaign.label}"
+  if ahead is some(trip) { "{name}, behind {trip.email.campaign.label}" } else { name }
+}
+
+fn slot_text(owner: Trip) -> Text {
+  slot = owner.slot else panic("a hold names a slot that was never saved")
+  "a slot saved for {owner.email.campaign.label} on {moment_text(slot.at)}"
 }
 
 pub fn loss_text(loss: Loss) -> Text {

@@ -8,6 +8,9 @@ test "a clause reads as a sentence" {
     == "Send at most 1 marketing email in any 7 days, for VIPs"
   expect clause_text(Clause { id: 1, rule: :cap(0), senders: senders[..1] })
     == "Send no Loyalty emails"
+  ticked = Clause { id: 1, rule: :priority, senders: senders[..1], saves_slots: true }
+  expect clause_text(Clause { ..ticked, audience: :vip })
+    == "Give priority to Loyalty emails, and save their slots, for VIPs"
 }
 
 test "each fate has its words" {

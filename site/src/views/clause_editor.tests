@@ -3,6 +3,7 @@ import ./helpers { open_with }
 
 with test_tabs
 
+const box = "Save slots for its calendar emails"
 const edit_gap = "Edit: Leave 20 hours between marketing emails"
 
 test "a shorter gap gets the flash sale to Maya, and the preview was right" {
@@ -139,4 +140,45 @@ test "a click beside the editor, to close its list of campaigns, keeps the draft
   tab.pointer_down()
   tab.pointer_up()
   expect tab.texts(css(".preview .sentence")) == ["Send at most 3 Editorial emails in any 7 days."]
+}
+
+test "only a priority has the box, and it starts unticked" {
+  tab = open_tab("/")
+  tab.click(edit_gap)
+  expect not tab.is_visible(box)
+  tab.press("escape")
+  tab.click(each("Add priority", "Edit: Give priority to Promotions emails"))
+  expect not tab.is_checked(box)
+}
+
+test "ticking Promotions is previewed, saved and undone, and gets Maya two flash sales" {
+  sentence = "Give priority to Promotions emails, and save their slots"
+  tab = open_tab("/")
+  tab.click("Edit: Give priority to Promotions emails")
+  tab.click(box)
+  expect tab.texts(css(".preview .sentence")) == ["{sentence}."]
+  expect tab.texts(css(".preview .count")) == ["1,154", "314", "434"]
+  tab.click("Save")
+  tab.click("Undo")
+  expect tab.texts(css(".summary .count")) == ["962", "557", "383"]
+  tab.click("Redo")
+  tab.reload()
+  expect tab.texts(css(".summary .count")) == ["1,154", "314", "434"]
+  expect tab.is_visible("Flash sale, due Mon 22 Mar, 09:00. On time.")
+  expect tab.is_visible("Flash sale, due Wed 31 Mar, 09:00. On time.")
+  tab.click("Flash sale, due Fri 12 Mar, 09:00. Its offer expired while it waited.")
+  expect tab.has_text(css(".closing"), "Without Cart reminder")
+  tab.press("escape")
+  tab.click("Edit: {sentence}")
+  expect tab.is_checked(box)
+}
+
+test "ticking Cart reminder changes nothing, since it isn't on the calendar" {
+  tab = open_tab("/")
+  tab.click("Edit: Give priority to Cart reminder emails")
+  tab.click(box)
+  tab.click("Save")
+  expect tab.texts(css(".summary .count")) == ["962", "557", "383"]
+  expect tab.texts(css("#group-priority .effect"))
+    == ["Rank 1 of 3. Holds up 0 emails", "Rank 2 of 3", "Rank 3 of 3"]
 }

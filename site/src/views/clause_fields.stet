@@ -23,6 +23,18 @@ pub view ClauseFields(edit draft: ClauseDraft) {
     </label>
   </div>
   <SendersField senders={edit @draft.senders} typed={edit @draft.search}/>
+  if @draft.kind == :priority {
+    <div class="saving">
+      <label>
+        <input type="checkbox" aria-describedby="saving-hint" checked={edit @draft.saves_slots}/>
+        "Save slots for its calendar emails"
+      </label>
+      <small id="saving-hint" class="muted">
+        "Lower ranks then leave room for them in gaps and caps. Cart reminders, price drops and"
+        " review requests aren't on the calendar."
+      </small>
+    </div>
+  }
 }
 
 view RuleFields(edit draft: ClauseDraft) {

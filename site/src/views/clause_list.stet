@@ -102,6 +102,7 @@ view Effect(clause: Clause) {
     } else if not puts_any_ahead(@ladder, place) {
       ". Puts no email ahead of another"
     }
+    if clause.saves_slots { ". Holds up {@stopped}" }
   } else if clause.rule is :cancel(_) {
     "Cancels {@stopped}"
   } else {

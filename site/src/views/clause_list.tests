@@ -1,13 +1,14 @@
 import json
 import test_tabs { css, open_tab }
 import ../month/people
+import ../month/presets { Preset }
 import ../rules/calendar { march }
 import ../rules/campaigns { Team }
 import ../rules/clauses { Clause, Sender }
 import ../rules/customers { Segment }
 import ../rules/model { model }
 import ../rules/rulebook { Rulebook }
-import ./helpers { keep_points_from_arrivals, mixed_clauses, open_with, subscribers }
+import ./helpers { flash_first, keep_points_from_arrivals, mixed_clauses, open_with, subscribers }
 
 with test_tabs
 
@@ -117,4 +118,16 @@ test "the lowest priority has a note just when it changes nobody's line" {
       expect has_note == (lines_under(ladder) == lines_under([top]))
     }
   }
+}
+
+test "a ticked priority's card adds how many emails it holds up, after any note" {
+  house = Preset.house.rulebook().clauses
+  tab = open_with([flash_first] + house)
+  expect tab.texts(css(".sentence"))[0]
+    == "Give priority to Flash sale emails, and save their slots"
+  expect tab.texts(css(".effect"))[0] == "Rank 1 of 4. Holds up 169 emails"
+  expect tab.texts(css(".summary .count")) == ["985", "530", "387"]
+  tab.store(:local, "rulebook", json.encode(Rulebook(house + [flash_first])))
+  expect tab.texts(css(".effect"))[3]
+    == "Rank 4 of 4. No effect unless it's moved up. Holds up 0 emails"
 }

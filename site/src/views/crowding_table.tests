@@ -7,7 +7,7 @@ import ../rules/campaigns { Campaign }
 import ../rules/clauses { Clause }
 import ../rules/customers { Segment }
 import ../rules/model { model }
-import ./helpers { keep_points_from_arrivals, mixed_clauses, open_with, subscribers }
+import ./helpers { flash_first, keep_points_from_arrivals, mixed_clauses, open_with, subscribers }
 
 with test_tabs
 
@@ -121,6 +121,13 @@ test "under the house rules, squares of several together open and filter like th
   expect column_total(tab, "Several together") == 102
   tab.click("Only expired")
   expect column_total(tab, "Several together") == 56
+}
+
+test "with its slots saved, Flash sale loses to nobody, and is named for what it displaces" {
+  tab = open_with([flash_first] + Preset.house.rulebook().clauses)
+  tab.click("Crowding out")
+  expect row(tab, :flash_sale) == "Flash sale|||||||||||||0"
+  expect ["Flash sale", "Total"].map(name => column_total(tab, name)) == [153, 806]
 }
 
 // Every flash sale runs from 09:00 to midnight, so these quiet hours leave it no chance.

@@ -1,6 +1,6 @@
 import test_tabs { css, open_tab }
 import ../month/presets { Preset }
-import ./helpers { open_with }
+import ./helpers { flash_first, open_with }
 
 with test_tabs
 
@@ -90,4 +90,25 @@ test "only the story of a late or expired email that has a rival gains a sentenc
     expect tab.texts(css(".closing")) == if sentence == "" { [] } else { [sentence] }
     tab.press("escape")
   }
+}
+
+test "a story and the Waiting tray name the slot that an email gave way to" {
+  reason = "by a slot saved for Flash sale on Mon 22 Mar, 09:00"
+  tab = open_with([flash_first] + Preset.house.rulebook().clauses)
+  for day in ["Fri 12", "Mon 22", "Wed 31"] {
+    expect tab.is_visible("Flash sale, due {day} Mar, 09:00. On time.")
+  }
+
+  tab.click(css(`[aria-label^="Review request, due Sat 20 Mar, 19:00"]`))
+  expect tab.texts(css("dialog b"))[1..] == [
+    "Held 38 hours {reason}",
+    "Held 23 hours by the cap of 4 a week, behind Flash sale",
+    "Checked again, and sent",
+  ]
+  expect tab.texts(css("dialog q"))[0] == "Give priority to Flash sale emails, and save their slots"
+  expect tab.texts(css("dialog .when")).last() == "Tue 23 Mar, 08:00"
+  expect tab.texts(css(".closing"))
+    == ["Without Weekly deals, it would have gone on Sat 20 Mar, 19:00."]
+  tab.click("Go to when it was due")
+  expect tab.texts(css("#waiting .note")) == ["Held {reason}"]
 }
