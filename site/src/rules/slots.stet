@@ -55,7 +55,8 @@ pub fn find_slot_in_the_way(
     slot = slot_above(other, trip.rank, now) else continue
     if soonest?.lifts_at is some(known) and known <= slot.at { continue }
     is_in_the_way = clauses.any(
-      clause => clause.applies(segment, trip.email.campaign)
+      clause => slot.at - now < reach(clause)
+        and clause.applies(segment, trip.email.campaign)
         and clause.covers(other.email.campaign)
         and has_no_room(clause, trips, trip, now, slot.at)
     )
@@ -67,19 +68,24 @@ pub fn find_slot_in_the_way(
   soonest
 }
 
-fn has_no_room(clause: Clause, trips: [Trip], trip: Trip, now: Hour, at: Hour) -> Bool {
+// The clause can only set two emails against each other if they're fewer hours apart than this.
+fn reach(clause: Clause) -> Int {
   match clause.rule {
-    :gap(hours) => at - now < hours
-
-    // A week that ends after its last slot loses nothing by starting earlier, so only the weeks
-    // that end at a slot need counting.
-    :cap(most) => trips.any(
-      other => slot_above(other, trip.rank, now) is some(last)
-        and at <= last.at < now + week_hours
-        and count_week(clause, trips, trip, now, last.at) >= most
-    )
-    :priority | :quiet(_, _) | :cancel(_) => false
+    :gap(hours) => hours
+    :cap(_) => week_hours
+    :priority | :quiet(_, _) | :cancel(_) => 0
   }
+}
+
+// A gap has no room within its reach. For a cap, a week that ends after its last slot loses nothing
+// by starting earlier, so only the weeks that end at a slot need counting.
+fn has_no_room(clause: Clause, trips: [Trip], trip: Trip, now: Hour, at: Hour) -> Bool {
+  :cap(most) = clause.rule else return true
+  trips.any(
+    other => slot_above(other, trip.rank, now) is some(last)
+      and at <= last.at < now + week_hours
+      and count_week(clause, trips, trip, now, last.at) >= most
+  )
 }
 
 // The sends and the slots that the clause counts, in the week whose last hour is `last`.
