@@ -201,5 +201,13 @@ pub proof fn a_rival_made_a_difference(
 
   claim if rival_of(clauses, run, loser) returns :one(_) | :several {
     every trip in queue.play(clauses, alone) { trip.fate is :sent(at) and at < loser.ended_at() }
+  } by {
+    prove every hour in loser.email.due..loser.ended_at() {
+      if squares.is_open(clauses, run, loser, hour) {
+        every trip in queue.play(clauses, alone) { trip.fate is :sent(at) and at <= hour }
+      }
+    } by {
+      lone_email_goes(clauses, alone, loser.email, hour)
+    }
   }
 }

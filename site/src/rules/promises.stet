@@ -21,6 +21,14 @@ pub spec fn is_wanted(clauses: [Clause], customer: Customer, email: Email, hour:
     and every clause in clauses { not cancels(clause, customer, email, hour) }
 }
 
+// Two customers of one kind have done just the same in all the hours before `end`.
+pub spec fn act_alike(one: Customer, other: Customer, end: Int) -> Bool {
+  one.segment == other.segment
+    and min(one.unsubscribed_at else end, end) == min(other.unsubscribed_at else end, end)
+    and (every event in one.events { event.at >= end or other.events.has(event) })
+    and every event in other.events { event.at >= end or one.events.has(event) }
+}
+
 pub spec fn is_quiet(clause: Clause, hour: Int) -> Bool {
   :quiet(from, until) = clause.rule else return false
   time = hour % 24

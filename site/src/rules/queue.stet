@@ -10,6 +10,7 @@ import ./slots { find_hold, find_slot, find_slot_in_the_way, next_release }
 import ./trips { Trip }
 
 part replay
+part proofs/giving_way
 part proofs/holds
 part proofs/leaving_out
 part proofs/queue

@@ -1,10 +1,16 @@
 // Finds the slots that priorities save for their calendar emails, and who has to give way to them.
+import ./blame { explains_wait, is_in_the_way, is_soonest_slot, names_slot }
 import ./calendar { Hour, week_hours }
-import ./checks { find_loss, find_obstacle, outlasts }
+import ./checks { find_loss, find_obstacle, is_within_limit, outlasts }
 import ./clauses { Clause, rank }
 import ./customers { Customer, Email, Segment }
-import ./room { is_barred, is_slot_of }
+import ./promises { standing }
+import ./room {
+  gives_way, gives_way_to, is_barred, is_slot_of, lacks_room, stands_above, week_load,
+}
 import ./trips { Obstacle, Slot, Trip }
+
+part proofs/slots
 
 pub fn find_slot(clauses: [Clause], customer: Customer, email: Email) -> Slot? {
   claim is_slot_of(result, clauses, customer, email)
@@ -13,7 +19,13 @@ pub fn find_slot(clauses: [Clause], customer: Customer, email: Email) -> Slot? {
   if not (priority.saves_slots and email.campaign.is_on_calendar()) { return none }
   at = try first_open_hour(clauses, customer.segment, email)
   var ends = email.due
-  while ends < at and find_loss(clauses, customer, email, ends) is none { ends += 1 }
+  while ends < at and find_loss(clauses, customer, email, ends) is none {
+    invariant email.due <= ends <= at
+      and every hour in email.due..ends { promises.is_wanted(clauses, customer, email, hour) }
+
+    ends += 1
+  }
+
   Slot { clause_id: priority.id, at, ends }
 }
 
@@ -29,6 +41,10 @@ fn first_open_hour(clauses: [Clause], segment: Segment, email: Email) -> Hour? {
 
   var at: Int = email.due
   while at < email.expires {
+    decreases max(email.expires - at, 0)
+    invariant email.due <= at
+      and every hour in email.due..at { is_barred(clauses, segment, email, hour) }
+
     obstacle = find_obstacle(clauses, segment, email.campaign, [], at) else return at
     at = try obstacle.lifts_at
   }
@@ -42,6 +58,13 @@ fn slot_above(other: Trip, rank: Int, now: Hour) -> Slot? {
   if other.rank < rank and now < slot.ends { slot } else { none }
 }
 
+// All that has been sent went before this email's turn in this hour.
+pub spec fn is_turn_of(trip: Trip, trips: [Trip], now: Int) -> Bool {
+  every other in trips {
+    if other.fate is :sent(at) { at < now or at == now and standing(other) < standing(trip) }
+  }
+}
+
 // Of the slots in the email's way, this finds the soonest, and then the one further up the line.
 pub fn find_slot_in_the_way(
   clauses: [Clause],
@@ -50,22 +73,65 @@ pub fn find_slot_in_the_way(
   trip: Trip,
   now: Hour,
 ) -> Obstacle? {
+  proved require is_turn_of(trip, trips, now)
+  claim (result is not none) == gives_way(clauses, segment, trips, trip, now)
+  claim if result is some(found) {
+    any place, owner in trips {
+      is_soonest_slot(clauses, segment, trips, trip, place, now) and names_slot(found, owner)
+    }
+  }
+
   var soonest: Obstacle? = none
-  for other in trips {
+  spec var first = 0
+  for place, other in trips {
+    invariant if soonest is some(known) {
+      0 <= first < place
+        and names_slot(known, trips[first])
+        and gives_way_to(clauses, segment, trips, trip, trips[first], now)
+    }
+
+    invariant every i in 0..place {
+      if gives_way_to(clauses, segment, trips, trip, trips[i], now)
+          and trips[i].slot is some(rival) {
+        soonest?.lifts_at is some(known) and (known < rival.at or known == rival.at and first <= i)
+      }
+    }
+
     slot = slot_above(other, trip.rank, now) else continue
     if soonest?.lifts_at is some(known) and known <= slot.at { continue }
-    is_in_the_way = clauses.any(
-      clause => slot.at - now < reach(clause)
-        and clause.applies(segment, trip.email.campaign)
-        and clause.covers(other.email.campaign)
-        and has_no_room(clause, trips, trip, now, slot.at)
-    )
-    if is_in_the_way {
+    if takes_room(clauses, segment, trips, trip, other, slot.at, now) {
+      spec first = place
       soonest = Obstacle { clause_id: slot.clause_id, behind: other.email.id, lifts_at: slot.at }
     }
   }
 
   soonest
+}
+
+// Whether sending the email now would take room that the other's slot needs.
+fn takes_room(
+  clauses: [Clause],
+  segment: Segment,
+  trips: [Trip],
+  trip: Trip,
+  other: Trip,
+  at: Hour,
+  now: Hour,
+) -> Bool {
+  proved require is_turn_of(trip, trips, now) and trips.has(other)
+  proved require stands_above(other, trip.rank, now) and other.slot?.at == at
+  claim result == gives_way_to(clauses, segment, trips, trip, other, now)
+
+  for clause in clauses {
+    if at - now < reach(clause)
+        and clause.applies(segment, trip.email.campaign)
+        and clause.covers(other.email.campaign)
+        and has_no_room(clause, trips, trip, now, at) {
+      return true
+    }
+  }
+
+  false
 }
 
 // The clause can only set two emails against each other if they're fewer hours apart than this.
@@ -80,18 +146,40 @@ fn reach(clause: Clause) -> Int {
 // A gap has no room within its reach. For a cap, a week that ends after its last slot loses nothing
 // by starting earlier, so only the weeks that end at a slot need counting.
 fn has_no_room(clause: Clause, trips: [Trip], trip: Trip, now: Hour, at: Hour) -> Bool {
+  proved require is_turn_of(trip, trips, now) and now < at < now + reach(clause)
+  proved require any other in trips { stands_above(other, trip.rank, now) and other.slot?.at == at }
+  claim result == lacks_room(clause, trips, standing(trip), now, at)
+
   :cap(most) = clause.rule else return true
-  trips.any(
-    other => slot_above(other, trip.rank, now) is some(last)
-      and at <= last.at < now + week_hours
-      and count_week(clause, trips, trip, now, last.at) >= most
-  )
+  for place, other in trips {
+    invariant every i in 0..place {
+      not ends_full_week(trips[i], clause, most, trips, standing(trip), now, at)
+    }
+
+    last = slot_above(other, trip.rank, now) else continue
+    if at <= last.at < now + week_hours and count_week(clause, trips, trip, now, last.at) >= most {
+      return true
+    }
+  }
+
+  prove every start in at - 167..=now {
+    week_load(clause, trips, standing(trip), now, start) < most
+  } by {
+    other_weeks_have_room(clause, most, trips, standing(trip), now, at, start)
+  }
+
+  false
 }
 
 // The sends and the slots that the clause counts, in the week whose last hour is `last`.
 fn count_week(clause: Clause, trips: [Trip], trip: Trip, now: Hour, last: Hour) -> Int {
+  proved require is_turn_of(trip, trips, now)
+  claim result == week_load(clause, trips, standing(trip), now, last - 167)
+
   var count = 0
-  for other in trips {
+  for place, other in trips {
+    invariant count == week_load(clause, trips[..place], standing(trip), now, last - 167)
+
     if not clause.covers(other.email.campaign) { continue }
     if other.fate is :sent(at) and at > last - week_hours { count += 1 }
     if slot_above(other, trip.rank, now) is some(slot) and slot.at <= last { count += 1 }
@@ -102,6 +190,13 @@ fn count_week(clause: Clause, trips: [Trip], trip: Trip, now: Hour, last: Hour) 
 
 // The next hour in which a slot stops standing above this rank. None leaves the way before then.
 pub fn next_release(trips: [Trip], rank: Int, now: Hour) -> Hour? {
+  claim if result is some(release) { now < release }
+  claim every other in trips {
+    if stands_above(other, rank, now) {
+      result is some(release) and stands_above(other, rank, release - 1)
+    }
+  }
+
   trips.filter_map(other => slot_above(other, rank, now)?.ends).min()
 }
 
@@ -113,6 +208,18 @@ pub fn find_hold(
   trip: Trip,
   now: Hour,
 ) -> Obstacle? {
+  proved require is_turn_of(trip, trips, now)
+  proved require every clause in clauses {
+    if clause.is_for(segment) { is_within_limit(clause, trips, now) }
+  }
+
+  spec is_blocked = any clause in clauses {
+    clause.applies(segment, trip.email.campaign) and is_in_the_way(clause, trips, now)
+  }
+
+  claim (result is not none) == (is_blocked or gives_way(clauses, segment, trips, trip, now))
+  claim if result is some(found) { explains_wait(found, clauses, segment, trips, trip, now) }
+
   obstacle = find_obstacle(clauses, segment, trip.email.campaign, trips, now)
   slot = find_slot_in_the_way(clauses, segment, trips, trip, now) else return obstacle
   if obstacle is some(other) and not outlasts(slot, other) { other } else { slot }

@@ -1,7 +1,9 @@
 // What follows from the queue's claims for a month that's played again without one campaign.
 part of crowding
 
+import ../../rules/customers { Email }
 import ../../rules/promises
+import ../../rules/room
 import ../squares { comes_before, is_open, sooner_without }
 
 // The rival is the right one, of the campaigns that are left of this column.
@@ -42,7 +44,7 @@ proof fn silent_campaign_is_not_in_the_way(
   claim not stood_in_the_way(clauses, run, trip, campaign)
 
   spec fewer = run.customer.without(campaign, trip.email)
-  queue.unsent_emails_change_nothing(clauses, run.customer, fewer, trip.ended_at())
+  queue.idle_emails_change_nothing(clauses, run.customer, fewer, trip.ended_at())
   sooner_is_a_send(clauses, run, trip, campaign)
   prove queue.has_own_ids(run.trips)
 }
@@ -70,5 +72,22 @@ proof fn hopeless_email_has_none_in_the_way(
         prove promises.sent_between(clause, replay, hour, hour + 167) >= 1
       }
     }
+  }
+}
+
+// With the queue to itself, an email has no send to wait behind, and no slot to give way to.
+proof fn lone_email_goes(clauses: [Clause], alone: Customer, email: Email, hour: Int) {
+  require alone.emails == [email]
+    and email.due <= hour
+    and promises.is_wanted(clauses, alone, email, hour)
+  require not room.is_barred(clauses, alone.segment, email, hour)
+
+  spec month = queue.play(clauses, alone)
+  claim every trip in month { trip.fate is :sent(at) and at <= hour }
+
+  prove month.size == 1 and month[0].email == email
+  prove not room.gives_way(clauses, alone.segment, month, month[0], hour)
+  if hour < month[0].ended_at() {
+    prove not promises.had_to_wait(clauses, alone.segment, month, month[0], hour)
   }
 }

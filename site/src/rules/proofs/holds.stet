@@ -74,13 +74,14 @@ proof fn turn_keeps_blame(
   prove holds_are_up_to_date(after, now, place + 1)
 
   if after[place].fate is :waiting and after[place].holds.last() is some(hold) {
-    blame_goes_by_sends(
+    wait_goes_by_sends(
       hold.obstacle,
       clauses,
       segment,
-      after[place].email.campaign,
       before,
       blame.as_found(after, place, now),
+      before[place],
+      after[place],
       now,
     )
   }
@@ -88,12 +89,12 @@ proof fn turn_keeps_blame(
   prove every i, trip in after {
     every k, hold in trip.holds {
       every hour in hold.from..hold.from + hold.hours {
-        blame.is_to_blame(
+        blame.explains_wait(
           hold.obstacle,
           clauses,
           segment,
-          trip.email.campaign,
           blame.as_found(after, i, hour),
+          trip,
           hour,
         )
       }
@@ -102,6 +103,8 @@ proof fn turn_keeps_blame(
     past_is_unchanged(before, after, place, now, i, hour)
     if i != place or hour != now {
       prove k < before[i].holds.size and before[i].holds[k].obstacle == hold.obstacle
+      spec found = blame.as_found(before, i, hour)
+      wait_goes_by_sends(hold.obstacle, clauses, segment, found, found, before[i], trip, hour)
     }
   }
 }
@@ -120,6 +123,38 @@ proof fn past_is_unchanged(
 
 spec fn has_same_sends(one: [Trip], other: [Trip]) -> Bool {
   is_same_line(one, other) and every i in 0..one.size { one[i].sent_at() == other[i].sent_at() }
+}
+
+proof fn wait_goes_by_sends(
+  obstacle: trips.Obstacle,
+  clauses: [Clause],
+  segment: customers.Segment,
+  one: [Trip],
+  other: [Trip],
+  trip: Trip,
+  twin: Trip,
+  now: Hour,
+) {
+  require has_same_sends(one, other) and twin.email == trip.email and twin.rank == trip.rank
+  require blame.explains_wait(obstacle, clauses, segment, one, trip, now)
+  claim blame.explains_wait(obstacle, clauses, segment, other, twin, now)
+
+  gives_way_alike(clauses, segment, one, other, trip, twin, now)
+  if blame.is_to_blame(obstacle, clauses, segment, trip.email.campaign, one, now) {
+    blame_goes_by_sends(obstacle, clauses, segment, trip.email.campaign, one, other, now)
+  }
+
+  prove every clause in clauses {
+    every hour: Int {
+      blame.is_in_the_way(clause, one, hour) == blame.is_in_the_way(clause, other, hour)
+    }
+  }
+
+  prove every i in 0..one.size {
+    if blame.is_soonest_slot(clauses, segment, one, trip, i, now) {
+      blame.is_soonest_slot(clauses, segment, other, twin, i, now)
+    }
+  }
 }
 
 proof fn blame_goes_by_sends(

@@ -1,8 +1,9 @@
-// An email affects others only by being sent. So two months that differ only in emails which hadn't
-// gone by some hour are the same until then, which is proved by induction over turns.
+// An email affects others only by being sent, or by having a slot. So two months that differ only
+// in emails with no slot which hadn't gone by some hour, and in what the customer does from then
+// on, are the same until then. That's proved by induction over turns.
 part of queue
 
-pub proof fn unsent_emails_change_nothing(
+pub proof fn idle_emails_change_nothing(
   clauses: [Clause],
   customer: Customer,
   fewer: Customer,
@@ -14,7 +15,7 @@ pub proof fn unsent_emails_change_nothing(
   require identical(fewer, Customer { ..customer, emails: fewer.emails })
   require every email in fewer.emails { customer.emails.has(email) }
   require every trip in month {
-    if trip.fate is :sent(at) and at < end { fewer.emails.has(trip.email) }
+    if has_taken_room(trip, end) { fewer.emails.has(trip.email) }
   }
 
   claim every trip in other {
@@ -23,18 +24,34 @@ pub proof fn unsent_emails_change_nothing(
 
   prove is_month(clauses, customer, month)
   prove is_month(clauses, fewer, other)
-  months_agree(clauses, customer, month, other, end, end, 0)
+  months_agree(clauses, customer, month, fewer, other, end, end, 0)
 }
 
-spec fn lacks_only_unsent(month: [Trip], other: [Trip], end: Int) -> Bool {
-  (every trip in other {
-    any twin in month { twin.email == trip.email }
-  })
-    and every trip in month {
-      if trip.fate is :sent(at) and at < end {
-        any twin in other { twin.email == trip.email }
-      }
+pub spec fn has_taken_room(trip: Trip, end: Int) -> Bool {
+  trip.slot is not none or trip.fate is :sent(at) and at < end
+}
+
+spec fn lacks_only_idle(month: [Trip], other: [Trip], end: Int) -> Bool {
+  every trip in month {
+    if has_taken_room(trip, end) {
+      any twin in other { twin.email == trip.email }
     }
+  }
+}
+
+spec fn are_alike_until(
+  clauses: [Clause],
+  customer: Customer,
+  month: [Trip],
+  double: Customer,
+  other: [Trip],
+  end: Int,
+) -> Bool {
+  is_month(clauses, customer, month)
+    and is_month(clauses, double, other)
+    and promises.act_alike(customer, double, end)
+    and lacks_only_idle(month, other, end)
+    and lacks_only_idle(other, month, end)
 }
 
 // Each email of `other` has fared the same in both, in all the turns before this one.
@@ -53,22 +70,22 @@ proof fn months_agree(
   clauses: [Clause],
   customer: Customer,
   month: [Trip],
+  double: Customer,
   other: [Trip],
   end: Hour,
   now: Hour,
   place: Int,
 ) {
-  require is_month(clauses, customer, month) and is_month(clauses, customer, other)
-  require lacks_only_unsent(month, other, end)
+  require are_alike_until(clauses, customer, month, double, other, end)
   require 0 <= place <= other.size and (now < end or now == end and place == 0)
   claim agree_to(month, other, now, place)
   decreases (now, place)
 
   if place > 0 {
-    months_agree(clauses, customer, month, other, end, now, place - 1)
-    turn_agrees(clauses, customer, month, other, end, now, place - 1)
+    months_agree(clauses, customer, month, double, other, end, now, place - 1)
+    turn_agrees(clauses, customer, month, double, other, end, now, place - 1)
   } else if now > 0 {
-    months_agree(clauses, customer, month, other, end, now - 1, other.size)
+    months_agree(clauses, customer, month, double, other, end, now - 1, other.size)
   }
 }
 
@@ -76,13 +93,13 @@ proof fn turn_agrees(
   clauses: [Clause],
   customer: Customer,
   month: [Trip],
+  double: Customer,
   other: [Trip],
   end: Hour,
   now: Hour,
   place: Int,
 ) {
-  require is_month(clauses, customer, month) and is_month(clauses, customer, other)
-  require lacks_only_unsent(month, other, end)
+  require are_alike_until(clauses, customer, month, double, other, end)
   require 0 <= place < other.size and now < end and agree_to(month, other, now, place)
   claim agree_to(month, other, now, place + 1)
 
@@ -91,38 +108,86 @@ proof fn turn_agrees(
       (twin.fate == :sent(now)) == (other[place].fate == :sent(now))
     }
   } by {
-    if twin.fate == :sent(now) { goes_in_both(clauses, customer, month, i, other, place, now) }
+    prove has_sends_of(other, month, other[place], now)
+    prove has_sends_of(month, other, twin, now)
+    if twin.fate == :sent(now) {
+      goes_in_both(clauses, customer, month, i, double, other, place, now)
+    }
+
     if other[place].fate == :sent(now) {
-      goes_in_both(clauses, customer, other, place, month, i, now)
+      goes_in_both(clauses, double, other, place, customer, month, i, now)
     }
   }
 }
 
-// An email that goes in one month has gone in another, if nothing more went before it there.
+// An email that goes in one month has gone in another, if nothing more went before it there, and
+// nothing more has a slot.
 proof fn goes_in_both(
   clauses: [Clause],
   customer: Customer,
   month: [Trip],
   place: Int,
+  double: Customer,
   other: [Trip],
   other_place: Int,
   now: Hour,
 ) {
-  require is_month(clauses, customer, month) and is_month(clauses, customer, other)
+  require is_month(clauses, customer, month) and is_month(clauses, double, other)
+  require promises.act_alike(customer, double, now + 1) and lacks_only_idle(other, month, now)
   require 0 <= place < month.size and 0 <= other_place < other.size
   require month[place].email == other[other_place].email and month[place].fate == :sent(now)
-  require every trip in other {
-    if trip.fate is :sent(at) and went_first(trip, other[other_place], now) {
-      has_send(month, trip.email, at)
-    }
-  }
-
+  require has_sends_of(other, month, other[other_place], now)
   claim other[other_place].fate is :sent(at) and at <= now
 
   spec twin = other[other_place]
   if not went_first(twin, twin, now) {
+    prove every owner in other {
+      every same in month {
+        if same.email == owner.email and stands_above(owner, twin.rank, now) {
+          same.slot?.at == owner.slot?.at and stands_above(same, twin.rank, now)
+        }
+      }
+    } by {
+      slot_stands_in_both(clauses, double, owner, customer, same, now)
+    }
+
+    still_gives_way(clauses, customer.segment, other, month, twin, month[place], now, now)
+    wanted_in_both(clauses, customer, double, twin.email, now)
     spec seen = other.filter(trip => went_first(trip, twin, now))
     blocked_email_stays(clauses, customer, month, place, seen, now)
-    unblocked_email_goes(clauses, customer, other, other_place, seen, now)
+    unblocked_email_goes(clauses, double, other, other_place, seen, now)
+  }
+}
+
+proof fn wanted_in_both(
+  clauses: [Clause],
+  customer: Customer,
+  double: Customer,
+  email: Email,
+  hour: Int,
+) {
+  require promises.act_alike(customer, double, hour + 1)
+  claim is_wanted(clauses, customer, email, hour) == is_wanted(clauses, double, email, hour)
+}
+
+// A slot's end is worked out ahead, but until it comes, it makes no difference.
+proof fn slot_stands_in_both(
+  clauses: [Clause],
+  customer: Customer,
+  trip: Trip,
+  double: Customer,
+  twin: Trip,
+  now: Int,
+) {
+  require promises.act_alike(customer, double, now + 1) and twin.email == trip.email
+  require is_slot_of(trip.slot, clauses, customer, trip.email)
+  require is_slot_of(twin.slot, clauses, double, twin.email)
+  claim twin.slot?.at == trip.slot?.at
+  claim if trip.slot is some(slot) and twin.slot is some(same) and now < slot.ends {
+    now < same.ends
+  }
+
+  if twin.slot is some(found) and found.ends <= now {
+    wanted_in_both(clauses, customer, double, trip.email, found.ends)
   }
 }

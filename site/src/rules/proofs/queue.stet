@@ -138,6 +138,7 @@ proof fn turn_keeps_promises(
   claim is_played_to(clauses, customer, after, now, place + 1)
 
   turn_keeps_caps(clauses, customer, before, after, place, now)
+  turn_keeps_slots(clauses, customer, before, after, place, now)
   turn_keeps_waits_needed(clauses, customer, before, after, place, now)
 }
 
@@ -211,6 +212,17 @@ proof fn turn_keeps_waits_needed(
         had_to_wait(clauses, customer.segment, after, trip, hour)
       }
     }
+  }
+
+  prove every i, trip in after {
+    every hour in trip.email.due..trip.ended_at() {
+      if hour < next_turn(i, now, place + 1) {
+        gives_way(clauses, customer.segment, after, trip, hour)
+          == gives_way(clauses, customer.segment, before, before[i], hour)
+      }
+    }
+  } by {
+    step_keeps_giving_way(clauses, customer.segment, before, after, place, now, i, hour)
   }
 }
 

@@ -16,8 +16,10 @@ spec fn is_month(clauses: [Clause], customer: Customer, month: [Trip]) -> Bool {
     and is_in_order(month)
     and keeps_caps(clauses, customer.segment, month)
     and keeps_gaps(clauses, customer.segment, month)
+    and keeps_slots(clauses, customer.segment, month)
     and every trip in month {
       trip.rank == rank(clauses, customer.segment, trip.email.campaign)
+        and is_slot_of(trip.slot, clauses, customer, trip.email)
         and trip.fate != :waiting
         and has_fair_fate(clauses, customer, trip)
         and every hour in trip.email.due..trip.ended_at() {
@@ -134,6 +136,7 @@ proof fn unblocked_email_goes(
 
   require month[place].email.due <= hour and is_wanted(clauses, customer, month[place].email, hour)
   require not is_blocked(clauses, customer.segment, seen, month[place], hour)
+  require not gives_way(clauses, customer.segment, month, month[place], hour)
   claim month[place].fate is :sent(at) and at <= hour
 
   spec spot = standing(month[place])
@@ -160,7 +163,9 @@ spec fn keeps_up(month: [Trip], trips: [Trip], turns: [Int], end: Int) -> Bool {
   is_same_line(month, trips) and turns.size == trips.size and every i, trip in trips {
     (turns[i] >= end or trip.email.due <= turns[i])
       and if trip.fate is :sent(at) {
-        month[i].fate == trip.fate and turns[i] == end and every turn in turns { at <= turn }
+        month[i].fate == trip.fate
+          and turns[i] == end
+          and every j, turn in turns { at < turn or at == turn and i < j }
       } else {
         if month[i].fate is :sent(at) and at < end { turns[i] <= at }
       }
@@ -184,7 +189,7 @@ proof fn turn_matches_month(
 ) {
   require is_month(clauses, customer, month) and keeps_up(month, trips, turns, end)
   require is_next(turns, place, now) and now < end
-  claim checks.is_past(trips, now)
+  claim checks.is_past(trips, now) and slots.is_turn_of(trips[place], trips, now)
   claim every clause in clauses {
     if clause.is_for(customer.segment) { checks.is_within_limit(clause, trips, now) }
   } by {
@@ -206,10 +211,34 @@ proof fn turn_matches_month(
     }
   }
 
+  // An email that gives way doesn't go until one of the slots above it has stopped standing.
+  claim if gives_way(clauses, customer.segment, trips, trips[place], now)
+      and month[place].fate is :sent(at)
+      and now <= at {
+    any other in trips {
+      stands_above(other, trips[place].rank, now) and not stands_above(other, trips[place].rank, at)
+    }
+  } by {
+    if month[place].fate is :sent(hour)
+        and has_slots_of(trips, month, trips[place].rank, now, hour) {
+      still_gives_way(
+        clauses,
+        customer.segment,
+        trips,
+        month,
+        trips[place],
+        month[place],
+        now,
+        hour,
+      )
+    }
+  }
+
   claim if is_wanted(clauses, customer, trips[place].email, now)
-      and not is_blocked(clauses, customer.segment, trips, trips[place], now) {
+      and not is_held(clauses, customer.segment, trips, trips[place], now) {
     month[place].fate == :sent(now)
   } by {
+    gives_way_alike(clauses, customer.segment, trips, month, trips[place], month[place], now)
     unblocked_email_goes(clauses, customer, month, place, trips, now)
   }
 }
