@@ -9,6 +9,7 @@ import ./room { gives_way, is_slot_of, keeps_slots }
 import ./slots { find_hold, find_slot, find_slot_in_the_way, next_release }
 import ./trips { Trip }
 
+part assurances
 part replay
 part proofs/giving_way
 part proofs/holds

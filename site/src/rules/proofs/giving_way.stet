@@ -198,3 +198,21 @@ proof fn turn_keeps_slots(
     }
   }
 }
+
+proof fn send_was_not_barred(
+  clauses: [Clause],
+  customer: Customer,
+  month: [Trip],
+  trip: Trip,
+  hour: Hour,
+) {
+  require keeps_caps(clauses, customer.segment, month) and has_fair_fate(clauses, customer, trip)
+  require month.has(trip) and trip.fate == :sent(hour)
+  claim not room.is_barred(clauses, customer.segment, trip.email, hour)
+
+  prove every clause in clauses {
+    if clause.applies(customer.segment, trip.email.campaign) { clause.rule != :cap(0) }
+  } by {
+    prove sent_between(clause, month, hour, hour + 167) >= 1
+  }
+}
