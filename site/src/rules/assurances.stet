@@ -15,6 +15,39 @@ pub proof fn slots_end_on_time(clauses: [Clause], customer: Customer) {
   }
 }
 
+// The month as it would be if this rank's emails went in their slots, and nothing else was sent.
+pub spec fn as_slotted(month: [Trip], top: Int) -> [Trip] {
+  month.map(trip => Trip {
+    email: trip.email,
+    rank: trip.rank,
+    fate: if trip.rank == top and trip.slot is some(slot) { :sent(slot.at) } else { :waiting },
+  })
+}
+
+// No email takes a slot that's saved for one of higher rank. So if every email of the top rank has
+// a slot, and those keep the gaps and caps among themselves, only the customer can stop one.
+pub proof fn top_rank_goes_in_its_slots(clauses: [Clause], customer: Customer, top: Int) {
+  spec month = play(clauses, customer)
+
+  require every trip in month {
+    trip.rank > top or trip.rank == top and trip.slot is not none
+  }
+
+  require keeps_gaps(clauses, customer.segment, as_slotted(month, top))
+  require keeps_caps(clauses, customer.segment, as_slotted(month, top))
+
+  claim every trip in month {
+    if trip.rank == top and trip.slot is some(slot) {
+      trip.fate == :sent(slot.at)
+        or trip.fate is :dropped(at, :unsubscribed | :canceled(_, _)) and at <= slot.at
+    }
+  }
+
+  slots_end_on_time(clauses, customer)
+  prove is_month(clauses, customer, month)
+  slots_are_met(clauses, customer, month, top, month_hours + 1)
+}
+
 // With no box ticked, nothing has a slot, and only a gap, a cap or quiet hours can hold an email.
 pub proof fn unticked_boxes_change_nothing(clauses: [Clause], customer: Customer) {
   require every clause in clauses { not clause.saves_slots }

@@ -16,6 +16,7 @@ part proofs/holds
 part proofs/leaving_out
 part proofs/queue
 part proofs/replay
+part proofs/top_rank
 
 // Returns what became of each of the customer's emails, in the order that they stood in line.
 pub fn play(clauses: [Clause], customer: Customer) -> List<Trip> {
