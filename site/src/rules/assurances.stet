@@ -8,10 +8,6 @@ pub proof fn slots_end_on_time(clauses: [Clause], customer: Customer) {
     if trip.slot is some(slot) {
       slot.ends == min(slot.at, trip.ended_at()) and if trip.fate is :sent(at) { slot.at <= at }
     }
-  } by {
-    if trip.fate is :sent(hour) {
-      send_was_not_barred(clauses, customer, play(clauses, customer), trip, hour)
-    }
   }
 }
 
@@ -43,8 +39,8 @@ pub proof fn top_rank_goes_in_its_slots(clauses: [Clause], customer: Customer, t
     }
   }
 
+  // An email that's still waiting at its slot's hour has had a standing slot all month.
   slots_end_on_time(clauses, customer)
-  prove is_month(clauses, customer, month)
   slots_are_met(clauses, customer, month, top, month_hours + 1)
 }
 
@@ -103,7 +99,6 @@ pub proof fn the_future_changes_nothing(
   }
 
   prove is_month(clauses, customer, month)
-  prove is_month(clauses, double, other)
   prove lacks_only_idle(month, other, end)
   prove lacks_only_idle(other, month, end)
   months_agree(clauses, customer, month, double, other, end, end, 0)

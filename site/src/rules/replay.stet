@@ -16,7 +16,6 @@ pub fn sent_before(clauses: [Clause], customer: Customer, email: Email, end: Hou
   }
 
   var trips = line_up(clauses, customer)
-  prove is_month(clauses, customer, month)
 
   // The next hour in which each email might go, which is `end` once it has left the queue.
   var turns: List<Int> = trips.map(trip => trip.email.due)

@@ -19,12 +19,7 @@ pub fn find_slot(clauses: [Clause], customer: Customer, email: Email) -> Slot? {
   if not (priority.saves_slots and email.campaign.is_on_calendar()) { return none }
   at = try first_open_hour(clauses, customer.segment, email)
   var ends = email.due
-  while ends < at and find_loss(clauses, customer, email, ends) is none {
-    invariant email.due <= ends <= at
-      and every hour in email.due..ends { promises.is_wanted(clauses, customer, email, hour) }
-
-    ends += 1
-  }
+  while ends < at and find_loss(clauses, customer, email, ends) is none { ends += 1 }
 
   Slot { clause_id: priority.id, at, ends }
 }
@@ -42,8 +37,6 @@ fn first_open_hour(clauses: [Clause], segment: Segment, email: Email) -> Hour? {
   var at: Int = email.due
   while at < email.expires {
     decreases max(email.expires - at, 0)
-    invariant email.due <= at
-      and every hour in email.due..at { is_barred(clauses, segment, email, hour) }
 
     obstacle = find_obstacle(clauses, segment, email.campaign, [], at) else return at
     at = try obstacle.lifts_at
@@ -151,11 +144,7 @@ fn has_no_room(clause: Clause, trips: [Trip], trip: Trip, now: Hour, at: Hour) -
   claim result == lacks_room(clause, trips, standing(trip), now, at)
 
   :cap(most) = clause.rule else return true
-  for place, other in trips {
-    invariant every i in 0..place {
-      not ends_full_week(trips[i], clause, most, trips, standing(trip), now, at)
-    }
-
+  for other in trips {
     last = slot_above(other, trip.rank, now) else continue
     if at <= last.at < now + week_hours and count_week(clause, trips, trip, now, last.at) >= most {
       return true

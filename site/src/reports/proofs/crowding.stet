@@ -85,9 +85,5 @@ proof fn lone_email_goes(clauses: [Clause], alone: Customer, email: Email, hour:
   spec month = queue.play(clauses, alone)
   claim every trip in month { trip.fate is :sent(at) and at <= hour }
 
-  prove month.size == 1 and month[0].email == email
   prove not room.gives_way(clauses, alone.segment, month, month[0], hour)
-  if hour < month[0].ended_at() {
-    prove not promises.had_to_wait(clauses, alone.segment, month, month[0], hour)
-  }
 }

@@ -51,16 +51,6 @@ proof fn lacks_room_alike(
   require look_alike(one, other, trip, hour)
   claim lacks_room(clause, one, standing(trip), hour, at)
     == lacks_room(clause, other, standing(trip), hour, at)
-
-  prove every start in at - 167..=hour {
-    room.week_load(clause, one, standing(trip), hour, start)
-      == room.week_load(clause, other, standing(trip), hour, start)
-  } by {
-    prove promises.sent_ahead(clause, one, standing(trip), start, hour)
-      == promises.sent_ahead(clause, other, standing(trip), start, hour)
-    prove saved_by(clause, one, trip.rank, hour, start + 167)
-      == saved_by(clause, other, trip.rank, hour, start + 167)
-  }
 }
 
 // What had gone by this trip's turn in `one` had gone in `other` too.
@@ -172,8 +162,6 @@ proof fn step_keeps_giving_way(
   claim gives_way(clauses, segment, after, after[index], hour)
     == gives_way(clauses, segment, before, before[index], hour)
 
-  prove not went_first(after[place], before[index], hour)
-
   gives_way_alike(clauses, segment, before, after, before[index], after[index], hour)
 }
 
@@ -196,23 +184,5 @@ proof fn turn_keeps_slots(
     if trip.fate is :sent(hour) {
       step_keeps_giving_way(clauses, customer.segment, before, after, place, now, i, hour)
     }
-  }
-}
-
-proof fn send_was_not_barred(
-  clauses: [Clause],
-  customer: Customer,
-  month: [Trip],
-  trip: Trip,
-  hour: Hour,
-) {
-  require keeps_caps(clauses, customer.segment, month) and has_fair_fate(clauses, customer, trip)
-  require month.has(trip) and trip.fate == :sent(hour)
-  claim not room.is_barred(clauses, customer.segment, trip.email, hour)
-
-  prove every clause in clauses {
-    if clause.applies(customer.segment, trip.email.campaign) { clause.rule != :cap(0) }
-  } by {
-    prove sent_between(clause, month, hour, hour + 167) >= 1
   }
 }

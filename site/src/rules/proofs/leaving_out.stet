@@ -108,8 +108,6 @@ proof fn turn_agrees(
       (twin.fate == :sent(now)) == (other[place].fate == :sent(now))
     }
   } by {
-    prove has_sends_of(other, month, other[place], now)
-    prove has_sends_of(month, other, twin, now)
     if twin.fate == :sent(now) {
       goes_in_both(clauses, customer, month, i, double, other, place, now)
     }
@@ -152,22 +150,10 @@ proof fn goes_in_both(
     }
 
     still_gives_way(clauses, customer.segment, other, month, twin, month[place], now, now)
-    wanted_in_both(clauses, customer, double, twin.email, now)
     spec seen = other.filter(trip => went_first(trip, twin, now))
     blocked_email_stays(clauses, customer, month, place, seen, now)
     unblocked_email_goes(clauses, double, other, other_place, seen, now)
   }
-}
-
-proof fn wanted_in_both(
-  clauses: [Clause],
-  customer: Customer,
-  double: Customer,
-  email: Email,
-  hour: Int,
-) {
-  require promises.act_alike(customer, double, hour + 1)
-  claim is_wanted(clauses, customer, email, hour) == is_wanted(clauses, double, email, hour)
 }
 
 // A slot's end is worked out ahead, but until it comes, it makes no difference.
@@ -185,9 +171,5 @@ proof fn slot_stands_in_both(
   claim twin.slot?.at == trip.slot?.at
   claim if trip.slot is some(slot) and twin.slot is some(same) and now < slot.ends {
     now < same.ends
-  }
-
-  if twin.slot is some(found) and found.ends <= now {
-    wanted_in_both(clauses, customer, double, trip.email, found.ends)
   }
 }

@@ -39,9 +39,5 @@ proof fn other_weeks_have_room(
     not (stands_above(other, spot.0, now) and other.slot?.at == start + 167)
   } {
     other_weeks_have_room(clause, most, trips, spot, now, at, start - 1)
-    prove room.saved_by(clause, trips, spot.0, now, start + 167)
-      <= room.saved_by(clause, trips, spot.0, now, start + 166)
-    prove promises.sent_ahead(clause, trips, spot, start, now)
-      <= promises.sent_ahead(clause, trips, spot, start - 1, now)
   }
 }

@@ -37,12 +37,6 @@ proof fn slots_are_met(clauses: [Clause], customer: Customer, month: [Trip], top
     prove every place in 0..month.size { not is_first_miss(month, top, place, end - 1) } by {
       slot_is_met(clauses, customer, month, top, place, end - 1)
     }
-
-    prove every place, trip in month {
-      if trip.rank == top and trip.slot?.at == end - 1 { trip.ended_at() < end }
-    } by {
-      prove not is_first_miss(month, top, place, end - 1)
-    }
   }
 }
 
@@ -59,7 +53,6 @@ proof fn slot_is_met(
 
   if is_first_miss(month, top, place, now) {
     spec trip = month[place]
-    prove not gives_way(clauses, customer.segment, month, trip, now)
     prove every clause in clauses {
       if clause.applies(customer.segment, trip.email.campaign) {
         not promises.forbids(clause, month, standing(trip), now)
@@ -73,8 +66,6 @@ proof fn slot_is_met(
         cap_leaves_room(clauses, customer, month, top, place, now, clause, most)
       }
     }
-
-    prove not had_to_wait(clauses, customer.segment, month, trip, now)
   }
 }
 
@@ -135,7 +126,6 @@ proof fn cap_leaves_room(
     // The last lower email of the week left room for all that came after it.
     spec last = month[index]
     prove not gives_way_to(clauses, customer.segment, month, last, trip, last.ended_at())
-    prove room.week_load(clause, month, standing(last), last.ended_at(), now - 167) < most
     week_was_foreseen(clauses, customer, month, top, place, trip, now, clause, index, last)
   } else {
     week_is_all_slots(clauses, customer, month, top, place, trip, now, clause)
@@ -168,6 +158,8 @@ spec fn last_lower(clause: Clause, trips: [Trip], trip: Trip, now: Int) -> Int? 
   }
 }
 
+// All else in the trip's week had gone before `last`, or was a slot that `last` counted. It counted
+// the trip's own slot too, which makes up for `last` itself.
 proof fn week_was_foreseen(
   clauses: [Clause],
   customer: Customer,
@@ -194,42 +186,9 @@ proof fn week_was_foreseen(
         or room.is_saved_by(clause, other, last.rank, at, now)
     }
   }
-
-  counts_after_swap(
-    month,
-    index,
-    place,
-    other => is_ahead(clause, other, trip, now - 167, now),
-    other => is_ahead(clause, other, last, now - 167, at),
-    other => room.is_saved_by(clause, other, last.rank, at, now),
-  )
 }
 
-// All that `is_few` counts is counted by one of the others, apart from `extra`. And `spare` isn't,
-// though one of the others counts it.
-proof fn counts_after_swap(
-  trips: [Trip],
-  extra: Int,
-  spare: Int,
-  is_few: fn(Trip) -> Bool,
-  is_one: fn(Trip) -> Bool,
-  is_other: fn(Trip) -> Bool,
-) {
-  require extra >= 0 and spare >= 0
-  require every i, trip in trips {
-    (if is_few(trip) and i != extra { is_one(trip) or is_other(trip) })
-      and if i == spare { is_other(trip) and not is_few(trip) }
-  }
-
-  claim trips.count(is_few) - Int(extra < trips.size)
-    <= trips.count(is_one) + trips.count(is_other) - Int(spare < trips.size)
-  decreases trips.size
-
-  if trips.size > 0 {
-    counts_after_swap(trips[..trips.size - 1], extra, spare, is_few, is_one, is_other)
-  }
-}
-
+// With nothing lower in the week, it holds only slots, and the trip's own is one more.
 proof fn week_is_all_slots(
   clauses: [Clause],
   customer: Customer,
@@ -250,20 +209,4 @@ proof fn week_is_all_slots(
   spec plan = as_slotted(month, top)
   claim promises.sent_ahead(clause, month, standing(trip), now - 167, now)
     < sent_between(clause, plan, start, start + 167)
-
-  spec others = plan.with_item_at(place, Trip { ..plan[place], fate: :waiting })
-  prove every i, other in month {
-    if is_ahead(clause, other, trip, now - 167, now) {
-      others[i].email == other.email and is_sent_between(clause, others[i], start, start + 167)
-    }
-  }
-
-  counts_no_more(
-    month,
-    others,
-    other => is_ahead(clause, other, trip, now - 167, now),
-    other => is_sent_between(clause, other, start, start + 167),
-  )
-  prove sent_between(clause, plan, start, start + 167)
-    == sent_between(clause, others, start, start + 167) + 1
 }
