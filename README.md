@@ -36,7 +36,7 @@ An email gives way only to the standing slots of emails that rank strictly highe
 
 It then waits, is checked again each hour, and may expire. An email with a slot still has to pass every clause itself.
 
-Of the slots in its way, take the soonest, and on a tie the one further up the line. The hour is blamed on that slot's priority, and counts as an hour behind that slot's campaign, unless another clause will hold the email until the slot's hour or longer. A ticked priority's card says how many emails have an hour blamed on it.
+Of the slots in its way, take the soonest, and on a tie the one further up the line. The hour is blamed on that slot's priority, and counts as an hour behind that slot's campaign, unless another clause will hold the email until the slot's hour or longer. A ticked priority's card says how many emails have an hour blamed on it, after any note that it has no effect.
 
 ## Who crowded an email out
 
@@ -61,18 +61,26 @@ An email's story says what it waited behind, which may not be its column. So unl
 - Every purchase has its receipt in the inbox in the same hour, whatever the clauses, and even after unsubscribing.
 - However long an email has waited, it isn't sent once its offer has expired, in its quiet hours, or after an event that cancels it. Nor is it sent before it's due.
 - Every email ends up sent or dropped, just once. It's dropped in the first hour that it's due and there's a reason to, and the reason given is true. The inbox has exactly the marketing that was sent, newest first.
-- An email waits only in hours when a clause forbids sending it, and never because one further down the line took its slot in that hour. The line goes by priority, then first come, first served, and then by the emails' ids.
+- An email waits only in hours when a clause forbids sending it or a slot is in its way, and never because one further down the line took its slot in that hour. The line goes by priority, then first come, first served, and then by the emails' ids.
 - A clause of any kind applies to just its own audience, teams and campaigns, and to nothing while it's switched off.
 - Playing a month always ends, and never panics.
 
 The page's customers reach the queue with every purchase, the first hour that they unsubscribed, and offers of the right length ([shopping.stet](site/src/month/shopping.stet)).
 
+**Saved slots,** in the words of [room.stet](site/src/rules/room.stet), on `play` and in [assurances.stet](site/src/rules/assurances.stet).
+
+- An email has a slot just when "Saved slots" says so, in the hour that it says. The slot stands until that hour comes or the email is dropped.
+- No email is sent while a slot of a higher rank is in its way.
+- If every email of the top rank has a slot, and those slots keep the gaps and caps among themselves, each goes in its slot unless the customer cancels it or unsubscribes.
+- What's sent in an hour never depends on what the customer does later, or on the emails that they set off for later. That a later deed adds nothing else to the page's made-up month is only tested.
+- With no box ticked, no email has a slot, and each wait is needed and blamed by the other rules alone.
+
 **The crowding table and the totals,** in the words of [blame.stet](site/src/rules/blame.stet) and [squares.stet](site/src/reports/squares.stet), and in [crowding.stet](site/src/reports/crowding.stet) and [runs.stet](site/src/reports/runs.stet).
 
-- Each hour of a wait is blamed on just one clause, and for a gap or a cap above 0 on one email, by the rule under "Where the brief was silent", ties included.
+- Each hour of a wait is blamed on just one clause, and for a slot, a gap or a cap above 0 on one email, by the rules under "Saved slots" and "Where the brief was silent", ties included.
 - A campaign is named for an email only if it stood in that email's way, and one is named whenever any did. The table finds that out by a quick [replay](site/src/rules/replay.stet), which gives the same hour as playing the whole month without the campaign.
 - Every late or expired email counts in exactly one square, by the rule under "Who crowded an email out", ties included. It's under "No rival" just when quiet hours or a cap of 0 would have held it for its whole wait, and any other would have been sent sooner with the queue to itself.
-- No campaign is named unless one of its emails reached that customer before the loser left the queue.
+- No campaign is named unless one of its emails had a slot for that customer, or reached them before the loser left the queue.
 - On time, late and never sent each count just those emails, and add up to all of them.
 
 **The list of clauses,** in [rulebook.stet](site/src/rules/rulebook.stet).
@@ -85,18 +93,18 @@ The page's customers reach the queue with every purchase, the first hour that th
 - They're about calls that return. That the reports never panic, as they would if a wait named an unknown email, is only tested.
 - They end at the values that the page is given. The table and the stories are proved to get months that were played under the clauses that they're given. No claim covers what the page draws, or which clauses it hands to the queue.
 - Two claims in [app.stet](site/src/app.stet) prove that the page checks for another tab's saves before it adopts a change, and for a yes or a ready-made set before it starts from a preset. That those checks answer rightly is only tested.
-- They take the table of campaigns and their teams as given.
+- They take the table of campaigns and their teams as given. That the campaigns which can have slots are just those on the shop's calendar is only tested.
 
 Saved clauses are **checked at run time** as they're read. A repeated id or a number out of range gives way to the house rules, and the next save keeps the old text in the browser's storage as "rulebook.unread". A customer's emails are checked too, as each is added, to have rising ids.
 
 ### Only tested
 
-A [slow model](site/src/rules/model.tests), which shares no helper with the queue, has to agree with it on when each email is sent or dropped, why, and what each hour of its wait is blamed on. It checks the quick replay too. They're compared on generated months, 3,000 crowded ones, and the page's own month under each preset. The page's totals and every square that it draws are compared with the model too, under clauses that have audiences, and so is each email's column in 300 crowded months. These have tests and no proof:
+A [slow model](site/src/rules/model.tests), which shares no helper with the queue, has to agree with it on when each email is sent or dropped, why, and what each hour of its wait is blamed on. It checks the quick replay too. They're compared on generated months, 3,000 crowded ones, 1,000 more with saved slots, and the page's own month under each preset, with its boxes ticked and not. The page's totals and every square that it draws are compared with the model too, under clauses that have audiences, and so is each email's column in 600 crowded months, half of them with saved slots. These have tests and no proof:
 
 - Which reason is given when there are several for dropping an email.
 - The busiest week, how many emails a clause holds up, the other figures, the wording (including a story's closing sentence), and the made-up month itself.
 - That a priority says so if it's outranked, or puts no email ahead of another.
-- All that the page draws and does, including editing, dragging, undo, saving, and two tabs at once.
+- All that the page draws and does, including editing, dragging, undo, saving, and two tabs at once. The colors have only been looked at.
 
 ## Where the brief was silent
 
@@ -109,7 +117,7 @@ A [slow model](site/src/rules/model.tests), which shares no helper with the queu
 - Emails with the same priority and due hour go in the order of the shop's calendar, and then those that the customer set off.
 - If there are several reasons to drop an email in one hour, unsubscribing is given first, then expiry, then the first cancellation.
 - A cancellation drops only the emails that are waiting, or come due, in its hour. It doesn't pause later ones.
-- If several clauses hold an email, that hour is blamed on the one that will hold it longest, and a cap of 0 holds it forever. A tie goes to the clause that was added first. For a gap or a cap, it's "behind" the latest email that the clause counts, which within one hour is the last to go.
+- If several clauses hold an email, and no slot takes the blame, that hour is blamed on the one that will hold it longest, and a cap of 0 holds it forever. A tie goes to the clause that was added first. For a gap or a cap, it's "behind" the latest email that the clause counts, which within one hour is the last to go.
 
 ## The code
 
