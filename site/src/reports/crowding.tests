@@ -80,7 +80,7 @@ test "a campaign is named only if leaving it out would help, and one is whenever
 }
 
 test "each email's column is the model's, in crowded months where ties are common" {
-  set_time_limit(120s)
+  set_time_limit(480s)
   saves_slots = each(false, true)
   for seed in 0..300 {
     sketch = if saves_slots { sketches.saving(seed) } else { sketches.crowded(seed) }

@@ -20,7 +20,6 @@ pub fn find_slot(clauses: [Clause], customer: Customer, email: Email) -> Slot? {
   at = try first_open_hour(clauses, customer.segment, email)
   var ends = email.due
   while ends < at and find_loss(clauses, customer, email, ends) is none { ends += 1 }
-
   Slot { clause_id: priority.id, at, ends }
 }
 
