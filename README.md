@@ -10,7 +10,7 @@ It's written in Stet, whose pages are experimental. It has no server, and has on
 
 ## Using it
 
-- **Clauses** set priorities, minimum gaps, weekly caps, quiet hours, and events that cancel a waiting email. Each can be limited to some teams or campaigns, and to one kind of customer. Click one to edit it, and the editor shows the month's new totals before you save. Drag priorities to rank them. A priority can also save slots for its calendar emails.
+- **Clauses** set priorities, minimum gaps, weekly caps, quiet hours, and events that cancel a waiting email. Each can be limited to some teams or campaigns, and to one kind of customer. Click one to edit it, and the editor shows the month's new totals before you save. Drag priorities to rank them. A priority can also save slots for its calendar emails, and a gap can be waived in an offer's last hours.
 - **Inboxes** plays one customer's month. Click a marketing email to see what held it and for how long, and which campaign stood in its way.
 - **Crowding out** is the table of which campaigns delay or displace which others. Click a square for its emails.
 - **Campaigns** and **Customers** have the results for each.
@@ -37,6 +37,16 @@ An email gives way only to the standing slots of emails that rank strictly highe
 It then waits, is checked again each hour, and may expire. An email with a slot still has to pass every clause itself.
 
 Of the slots in its way, take the soonest, and on a tie the one further up the line. The hour is blamed on that slot's priority, and counts as an hour behind that slot's campaign, unless another clause will hold the email until the slot's hour or longer. A ticked priority's card says how many emails have an hour blamed on it, after any note that it has no effect.
+
+## Waiving a gap
+
+A gap's editor has a field, "Waive it in an offer's last hours". It takes a whole number from 1 to 48, or is left blank for never. It starts blank, also in the ready-made sets and in clauses that were saved before there was a field.
+
+Once an email's offer has that many hours left, or fewer, the email no longer waits for that gap. Each gap has its own number, so another gap may still hold it, and so may a cap or quiet hours. Several emails may be let through in one hour, in the order of the line. Each counts like any other, so the gap starts afresh from it.
+
+In deciding which clause will hold an email longest, such a gap lifts when that email's last hours begin, if that's sooner than it would have.
+
+**A waiver doesn't change who gives way to a saved slot.** An email in its last hours still waits while a higher rank's slot is in its way, and may expire. Otherwise it would start the gap afresh, and take the slot.
 
 ## Who crowded an email out
 
