@@ -66,9 +66,7 @@ fn had_a_chance(clauses: [Clause], run: Run, trip: Trip) -> Bool {
     == any hour in trip.email.due..trip.ended_at() { squares.is_open(clauses, run, trip, hour) }
 
   for hour in trip.email.due..trip.ended_at() {
-    if find_obstacle(clauses, run.customer.segment, trip.email.campaign, [], hour) is none {
-      return true
-    }
+    if find_obstacle(clauses, run.customer.segment, trip.email, [], hour) is none { return true }
   }
 
   false

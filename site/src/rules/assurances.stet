@@ -63,7 +63,7 @@ pub proof fn unticked_boxes_change_nothing(clauses: [Clause], customer: Customer
           hold.obstacle,
           clauses,
           customer.segment,
-          trip.email.campaign,
+          trip.email,
           blame.as_found(month, place, hour),
           hour,
         )

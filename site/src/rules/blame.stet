@@ -1,23 +1,29 @@
 // What a wait may be blamed on, which is what an email's story is made from. Like promises.stet,
 // this is kept apart from the code that finds it, and says "longest" by trying each hour in turn.
-import ./campaigns { Campaign }
 import ./clauses { Clause }
-import ./customers { Segment }
-import ./promises { is_quiet, sent_between }
+import ./customers { Email, Segment }
+import ./promises { is_quiet, is_waived, sent_between }
 import ./room { gives_way, gives_way_to }
 import ./trips { Obstacle, Trip }
 
-pub spec fn is_in_the_way(clause: Clause, trips: [Trip], now: Int) -> Bool {
+pub spec fn is_in_the_way(clause: Clause, email: Email, trips: [Trip], now: Int) -> Bool {
   match clause.rule {
-    :gap(hours) => sent_between(clause, trips, now - hours + 1, now) >= 1
+    :gap(hours) =>
+      not is_waived(clause, email, now) and sent_between(clause, trips, now - hours + 1, now) >= 1
     :cap(most) => sent_between(clause, trips, now - 167, now) >= most
     else => is_quiet(clause, now)
   }
 }
 
-// If nothing more were sent, the clause would be in the way in all of these hours.
-pub spec fn holds_through(clause: Clause, trips: [Trip], first: Int, last: Int) -> Bool {
-  every hour in first..=last { is_in_the_way(clause, trips, hour) }
+// If nothing more were sent, the clause would be in the email's way in all of these hours.
+pub spec fn holds_through(
+  clause: Clause,
+  email: Email,
+  trips: [Trip],
+  first: Int,
+  last: Int,
+) -> Bool {
+  every hour in first..=last { is_in_the_way(clause, email, trips, hour) }
 }
 
 // Of the emails that the clause counts, this went last. In one hour, they go in the line's order.
@@ -31,11 +37,17 @@ pub spec fn is_latest(clause: Clause, trips: [Trip], place: Int) -> Bool {
 }
 
 // The clause is in the way, and all that the obstacle says of it is true.
-pub spec fn describes(obstacle: Obstacle, clause: Clause, trips: [Trip], now: Int) -> Bool {
+pub spec fn describes(
+  obstacle: Obstacle,
+  clause: Clause,
+  email: Email,
+  trips: [Trip],
+  now: Int,
+) -> Bool {
   is_end_right = match obstacle.lifts_at {
     some(end) => now < end
-      and holds_through(clause, trips, now, end - 1)
-      and not is_in_the_way(clause, trips, end)
+      and holds_through(clause, email, trips, now, end - 1)
+      and not is_in_the_way(clause, email, trips, end)
     none => clause.rule == :cap(0)
   }
 
@@ -54,12 +66,13 @@ pub spec fn describes(obstacle: Obstacle, clause: Clause, trips: [Trip], now: In
 pub spec fn yields_to(
   obstacle: Obstacle,
   clause: Clause,
+  email: Email,
   trips: [Trip],
   now: Int,
   may_tie: Bool,
 ) -> Bool {
   match obstacle.lifts_at {
-    some(end) => not holds_through(clause, trips, now, if may_tie { end } else { end - 1 })
+    some(end) => not holds_through(clause, email, trips, now, if may_tie { end } else { end - 1 })
     none => may_tie or clause.rule != :cap(0)
   }
 }
@@ -69,15 +82,17 @@ pub spec fn is_to_blame(
   obstacle: Obstacle,
   clauses: [Clause],
   segment: Segment,
-  campaign: Campaign,
+  email: Email,
   trips: [Trip],
   now: Int,
 ) -> Bool {
   any place, clause in clauses {
-    clause.applies(segment, campaign)
-      and describes(obstacle, clause, trips, now)
+    clause.applies(segment, email.campaign)
+      and describes(obstacle, clause, email, trips, now)
       and every i, other in clauses {
-        if other.applies(segment, campaign) { yields_to(obstacle, other, trips, now, i >= place) }
+        if other.applies(segment, email.campaign) {
+          yields_to(obstacle, other, email, trips, now, i >= place)
+        }
       }
   }
 }
@@ -117,14 +132,15 @@ pub spec fn explains_wait(
   trip: Trip,
   now: Int,
 ) -> Bool {
-  campaign = trip.email.campaign
-  is_clause_to_blame = is_to_blame(obstacle, clauses, segment, campaign, trips, now)
+  email = trip.email
+  is_clause_to_blame = is_to_blame(obstacle, clauses, segment, email, trips, now)
   if not gives_way(clauses, segment, trips, trip, now) { return is_clause_to_blame }
   any place, owner in trips {
     is_soonest_slot(clauses, segment, trips, trip, place, now)
       and owner.slot is some(slot)
       and if any clause in clauses {
-        clause.applies(segment, campaign) and holds_through(clause, trips, now, slot.at - 1)
+        clause.applies(segment, email.campaign)
+          and holds_through(clause, email, trips, now, slot.at - 1)
       } {
         is_clause_to_blame
       } else {

@@ -2,8 +2,7 @@
 // anything in its way?
 import ./blame { describes, is_in_the_way, is_latest, is_to_blame, yields_to }
 import ./calendar { Hour, HourOfDay, day_hours, month_hours, week_hours }
-import ./campaigns { Campaign }
-import ./clauses { Clause }
+import ./clauses { Clause, GapHours }
 import ./customers { Customer, Email, Segment }
 import ./promises { cancels, has_unsubscribed, is_sent_between, is_wanted, sent_between }
 import ./trips { Loss, Obstacle, Trip }
@@ -40,20 +39,16 @@ pub spec fn is_past(trips: [Trip], now: Int) -> Bool {
   }
 }
 
-// A window that's full, and no more than full, has room as soon as its oldest email leaves it.
+// A week that's full, and no more than full, has room as soon as its oldest email leaves it.
 pub spec fn is_within_limit(clause: Clause, trips: [Trip], now: Int) -> Bool {
-  match clause.rule {
-    :gap(hours) => sent_between(clause, trips, now - hours + 1, now) <= 1
-    :cap(most) => sent_between(clause, trips, now - 167, now) <= most
-    else => true
-  }
+  if clause.rule is :cap(most) { sent_between(clause, trips, now - 167, now) <= most } else { true }
 }
 
 // Of the clauses that forbid sending now, this finds the one that will do so for longest.
 pub fn find_obstacle(
   clauses: [Clause],
   segment: Segment,
-  campaign: Campaign,
+  email: Email,
   trips: [Trip],
   now: Hour,
 ) -> Obstacle? {
@@ -63,31 +58,31 @@ pub fn find_obstacle(
   }
 
   claim (result is none) == every clause in clauses {
-    not (clause.applies(segment, campaign) and is_in_the_way(clause, trips, now))
+    not (clause.applies(segment, email.campaign) and is_in_the_way(clause, email, trips, now))
   }
 
-  claim if result is some(found) { is_to_blame(found, clauses, segment, campaign, trips, now) }
+  claim if result is some(found) { is_to_blame(found, clauses, segment, email, trips, now) }
 
   var longest: Obstacle? = none
   spec var blamed = 0
   for place, clause in clauses {
     invariant every i in 0..place {
-      if clauses[i].applies(segment, campaign) {
+      if clauses[i].applies(segment, email.campaign) {
         match longest {
-          some(known) => yields_to(known, clauses[i], trips, now, i >= blamed)
-          none => not is_in_the_way(clauses[i], trips, now)
+          some(known) => yields_to(known, clauses[i], email, trips, now, i >= blamed)
+          none => not is_in_the_way(clauses[i], email, trips, now)
         }
       }
     }
 
     invariant if longest is some(known) {
       0 <= blamed < place
-        and clauses[blamed].applies(segment, campaign)
-        and describes(known, clauses[blamed], trips, now)
+        and clauses[blamed].applies(segment, email.campaign)
+        and describes(known, clauses[blamed], email, trips, now)
     }
 
-    if not clause.applies(segment, campaign) { continue }
-    obstacle = obstacle_of(clause, trips, now) else continue
+    if not clause.applies(segment, email.campaign) { continue }
+    obstacle = obstacle_of(clause, email, trips, now) else continue
     if longest is some(known) and not outlasts(obstacle, known) { continue }
     longest = obstacle
     spec blamed = place
@@ -102,22 +97,34 @@ pub fn outlasts(one: Obstacle, other: Obstacle) -> Bool {
   end > other_end
 }
 
-fn obstacle_of(clause: Clause, trips: [Trip], now: Hour) -> Obstacle? {
+fn obstacle_of(clause: Clause, email: Email, trips: [Trip], now: Hour) -> Obstacle? {
   proved require is_past(trips, now) and is_within_limit(clause, trips, now)
-  claim (result is not none) == is_in_the_way(clause, trips, now)
-  claim if result is some(found) { describes(found, clause, trips, now) }
+  claim (result is not none) == is_in_the_way(clause, email, trips, now)
+  claim if result is some(found) { describes(found, clause, email, trips, now) }
 
   match clause.rule {
-    :gap(hours) => full_window(clause, 1, hours, trips, now)
+    :gap(hours) => unmet_gap(clause, hours, email, trips, now)
     :cap(most) => full_window(clause, most, week_hours, trips, now)
     :quiet(from, until) => quiet_spell(clause, from, until, now)
     :priority | :cancel(_) => none
   }
 }
 
+// A gap lets go of an email when its offer's last hours begin, if it hasn't already.
+fn unmet_gap(clause: Clause, hours: GapHours, email: Email, trips: [Trip], now: Hour) -> Obstacle? {
+  proved require is_past(trips, now)
+
+  last_hours = clause.waiver else return full_window(clause, 1, hours, trips, now)
+  waived_from = email.expires - last_hours
+  if now >= waived_from { return none }
+  obstacle = try full_window(clause, 1, hours, trips, now)
+  Obstacle { ..obstacle, lifts_at: obstacle.lifts_at.map(end => min(end, waived_from)) }
+}
+
 // A gap and a cap are the same rule at two sizes: at most so many emails in so many hours.
 fn full_window(clause: Clause, most: Int, hours: Hour, trips: [Trip], now: Hour) -> Obstacle? {
-  proved require is_past(trips, now) and sent_between(clause, trips, now - hours + 1, now) <= most
+  proved require is_past(trips, now)
+  proved require most == 1 or sent_between(clause, trips, now - hours + 1, now) <= most
   claim (result is none) == (sent_between(clause, trips, now - hours + 1, now) < most)
   claim if result is some(found) {
     found.clause_id == clause.id and match found.lifts_at {
@@ -165,7 +172,15 @@ fn full_window(clause: Clause, most: Int, hours: Hour, trips: [Trip], now: Hour)
   }
 
   if count < most { return none }
-  Obstacle { clause_id: clause.id, behind, lifts_at: if most == 0 { none } else { oldest + hours } }
+
+  // A waiver can put several emails in a window for one, and they all have to leave it.
+  lifts_at: Int? = match most {
+    0 => none
+    1 => newest + hours
+    else => oldest + hours
+  }
+
+  Obstacle { clause_id: clause.id, behind, lifts_at }
 }
 
 // Counting from the start of the spell lets it run past midnight.

@@ -5,9 +5,11 @@ import ./campaigns { Campaign, Team }
 import ./customers { Activity, Segment }
 
 pub const longest_gap = 2 * week_hours
+pub const longest_waiver = 48
 pub const highest_cap = 21
 
 pub type GapHours = Int where 1 <= it <= longest_gap, "A gap is from 1 to 336 hours."
+pub type WaiverHours = Int where 1 <= it <= longest_waiver, "A waiver is from 1 to 48 hours."
 pub type WeeklyCap = Int where 0 <= it <= highest_cap, "A cap is from 0 to 21 emails."
 
 pub type Rule =
@@ -43,7 +45,8 @@ pub data Clause {
   senders: List<Sender> = [],  // With no senders, the clause is about all marketing.
   audience: Segment? = none,   // With no audience, it's for everyone.
   is_on: Bool = true,
-  saves_slots: Bool = false,  // This only means something for a priority.
+  saves_slots: Bool = false,    // This only means something for a priority.
+  waiver: WaiverHours? = none,  // A gap doesn't hold an email in this many last hours of its offer.
 }
 
 pub Rule is Json

@@ -28,11 +28,13 @@ fn counted_hours(clause: Clause, inbox: [Delivery]) -> List<Int> {
   inbox.filter(sent => is_about(clause, sent.email.campaign)).map(sent => sent.at)
 }
 
-fn is_lawful(clause: Clause, hours: [Int]) -> Bool {
-  for i, hour in hours {
+fn is_lawful(clause: Clause, sends: [Delivery]) -> Bool {
+  for i, sent in sends {
+    hour = sent.at
     is_broken = match clause.rule {
-      :gap(least) => i > 0 and hour - hours[i - 1] < least
-      :cap(most) => i >= most and hour - hours[i - most] < 168
+      :gap(_) if clause.waiver is some(few) and sent.email.expires - hour <= few => false
+      :gap(least) => i > 0 and hour - sends[i - 1].at < least
+      :cap(most) => i >= most and hour - sends[i - most].at < 168
       :quiet(from, until) if from <= until => from <= hour % 24 < until
       :quiet(from, until) => hour % 24 >= from or hour % 24 < until
       else => false
@@ -62,13 +64,14 @@ fn reasons_to_drop(clauses: [Clause], customer: Customer, email: Email, now: Int
   reasons
 }
 
-// The first hour in which the clause would let one more email follow the inbox, or 9999 for never.
-fn first_chance(clause: Clause, inbox: [Delivery], now: Int) -> Int {
+// The first hour in which the clause would let the email follow the inbox, or 9999 for never.
+fn first_chance(clause: Clause, inbox: [Delivery], email: Email, now: Int) -> Int {
   if clause.rule == :cap(0) { return 9999 }
-  var hours = counted_hours(clause, inbox) + [now]
-  last = hours.size - 1
-  while not is_lawful(clause, hours) { hours[last] += 1 }
-  hours[last]
+  var sends =
+    inbox.filter(sent => is_about(clause, sent.email.campaign)) + [Delivery { at: now, email }]
+  last = sends.size - 1
+  while not is_lawful(clause, sends) { sends[last].at += 1 }
+  sends[last].at
 }
 
 fn rank_of(priorities: [Clause], email: Email) -> Int {
@@ -81,7 +84,9 @@ fn slot_for(clauses: [Clause], priorities: [Clause], email: Email) -> Saved? {
   is_scheduled = schedule.mailings.any(mailing => mailing.1 == email.campaign)
   if not priority.saves_slots or not is_scheduled { return none }
   for at in email.due..email.expires {
-    if clauses.all(clause => not is_about(clause, email.campaign) or is_lawful(clause, [at])) {
+    if clauses.all(
+      clause => not is_about(clause, email.campaign) or is_lawful(clause, [Delivery { at, email }])
+    ) {
       return Saved { at, email, rank, clause_id: priority.id }
     }
   }
@@ -90,9 +95,10 @@ fn slot_for(clauses: [Clause], priorities: [Clause], email: Email) -> Saved? {
 }
 
 // Whether one more email now would break the clause together with this slot, were the slots sent.
+// A waiver doesn't come into it.
 fn clashes(clause: Clause, inbox: [Delivery], slots: [Saved], slot: Saved, now: Int) -> Bool {
   if not is_about(clause, slot.email.campaign) { return false }
-  if clause.rule is :gap(_) { return not is_lawful(clause, [now, slot.at]) }
+  if clause.rule is :gap(least) { return slot.at - now < least }
   :cap(most) = clause.rule else return false
   future = slots.map(saved => Delivery { at: saved.at, email: saved.email })
   hours = counted_hours(clause, inbox + future) + [now]
@@ -106,14 +112,14 @@ fn clashes(clause: Clause, inbox: [Delivery], slots: [Saved], slot: Saved, now: 
 // Returns none if every clause would let the email go now. It has to give way to these slots.
 fn wait_for(clauses: [Clause], inbox: [Delivery], slots: [Saved], email: Email, now: Int) -> Wait? {
   binding = clauses.filter(clause => is_about(clause, email.campaign))
-  blamed = try binding.min_by(clause => -first_chance(clause, inbox, now))
+  blamed = try binding.min_by(clause => -first_chance(clause, inbox, email, now))
   in_the_way = slots.filter(slot => binding.any(clause => clashes(clause, inbox, slots, slot, now)))
   if in_the_way.min_by(slot => slot.at) is some(slot)
-      and first_chance(blamed, inbox, now) < slot.at {
+      and first_chance(blamed, inbox, email, now) < slot.at {
     return Wait { hour: now, clause_id: slot.clause_id, behind: slot.email }
   }
 
-  if first_chance(blamed, inbox, now) == now { return none }
+  if first_chance(blamed, inbox, email, now) == now { return none }
   latest = inbox.last_where(sent => is_about(blamed, sent.email.campaign))
   behind = if blamed.rule is :quiet(_, _) { none } else { latest?.email }
   Wait { hour: now, clause_id: blamed.id, behind }
@@ -255,6 +261,25 @@ test "the queue agrees with the model in the page's own month, with every box ti
   set_time_limit(120s)
   for preset in [Preset.house, :sales_first, :gentle] {
     clauses = preset.rulebook().clauses.map(clause => Clause { ..clause, saves_slots: true })
+    for customer in people.everyone() { compare(clauses, customer) }
+  }
+}
+
+test "the queue agrees with the model in a thousand crowded months with waived gaps" {
+  set_time_limit(120s)
+  saves_slots = each(false, true)
+  for seed in 0..500 {
+    sketch = if saves_slots { sketches.saving(seed) } else { sketches.crowded(seed) }
+    waived = sketches.waiving(sketch, seed)
+    compare(waived.clauses(), waived.customer())
+  }
+}
+
+test "the queue agrees with the model in the page's own month, with each gap waived" {
+  set_time_limit(120s)
+  (waiver, saves_slots) = each((6, false), (6, true), (48, false))
+  for preset in [Preset.house, :sales_first, :gentle] {
+    clauses = preset.rulebook().clauses.map(clause => Clause { ..clause, waiver, saves_slots })
     for customer in people.everyone() { compare(clauses, customer) }
   }
 }

@@ -71,15 +71,24 @@ pub spec fn keeps_caps(clauses: [Clause], segment: Segment, trips: [Trip]) -> Bo
   }
 }
 
+// The email's offer is in its last hours, as this gap sets them.
+pub spec fn is_waived(gap: Clause, email: Email, hour: Int) -> Bool {
+  gap.waiver is some(last_hours) and email.expires - hour <= last_hours
+}
+
+// Unless the gap was waived for `one`, it didn't follow `other` too closely. Of two emails in the
+// same hour, the later is the one further down the line.
 pub spec fn are_spaced(clause: Clause, one: Trip, other: Trip) -> Bool {
   if clause.rule is :gap(hours) and one.fate is :sent(at) and clause.covers(one.email.campaign) {
-    return not is_sent_between(clause, other, at - hours + 1, at + hours - 1)
+    last = if standing(one) < standing(other) { at - 1 } else { at }
+    return is_waived(clause, one.email, at)
+      or not is_sent_between(clause, other, at - hours + 1, last)
   }
 
   true
 }
 
-// No two emails are closer than a gap that covers them both.
+// Two emails are closer than a gap that covers them both only if the later went in its last hours.
 pub spec fn keeps_gaps(clauses: [Clause], segment: Segment, trips: [Trip]) -> Bool {
   every clause in clauses {
     every i, one in trips {
@@ -117,9 +126,11 @@ pub spec fn sent_ahead(
   )
 }
 
-pub spec fn forbids(clause: Clause, trips: [Trip], spot: (Int, Int, Int), hour: Int) -> Bool {
+pub spec fn forbids(clause: Clause, trips: [Trip], trip: Trip, hour: Int) -> Bool {
+  spot = standing(trip)
   match clause.rule {
-    :gap(hours) => sent_ahead(clause, trips, spot, hour - hours + 1, hour) >= 1
+    :gap(hours) => not is_waived(clause, trip.email, hour)
+      and sent_ahead(clause, trips, spot, hour - hours + 1, hour) >= 1
     :cap(most) => sent_ahead(clause, trips, spot, hour - 167, hour) >= most
     else => is_quiet(clause, hour)
   }
@@ -135,6 +146,6 @@ pub spec fn had_to_wait(
   hour: Int,
 ) -> Bool {
   any clause in clauses {
-    clause.applies(segment, trip.email.campaign) and forbids(clause, trips, standing(trip), hour)
+    clause.applies(segment, trip.email.campaign) and forbids(clause, trips, trip, hour)
   }
 }

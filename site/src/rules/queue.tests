@@ -189,3 +189,54 @@ test "of two slots in the same hour, a wait is behind the one further up the lin
   expect play([flash_first, second] + for_all([:gap(20)]), customer)[2].holds[0]
     == Hold { obstacle: Obstacle { clause_id: 9, behind: 2, lifts_at: 10 }, from: 0, hours: 10 }
 }
+
+const waived_gap = Clause { id: 7, rule: :gap(24), waiver: 6 }
+
+test "a waived gap holds an email until its last hours, or until it would have lifted anyway" {
+  (expires, sent) = each((7, 1), (8, 2), (29, 23), (30, 24), (31, 24))
+  customer = owed([(:newsletter, 0, 99), (:flash_sale, 1, expires)])
+  expect fates([waived_gap], customer) == [:sent(0), :sent(sent)]
+}
+
+test "several emails are let through in one hour, and the gap starts afresh from them" {
+  customer =
+    owed([(:newsletter, 0, 99), (:flash_sale, 1, 16), (:price_drop, 2, 16), (:win_back, 11, 99)])
+  expect fates([waived_gap], customer) == [:sent(0), :sent(10), :sent(10), :sent(34)]
+  expect play([waived_gap], customer)[3].holds
+    == [Hold { obstacle: Obstacle { clause_id: 7, behind: 2, lifts_at: 34 }, from: 11, hours: 23 }]
+}
+
+test "an email that's let through holds one further down the line, but not one further up" {
+  expect fates([waived_gap], owed([(:flash_sale, 0, 6), (:newsletter, 0, 99)]))
+    == [:sent(0), :sent(24)]
+  expect fates([waived_gap], owed([(:newsletter, 0, 99), (:flash_sale, 0, 6)]))
+    == [:sent(0), :sent(0)]
+}
+
+test "a waiver lifts no other clause, and an email that's let through counts toward a cap" {
+  customer = owed([(:newsletter, 0, 99), (:flash_sale, 1, 16), (:price_drop, 2, 16)])
+  expect fates([waived_gap] + for_all([:cap(2)]), customer)[1..]
+    == [:sent(10), :dropped(16, :expired)]
+  expect fates([waived_gap] + for_all([:quiet(9, 13)]), customer)[1..] == [:sent(13), :sent(13)]
+  expect fates([waived_gap, Clause { id: 8, rule: :gap(24), waiver: 2 }], customer)[1..]
+    == [:sent(14), :sent(14)]
+}
+
+test "a waived gap takes the blame only if it holds the email longest before its last hours" {
+  customer = owed([(:newsletter, 0, 99), (:flash_sale, 1, 16)])
+  (until, blamed) = each((9, 7), (10, 7), (11, 0))
+  waited = play([waived_gap] + for_all([:quiet(1, until)]), customer)[1]
+  expect waited.holds.map(hold => hold.obstacle.clause_id) == [blamed]
+}
+
+test "an email in its last hours still gives way to a higher rank's slot, and isn't blamed on the gap" {
+  customer = owed([(:newsletter, 0, 99), (:price_drop, 1, 20), (:flash_sale, 24, 39)])
+  expect fates([flash_first, waived_gap], customer) == [:sent(0), :dropped(20, :expired), :sent(24)]
+  expect play([flash_first, waived_gap], customer)[2].holds
+    == [Hold { obstacle: Obstacle { clause_id: 9, behind: 2, lifts_at: 24 }, from: 1, hours: 19 }]
+}
+
+test "an email that gave way to a slot is let through just after it, if its offer lasts" {
+  customer = owed([(:price_drop, 1, 25), (:flash_sale, 24, 39)])
+  expect fates([flash_first, waived_gap], customer) == [:sent(24), :sent(24)]
+}

@@ -26,10 +26,9 @@ pub fn sent_before(clauses: [Clause], customer: Customer, email: Email, end: Hou
 
     place = turns.find(now) else panic("the earliest turn is nobody's")
     proof turn_matches_month(clauses, customer, month, trips, turns, place, now, end)
-    campaign = trips[place].email.campaign
     turns[place] = end
     if find_loss(clauses, customer, trips[place].email, now) is not none { continue }
-    if find_obstacle(clauses, customer.segment, campaign, trips, now) is some(obstacle) {
+    if find_obstacle(clauses, customer.segment, trips[place].email, trips, now) is some(obstacle) {
       turns[place] = obstacle.lifts_at else end
     } else if find_slot_in_the_way(clauses, customer.segment, trips, trips[place], now)
         is not none {

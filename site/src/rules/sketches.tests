@@ -1,7 +1,7 @@
 // Makes up a customer's month and some clauses, from choices that a test can generate and shrink.
 import random
 import ./campaigns { Campaign }
-import ./clauses { Clause, Kind, Rule, Sender }
+import ./clauses { Clause, Kind, Rule, Sender, WaiverHours }
 import ./customers { Activity, Customer, Email, Event, Segment }
 
 // The choices are few, so that emails, events and clauses often meet at their edges.
@@ -17,6 +17,7 @@ data ClauseSketch {
   scope: Small,
   reach: Reach,
   saves_slots: Bool,
+  waiver: Small? = none,
 }
 
 data EmailSketch { rival: Small, start: Small, life: Small, is_next_week: Bool }
@@ -32,6 +33,8 @@ pub type Sketch {
 
 // Late in March, a clause can hold an email until well into April.
 const first_hours = [0, 0, 0, 570, 690]
+
+const waivers: List<WaiverHours> = [1, 6, 12, 17, 48]
 
 const rivals: List<Campaign> = [
   :flash_sale, :weekly_deals, :cart_reminder, :newsletter, :newsletter,
@@ -69,6 +72,7 @@ fn clause_from(id: Int, sketch: ClauseSketch, segment: Segment) -> Clause {
     audience,
     is_on,
     saves_slots: sketch.saves_slots,
+    waiver: sketch.waiver.map(choice => waivers[choice]),
   }
 }
 
@@ -135,5 +139,25 @@ pub fn saving(seed: Int) -> Sketch {
   })
 
   sketch.rules = extras + sketch.rules
+  sketch
+}
+
+// The same month with one more gap. Most clauses get a waiver, which only a gap should heed.
+pub fn waiving(take sketch: Sketch, seed: Int) -> Sketch {
+  var rng = random.new(1_000_000 + seed)
+  gap = ClauseSketch {
+    kind: :gap,
+    size: rng.below(5),
+    is_long: rng.chance(0.3),
+    scope: rng.below(3),
+    reach: :everyone,
+    saves_slots: false,
+  }
+
+  sketch.rules.insert(rng.below(sketch.rules.size + 1), gap)
+  for edit rule in sketch.rules {
+    if rng.chance(0.8) { rule.waiver = rng.below(5) }
+  }
+
   sketch
 }

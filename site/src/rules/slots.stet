@@ -37,7 +37,7 @@ fn first_open_hour(clauses: [Clause], segment: Segment, email: Email) -> Hour? {
   while at < email.expires {
     decreases max(email.expires - at, 0)
 
-    obstacle = find_obstacle(clauses, segment, email.campaign, [], at) else return at
+    obstacle = find_obstacle(clauses, segment, email, [], at) else return at
     at = try obstacle.lifts_at
   }
 
@@ -100,7 +100,8 @@ pub fn find_slot_in_the_way(
   soonest
 }
 
-// Whether sending the email now would take room that the other's slot needs.
+// Whether sending the email now would take room that the other's slot needs. A waiver makes no
+// difference here, since an email that's let through starts the gap afresh like any other.
 fn takes_room(
   clauses: [Clause],
   segment: Segment,
@@ -202,13 +203,13 @@ pub fn find_hold(
   }
 
   spec is_blocked = any clause in clauses {
-    clause.applies(segment, trip.email.campaign) and is_in_the_way(clause, trips, now)
+    clause.applies(segment, trip.email.campaign) and is_in_the_way(clause, trip.email, trips, now)
   }
 
   claim (result is not none) == (is_blocked or gives_way(clauses, segment, trips, trip, now))
   claim if result is some(found) { explains_wait(found, clauses, segment, trips, trip, now) }
 
-  obstacle = find_obstacle(clauses, segment, trip.email.campaign, trips, now)
+  obstacle = find_obstacle(clauses, segment, trip.email, trips, now)
   slot = find_slot_in_the_way(clauses, segment, trips, trip, now) else return obstacle
   if obstacle is some(other) and not outlasts(slot, other) { other } else { slot }
 }

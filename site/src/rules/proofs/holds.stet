@@ -2,8 +2,6 @@
 // can't change what an earlier turn found.
 part of queue
 
-import ../campaigns
-
 spec fn holds_are_up_to_date(trips: [Trip], now: Int, place: Int) -> Bool {
   every i, trip in trips {
     trip.holds.size <= next_turn(i, now, place)
@@ -140,13 +138,14 @@ proof fn wait_goes_by_sends(
   claim blame.explains_wait(obstacle, clauses, segment, other, twin, now)
 
   gives_way_alike(clauses, segment, one, other, trip, twin, now)
-  if blame.is_to_blame(obstacle, clauses, segment, trip.email.campaign, one, now) {
-    blame_goes_by_sends(obstacle, clauses, segment, trip.email.campaign, one, other, now)
+  if blame.is_to_blame(obstacle, clauses, segment, trip.email, one, now) {
+    blame_goes_by_sends(obstacle, clauses, segment, trip.email, one, other, now)
   }
 
   prove every clause in clauses {
     every hour: Int {
-      blame.is_in_the_way(clause, one, hour) == blame.is_in_the_way(clause, other, hour)
+      blame.is_in_the_way(clause, trip.email, one, hour)
+        == blame.is_in_the_way(clause, trip.email, other, hour)
     }
   }
 
@@ -161,18 +160,19 @@ proof fn blame_goes_by_sends(
   obstacle: trips.Obstacle,
   clauses: [Clause],
   segment: customers.Segment,
-  campaign: campaigns.Campaign,
+  email: Email,
   one: [Trip],
   other: [Trip],
   now: Hour,
 ) {
   require has_same_sends(one, other)
-  require blame.is_to_blame(obstacle, clauses, segment, campaign, one, now)
-  claim blame.is_to_blame(obstacle, clauses, segment, campaign, other, now)
+  require blame.is_to_blame(obstacle, clauses, segment, email, one, now)
+  claim blame.is_to_blame(obstacle, clauses, segment, email, other, now)
 
   prove every clause in clauses {
     every hour: Int {
-      blame.is_in_the_way(clause, one, hour) == blame.is_in_the_way(clause, other, hour)
+      blame.is_in_the_way(clause, email, one, hour)
+        == blame.is_in_the_way(clause, email, other, hour)
     }
   }
 

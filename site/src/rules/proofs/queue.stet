@@ -93,7 +93,8 @@ spec fn is_blocked(
   now: Int,
 ) -> Bool {
   any clause in clauses {
-    clause.applies(segment, trip.email.campaign) and blame.is_in_the_way(clause, trips, now)
+    clause.applies(segment, trip.email.campaign)
+      and blame.is_in_the_way(clause, trip.email, trips, now)
   }
 }
 
@@ -198,8 +199,8 @@ proof fn turn_keeps_waits_needed(
   claim are_waits_needed(clauses, customer.segment, after, now, place + 1)
 
   prove every clause in clauses {
-    if blame.is_in_the_way(clause, before, now) {
-      promises.forbids(clause, before, promises.standing(before[place]), now)
+    if blame.is_in_the_way(clause, before[place].email, before, now) {
+      promises.forbids(clause, before, before[place], now)
     }
   } by {
     nobody_has_jumped(clause, before, place, now)
@@ -229,8 +230,8 @@ proof fn turn_keeps_waits_needed(
 // All that has been sent in this hour stood further up the line.
 proof fn nobody_has_jumped(clause: Clause, trips: [Trip], place: Int, now: Hour) {
   require 0 <= place < trips.size and is_in_order(trips) and is_up_to_date(trips, now, place)
-  claim blame.is_in_the_way(clause, trips, now)
-    == promises.forbids(clause, trips, promises.standing(trips[place]), now)
+  claim blame.is_in_the_way(clause, trips[place].email, trips, now)
+    == promises.forbids(clause, trips, trips[place], now)
 }
 
 proof fn windows_are_within_limits(
@@ -239,21 +240,8 @@ proof fn windows_are_within_limits(
   trips: [Trip],
   now: Hour,
 ) {
-  require keeps_caps(clauses, segment, trips) and keeps_gaps(clauses, segment, trips)
+  require keeps_caps(clauses, segment, trips)
   claim every clause in clauses {
     if clause.is_for(segment) { checks.is_within_limit(clause, trips, now) }
-  } by {
-    if clause.rule is :gap(hours) { gap_holds_one(clause, trips, hours, now) }
   }
-}
-
-proof fn gap_holds_one(clause: Clause, trips: [Trip], hours: clauses.GapHours, now: Hour) {
-  require clause.rule == :gap(hours)
-  require every j in 0..trips.size {
-    every i in 0..j { promises.are_spaced(clause, trips[i], trips[j]) }
-  }
-
-  claim promises.sent_between(clause, trips, now - hours + 1, now) <= 1
-
-  if trips.size > 0 { gap_holds_one(clause, trips[..trips.size - 1], hours, now) }
 }

@@ -90,7 +90,7 @@ proof fn blocked_email_stays(
   windows_are_within_limits(clauses, customer.segment, month, hour)
   prove every clause in clauses {
     if clause.applies(customer.segment, month[place].email.campaign) {
-      not blame.is_in_the_way(clause, seen, hour)
+      not blame.is_in_the_way(clause, month[place].email, seen, hour)
     }
   } by {
     spec first = if clause.rule is :gap(hours) { hour - hours + 1 } else { hour - 167 }
@@ -141,7 +141,9 @@ proof fn unblocked_email_goes(
 
   spec spot = standing(month[place])
   prove every clause in clauses {
-    if promises.forbids(clause, month, spot, hour) { blame.is_in_the_way(clause, seen, hour) }
+    if promises.forbids(clause, month, month[place], hour) {
+      blame.is_in_the_way(clause, month[place].email, seen, hour)
+    }
   } by {
     spec first = if clause.rule is :gap(hours) { hour - hours + 1 } else { hour - 167 }
     counts_no_more(

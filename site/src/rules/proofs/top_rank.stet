@@ -55,7 +55,7 @@ proof fn slot_is_met(
     spec trip = month[place]
     prove every clause in clauses {
       if clause.applies(customer.segment, trip.email.campaign) {
-        not promises.forbids(clause, month, standing(trip), now)
+        not promises.forbids(clause, month, trip, now)
       }
     } by {
       if clause.rule is :gap(hours) {
