@@ -19,6 +19,10 @@ fn listed(words: [Text]) -> Text {
   "{words[..words.size - 1].join(", ")} and {words[words.size - 1]}"
 }
 
+fn last_hours_text(hours: Int) -> Text {
+  if hours == 1 { "last hour" } else { "last {hours} hours" }
+}
+
 pub fn clause_text(clause: Clause) -> Text {
   kind = if clause.senders.is_empty() {
     "marketing"
@@ -29,6 +33,8 @@ pub fn clause_text(clause: Clause) -> Text {
   order = match clause.rule {
     :priority if clause.saves_slots => "Give priority to {kind} emails, and save their slots"
     :priority => "Give priority to {kind} emails"
+    :gap(hours) if clause.waiver is some(last) =>
+      "Leave {span_text(hours)} between {kind} emails, except in an offer's {last_hours_text(last)}"
     :gap(hours) => "Leave {span_text(hours)} between {kind} emails"
     :cap(0) => "Send no {kind} emails"
     :cap(1) => "Send at most 1 {kind} email in any 7 days"

@@ -13,6 +13,12 @@ test "a clause reads as a sentence" {
     == "Give priority to Loyalty emails, and save their slots, for VIPs"
 }
 
+test "a waived gap says so before its audience" {
+  (waiver, ending) = each((1, "last hour"), (2, "last 2 hours"), (48, "last 48 hours"))
+  expect clause_text(Clause { id: 1, rule: :gap(72), waiver, audience: :vip })
+    == "Leave 3 days between marketing emails, except in an offer's {ending}, for VIPs"
+}
+
 test "each fate has its words" {
   expect sample_run().trips.map(fate_text) == [
     "On time",

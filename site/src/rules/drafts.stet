@@ -1,12 +1,13 @@
 // A clause while it's in the editor, where a number may be blank or its hours may make no sense.
 import ./calendar { HourOfDay }
-import ./clauses { Clause, GapHours, Kind, Rule, Sender, WeeklyCap, highest_cap, longest_gap }
+import ./clauses { Clause, GapHours, Kind, Rule, Sender, WaiverHours, WeeklyCap, highest_cap, longest_gap, longest_waiver }
 import ./customers { Activity, Segment }
 
 pub data ClauseDraft {
   kind: Kind,
   id: Int? = none,  // A new clause gets its id when it's saved.
   hours: GapHours? = 24,
+  waiver: Text = "",  // This is as it was typed, so that a mistake can't pass for a blank.
   most: WeeklyCap? = 3,
   from: HourOfDay = 21,
   until: HourOfDay = 8,
@@ -29,6 +30,7 @@ pub fn draft_of(clause: Clause) -> ClauseDraft {
     audience: clause.audience,
     is_on: clause.is_on,
     saves_slots: clause.saves_slots,
+    waiver: if clause.waiver is some(hours) { "{hours}" } else { "" },
   }
 
   match clause.rule {
@@ -41,6 +43,8 @@ pub fn draft_of(clause: Clause) -> ClauseDraft {
 
   draft
 }
+
+fn ClauseDraft.waiver_hours(self) -> WaiverHours? { WaiverHours.of(try @waiver.trim().to_int()) }
 
 // Returns none if the number that this kind of clause needs is missing.
 pub fn ClauseDraft.finish(self, new_id: Int) -> Clause? {
@@ -59,6 +63,7 @@ pub fn ClauseDraft.finish(self, new_id: Int) -> Clause? {
     audience: @audience,
     is_on: @is_on,
     saves_slots: @saves_slots,
+    waiver: @waiver_hours(),
   }
 }
 
@@ -66,6 +71,8 @@ pub fn ClauseDraft.finish(self, new_id: Int) -> Clause? {
 pub fn ClauseDraft.problem(self) -> Text? {
   match @kind {
     :gap if @hours is none => "Enter a whole number of hours, from 1 to {longest_gap}."
+    :gap if @waiver_hours() is none and not @waiver.is_blank() =>
+      "Waive it for a whole number of hours, from 1 to {longest_waiver}, or leave that blank."
     :cap if @most is none => "Enter a whole number of emails, from 0 to {highest_cap}."
     :quiet if @from == @until => "Quiet hours have to start and end at different times."
     _ if not @search.is_blank() =>

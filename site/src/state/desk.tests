@@ -79,3 +79,16 @@ test "clauses that were saved before a priority could save slots still open, and
   expect tab.count(css(".alert")) == 0
   expect tab.texts(css(".sentence")) == ["Give priority to marketing emails"]
 }
+
+test "a gap that was saved before it could be waived still opens, and is never waived" {
+  tab = open_tab("/")
+  tab.store(
+    :local,
+    "rulebook",
+    `{"clauses":[{"id":4,"rule":{"gap":24},"senders":[],"is_on":true,"saves_slots":false}]}`,
+  )
+  tab.reload()
+  expect tab.count(css(".alert")) == 0
+  expect tab.texts(css(".sentence")) == ["Leave 24 hours between marketing emails"]
+  expect tab.texts(css(".summary .count")) == ["920", "819", "163"]
+}

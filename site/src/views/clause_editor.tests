@@ -1,9 +1,11 @@
 import test_tabs { css, open_tab }
+import ../rules/clauses { Clause }
 import ./helpers { open_with }
 
 with test_tabs
 
 const box = "Save slots for its calendar emails"
+const waiver_field = "Waive it in an offer's last hours"
 const edit_gap = "Edit: Leave 20 hours between marketing emails"
 
 test "a shorter gap gets the flash sale to Maya, and the preview was right" {
@@ -181,4 +183,63 @@ test "ticking Cart reminder changes nothing, since it isn't on the calendar" {
   expect tab.texts(css(".summary .count")) == ["962", "557", "383"]
   expect tab.texts(css("#group-priority .effect"))
     == ["Rank 1 of 3. Holds up 0 emails", "Rank 2 of 3", "Rank 3 of 3"]
+}
+
+test "only a gap can be waived, and its field starts blank" {
+  tab = open_tab("/")
+  tab.click("Add weekly cap")
+  expect not tab.is_visible(waiver_field)
+  tab.press("escape")
+  tab.click(each("Add minimum gap", edit_gap))
+  expect tab.value(waiver_field) == "" and not tab.is_disabled("Save")
+}
+
+test "a waiver that isn't a whole number from 1 to 48 can't be saved, and the editor says why" {
+  tab = open_tab("/")
+  tab.click(edit_gap)
+  for typed in ["0", "49", "1.5", "-6", "6-", "six", "99999999999999999999"] {
+    tab.type(waiver_field, typed)
+    tab.press("enter")
+    expect tab.is_disabled("Save")
+    expect tab.texts(css(".preview p"))
+      == ["Waive it for a whole number of hours, from 1 to 48, or leave that blank."]
+  }
+
+  tab.type(waiver_field, " 48 ")
+  tab.click("Save")
+  expect tab.texts(css("#group-gap .sentence"))
+    == ["Leave 20 hours between marketing emails, except in an offer's last 48 hours"]
+}
+
+test "a waiver is previewed, saved and undone" {
+  sentence = "Leave 24 hours between marketing emails, except in an offer's last 6 hours"
+  tab = open_with([Clause { id: 1, rule: :gap(24) }])
+  tab.click("Edit: Leave 24 hours between marketing emails")
+  tab.type(waiver_field, "6")
+  expect tab.texts(css(".preview .sentence")) == ["{sentence}."]
+  expect tab.texts(css(".preview .count")) == ["914", "912", "76"]
+  tab.click("Save")
+  tab.click("Undo")
+  expect tab.texts(css(".summary .count")) == ["920", "819", "163"]
+  tab.click("Redo")
+  tab.reload()
+  expect tab.texts(css(".summary .count")) == ["914", "912", "76"]
+  expect tab.texts(css(".effect")) == ["Holds up 920 emails"]
+  tab.click("Edit: {sentence}")
+  expect tab.value(waiver_field) == "6"
+}
+
+test "clearing a waiver brings back the old sentence and the old totals" {
+  plain = "Leave 24 hours between marketing emails, for VIPs"
+  waived = "Leave 24 hours between marketing emails, except in an offer's last hour, for VIPs"
+  tab = open_with([Clause { id: 1, rule: :gap(24), audience: :vip }])
+  before = tab.texts(css(".summary .count"))
+  tab.click("Edit: {plain}")
+  tab.type(waiver_field, "1")
+  tab.click("Save")
+  expect tab.texts(css(".summary .count")) != before
+  tab.click("Edit: {waived}")
+  tab.type(waiver_field, each("", " "))
+  tab.click("Save")
+  expect tab.texts(css(".sentence")) == [plain] and tab.texts(css(".summary .count")) == before
 }

@@ -4,7 +4,7 @@ import widgets/combobox { MultiSelect, Option }
 import ../reports/wording { sender_label }
 import ../rules/calendar { HourOfDay, day_hours, time_text }
 import ../rules/campaigns { Campaign, Team }
-import ../rules/clauses { Sender, highest_cap, longest_gap }
+import ../rules/clauses { Sender, highest_cap, longest_gap, longest_waiver }
 import ../rules/customers { Activity, Segment }
 import ../rules/drafts { ClauseDraft }
 import ./marks { TeamMark }
@@ -32,6 +32,17 @@ pub view ClauseFields(edit draft: ClauseDraft) {
       <small id="saving-hint" class="muted">
         "Lower ranks then leave room for them in gaps and caps. Cart reminders, price drops and"
         " review requests aren't on the calendar."
+      </small>
+    </div>
+  } else if @draft.kind == :gap {
+    <div class="waiver">
+      <label>
+        "Waive it in an offer's last hours"
+        // A field of type "number" would report a mistake such as "6-" as a blank.
+        <input inputmode="numeric" aria-describedby="waiver-hint" value={edit @draft.waiver}/>
+      </label>
+      <small id="waiver-hint" class="muted">
+        "From 1 to {longest_waiver}, or blank for never. Other clauses and saved slots still apply."
       </small>
     </div>
   }
