@@ -79,16 +79,28 @@ test "a campaign is named only if leaving it out would help, and one is whenever
   }
 }
 
+fn compare_columns(sketch: sketches.Sketch) {
+  (clauses, customer) = (sketch.clauses(), sketch.customer())
+  losers = model(clauses, customer).filter(story => story.is_late() or story.has_expired())
+  expect find_cases(clauses, runs.play_all(clauses, [customer]))
+      .map(case => (case.email_id, case.rival))
+    == losers.map(story => (story.email.id, story.rival(clauses, customer)))
+}
+
 test "each email's column is the model's, in crowded months where ties are common" {
   set_time_limit(480s)
   saves_slots = each(false, true)
   for seed in 0..300 {
-    sketch = if saves_slots { sketches.saving(seed) } else { sketches.crowded(seed) }
-    (clauses, customer) = (sketch.clauses(), sketch.customer())
-    losers = model(clauses, customer).filter(story => story.is_late() or story.has_expired())
-    expect find_cases(clauses, runs.play_all(clauses, [customer]))
-        .map(case => (case.email_id, case.rival))
-      == losers.map(story => (story.email.id, story.rival(clauses, customer)))
+    compare_columns(if saves_slots { sketches.saving(seed) } else { sketches.crowded(seed) })
+  }
+}
+
+test "each email's column is the model's, in crowded months with waived gaps" {
+  set_time_limit(480s)
+  for seed in 0..100 {
+    for sketch in [sketches.crowded(seed), sketches.saving(seed)] {
+      compare_columns(sketches.waiving(sketch, seed))
+    }
   }
 }
 

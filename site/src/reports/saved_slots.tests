@@ -1,36 +1,14 @@
 // What saved slots do to the page's own month.
-import ../month/people
 import ../month/presets { Preset }
-import ../rules/calendar { Hour, march }
-import ../rules/campaigns { Campaign }
-import ../rules/clauses { Clause, Rule, Sender }
-import ../rules/rulebook { Rulebook }
-import ../rules/trips { Fate, Trip }
-import ./runs { Run, Tally, play_all }
+import ../rules/calendar { march }
+import ../rules/clauses { Clause, Sender }
+import ./letters { Letter, all_trips, letter }
+import ./runs { Tally }
 import ./scores { score_campaign }
-import ./wording { obstacle_text, rival_text }
 
 const sales: List<Sender> = [:campaign(:flash_sale)]
 const flash_first = Clause { id: 20, rule: :priority, senders: sales, saves_slots: true }
 const promotions = Clause { ..flash_first, senders: [:team(:promotions)] }
-
-data Letter { fate: Fate, holds: List<(Hour, Int, Text)>, closing: Text? }
-
-fn letter(clauses: [Clause], name: Str, campaign: Campaign, due: Hour) -> Letter {
-  run = play_all(clauses, people.everyone().filter(customer => customer.name == name))[0]
-  trip = run.trips.first_where(it => it.email.campaign == campaign and it.email.due == due)
-    else panic("there's no such email")
-  book = Rulebook(clauses)
-  Letter {
-    fate: trip.fate,
-    holds: trip.holds.map(hold => (hold.from, hold.hours, obstacle_text(book, run, hold.obstacle))),
-    closing: rival_text(clauses, run, trip),
-  }
-}
-
-fn all_trips(clauses: [Clause]) -> List<Trip> {
-  play_all(clauses, people.everyone()).flat_map(run => run.trips)
-}
 
 test "with Flash first, only unsubscribing stops a flash sale" {
   score = score_campaign(:flash_sale, all_trips([flash_first] + Preset.house.rulebook().clauses))

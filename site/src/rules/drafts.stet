@@ -1,6 +1,9 @@
 // A clause while it's in the editor, where a number may be blank or its hours may make no sense.
 import ./calendar { HourOfDay }
-import ./clauses { Clause, GapHours, Kind, Rule, Sender, WaiverHours, WeeklyCap, highest_cap, longest_gap, longest_waiver }
+import ./clauses {
+  Clause, GapHours, Kind, Rule, Sender, WaiverHours, WeeklyCap, highest_cap, longest_gap,
+  longest_waiver,
+}
 import ./customers { Activity, Segment }
 
 pub data ClauseDraft {

@@ -130,6 +130,13 @@ test "with its slots saved, Flash sale loses to nobody, and is named for what it
   expect ["Flash sale", "Total"].map(name => column_total(tab, name)) == [153, 806]
 }
 
+test "with a gap waived, Flash sale is named for the emails that wait behind it" {
+  tab = open_with([Clause { id: 1, rule: :gap(24), waiver: 6 }])
+  tab.click("Crowding out")
+  expect ["Flash sale", "Several together", "Total"].map(name => column_total(tab, name))
+    == [92, 77, 912]
+}
+
 // Every flash sale runs from 09:00 to midnight, so these quiet hours leave it no chance.
 test "no campaign is blamed for an email that quiet hours would have stopped anyway" {
   all_day = Clause { id: 2, rule: :quiet(9, 0), senders: [:campaign(:flash_sale)] }

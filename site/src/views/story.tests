@@ -1,5 +1,6 @@
 import test_tabs { css, open_tab }
 import ../month/presets { Preset }
+import ../rules/clauses { Clause }
 import ./helpers { flash_first, open_with }
 
 with test_tabs
@@ -111,4 +112,20 @@ test "a story and the Waiting tray name the slot that an email gave way to" {
     == ["Without Weekly deals, it would have gone on Sat 20 Mar, 19:00."]
   tab.click("Go to when it was due")
   expect tab.texts(css("#waiting .note")) == ["Held {reason}"]
+}
+
+test "with the house gap waived for 6, Maya gets Friday's flash sale, and her points follow it" {
+  house = Preset.house.rulebook().clauses
+  tab = open_with(house.map(it => if it.rule is :gap(_) { Clause { ..it, waiver: 6 } } else { it }))
+  tab.click("Flash sale, due Fri 12 Mar, 09:00. 9 hours late.")
+  expect tab.texts(css("dialog b"))[1..]
+    == ["Held 9 hours by the 20-hour gap, behind Cart reminder", "Checked again, and sent"]
+  expect tab.texts(css("dialog q"))
+    == ["Leave 20 hours between marketing emails, except in an offer's last 6 hours"]
+  expect tab.texts(css("dialog .when")).last() == "Fri 12 Mar, 18:00"
+  expect tab.texts(css(".closing"))
+    == ["Without Cart reminder, it would have gone on Fri 12 Mar, 09:00."]
+  tab.press("escape")
+  tab.click(css(`[aria-label^="Bonus points, due Fri 12 Mar, 09:00"]`))
+  expect tab.texts(css("dialog .when")).last() == "Sat 13 Mar, 14:00"
 }

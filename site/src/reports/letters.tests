@@ -1,0 +1,27 @@
+// Looks up what became of emails in the page's own month.
+import ../month/people
+import ../rules/calendar { Hour }
+import ../rules/campaigns { Campaign }
+import ../rules/clauses { Clause }
+import ../rules/rulebook { Rulebook }
+import ../rules/trips { Fate, Trip }
+import ./runs { play_all }
+import ./wording { obstacle_text, rival_text }
+
+pub data Letter { fate: Fate, holds: List<(Hour, Int, Text)>, closing: Text? }
+
+pub fn letter(clauses: [Clause], name: Str, campaign: Campaign, due: Hour) -> Letter {
+  run = play_all(clauses, people.everyone().filter(customer => customer.name == name))[0]
+  trip = run.trips.first_where(it => it.email.campaign == campaign and it.email.due == due)
+    else panic("there's no such email")
+  book = Rulebook(clauses)
+  Letter {
+    fate: trip.fate,
+    holds: trip.holds.map(hold => (hold.from, hold.hours, obstacle_text(book, run, hold.obstacle))),
+    closing: rival_text(clauses, run, trip),
+  }
+}
+
+pub fn all_trips(clauses: [Clause]) -> List<Trip> {
+  play_all(clauses, people.everyone()).flat_map(run => run.trips)
+}
