@@ -68,7 +68,7 @@ proof fn counts_no_more(
   }
 }
 
-// If some of the month's other sends fill a window, it has no room for this email.
+// If some of the sends that went before this email's turn fill a window, it has no room for it.
 proof fn blocked_email_stays(
   clauses: [Clause],
   customer: Customer,
@@ -79,8 +79,12 @@ proof fn blocked_email_stays(
 ) {
   require is_month(clauses, customer, month) and 0 <= place < month.size and has_own_ids(seen)
   require every other in seen {
-    if other.fate is :sent(at) {
-      other.email != month[place].email and has_send(month, other.email, at)
+    if other.fate is :sent(_) {
+      any twin in month {
+        twin.email == other.email
+          and twin.fate == other.fate
+          and went_first(twin, month[place], hour)
+      }
     }
   }
 
@@ -93,12 +97,21 @@ proof fn blocked_email_stays(
       not blame.is_in_the_way(clause, month[place].email, seen, hour)
     }
   } by {
-    spec first = if clause.rule is :gap(hours) { hour - hours + 1 } else { hour - 167 }
-    spec others = month.with_item_at(place, Trip { ..month[place], fate: :waiting })
-    sends_are_counted(clause, seen, others, first, hour)
+    if clause.rule is :gap(hours) and not promises.is_waived(clause, month[place].email, hour) {
+      prove every i, twin in month {
+        i == place or promises.are_spaced(clause, month[place], twin)
+      }
 
-    // This email would be one too many.
-    prove sent_between(clause, month, first, hour) == sent_between(clause, others, first, hour) + 1
+      prove every other in seen { not is_sent_between(clause, other, hour - hours + 1, hour) }
+    } else if clause.rule is :cap(_) {
+      spec first = hour - 167
+      spec others = month.with_item_at(place, Trip { ..month[place], fate: :waiting })
+      sends_are_counted(clause, seen, others, first, hour)
+
+      // This email would be one too many.
+      prove sent_between(clause, month, first, hour)
+        == sent_between(clause, others, first, hour) + 1
+    }
   }
 }
 
@@ -196,13 +209,7 @@ proof fn turn_matches_month(
     if clause.is_for(customer.segment) { checks.is_within_limit(clause, trips, now) }
   } by {
     windows_are_within_limits(clauses, customer.segment, month, now)
-    sends_are_counted(
-      clause,
-      trips,
-      month,
-      if clause.rule is :gap(hours) { now - hours + 1 } else { now - 167 },
-      now,
-    )
+    sends_are_counted(clause, trips, month, now - 167, now)
   }
 
   claim if month[place].fate is :sent(at) {

@@ -58,7 +58,7 @@ proof fn slot_is_met(
         not promises.forbids(clause, month, trip, now)
       }
     } by {
-      if clause.rule is :gap(hours) {
+      if clause.rule is :gap(hours) and not promises.is_waived(clause, trip.email, now) {
         gap_leaves_room(clauses, customer, month, top, place, now, clause, hours)
       }
 
@@ -81,6 +81,7 @@ proof fn gap_leaves_room(
 ) {
   require has_fitting_slots(clauses, customer, month, top) and is_first_miss(month, top, place, now)
   require clauses.has(clause) and clause.rule == :gap(hours)
+  require not promises.is_waived(clause, month[place].email, now)
   require clause.applies(customer.segment, month[place].email.campaign)
   claim promises.sent_ahead(clause, month, standing(month[place]), now - hours + 1, now) == 0
 
