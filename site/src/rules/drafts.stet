@@ -72,6 +72,11 @@ pub fn ClauseDraft.finish(self, new_id: Int) -> Clause? {
 
 // Why the draft can't be saved, if it can't.
 pub fn ClauseDraft.problem(self) -> Text? {
+  // A mistyped waiver is never saved as a blank, or as some other number.
+  claim if result is none and @kind == :gap and not @waiver.is_blank() {
+    @waiver.trim().to_int() is some(typed) and 1 <= typed <= 48 and @finish(0)?.waiver == typed
+  }
+
   match @kind {
     :gap if @hours is none => "Enter a whole number of hours, from 1 to {longest_gap}."
     :gap if @waiver_hours() is none and not @waiver.is_blank() =>

@@ -11,6 +11,7 @@ import ./trips { Trip }
 
 part assurances
 part replay
+part waivers
 part proofs/giving_way
 part proofs/holds
 part proofs/leaving_out
