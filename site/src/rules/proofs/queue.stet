@@ -162,6 +162,7 @@ proof fn turn_keeps_caps(
       }
     }
   } by {
+    // Only the past week was checked, and that's enough for every week that includes this hour.
     week_after_step(clause, before, after, place, now, start)
   }
 }

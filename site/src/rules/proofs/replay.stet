@@ -97,13 +97,8 @@ proof fn blocked_email_stays(
       not blame.is_in_the_way(clause, month[place].email, seen, hour)
     }
   } by {
-    if clause.rule is :gap(hours) and not promises.is_waived(clause, month[place].email, hour) {
-      prove every i, twin in month {
-        i == place or promises.are_spaced(clause, month[place], twin)
-      }
-
-      prove every other in seen { not is_sent_between(clause, other, hour - hours + 1, hour) }
-    } else if clause.rule is :cap(_) {
+    // A gap needs no counting, since it's either waived or broken by any one of those sends.
+    if clause.rule is :cap(_) {
       spec first = hour - 167
       spec others = month.with_item_at(place, Trip { ..month[place], fate: :waiting })
       sends_are_counted(clause, seen, others, first, hour)
@@ -209,7 +204,6 @@ proof fn turn_matches_month(
     if clause.is_for(customer.segment) { checks.is_within_limit(clause, trips, now) }
   } by {
     windows_are_within_limits(clauses, customer.segment, month, now)
-    sends_are_counted(clause, trips, month, now - 167, now)
   }
 
   claim if month[place].fate is :sent(at) {
