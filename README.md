@@ -48,6 +48,8 @@ In deciding which clause will hold an email longest, such a gap lifts when that 
 
 **A waiver doesn't change who gives way to a saved slot.** An email in its last hours still waits while a higher rank's slot is in its way, and may expire. Otherwise it would start the gap afresh, and take the slot.
 
+**Open question:** should a slot stay in the way when its own email will be in its last hours by then, and so wouldn't wait for that gap? For now it does, since "Saved slots" goes only by the hours between them.
+
 ## Who crowded an email out
 
 The table counts each late or expired email once, in its own campaign's row. Emails dropped by a cancellation or by unsubscribing aren't in it.
@@ -67,7 +69,7 @@ An email's story says what it waited behind, which may not be its column. So unl
 **The queue,** for any clauses and any customer's month. The claims are on `play` in [queue.stet](site/src/rules/queue.stet), in the words of [promises.stet](site/src/rules/promises.stet), and in [inbox.stet](site/src/rules/inbox.stet) and [clauses.stet](site/src/rules/clauses.stet).
 
 - Nobody gets marketing in or after the hour that they unsubscribe.
-- No seven days hold more emails than a cap allows, and no two emails are closer than a gap that covers both.
+- No seven days hold more emails than a cap allows, and two emails are closer than a gap that covers both only if the later one went in its offer's last hours, as that gap sets them. In one hour, the later is the one further down the line.
 - Every purchase has its receipt in the inbox in the same hour, whatever the clauses, and even after unsubscribing.
 - However long an email has waited, it isn't sent once its offer has expired, in its quiet hours, or after an event that cancels it. Nor is it sent before it's due.
 - Every email ends up sent or dropped, just once. It's dropped in the first hour that it's due and there's a reason to, and the reason given is true. The inbox has exactly the marketing that was sent, newest first.
@@ -80,14 +82,20 @@ The page's customers reach the queue with every purchase, the first hour that th
 **Saved slots,** in the words of [room.stet](site/src/rules/room.stet), on `play` and in [assurances.stet](site/src/rules/assurances.stet).
 
 - An email has a slot just when "Saved slots" says so, in the hour that it says. The slot stands until that hour comes or the email is dropped.
-- No email is sent while a slot of a higher rank is in its way.
+- No email is sent while a slot of a higher rank is in its way, even in its offer's last hours.
 - If every email of the top rank has a slot, and those slots keep the gaps and caps among themselves, each goes in its slot unless the customer cancels it or unsubscribes.
 - What's sent in an hour never depends on what the customer does later, or on the emails that they set off for later. That a later deed adds nothing else to the page's made-up month is only tested.
 - With no box ticked, no email has a slot, and each wait is needed and blamed by the other rules alone.
 
+**Waived gaps,** on `play`, and in [waivers.stet](site/src/rules/waivers.stet) and [drafts.stet](site/src/rules/drafts.stet).
+
+- In its last hours, an email never waits for that gap, and no hour is blamed on it. So an email that expires was held in its last hour by a cap, quiet hours, a slot or a gap whose field is blank.
+- A gap whose field is blank keeps any two of its emails apart, and holds an email just as long whatever its offer has left.
+- A gap's draft has a problem unless its field is blank or a whole number from 1 to 48, and then its clause has that number. That the editor won't save a draft with a problem is only tested.
+
 **The crowding table and the totals,** in the words of [blame.stet](site/src/rules/blame.stet) and [squares.stet](site/src/reports/squares.stet), and in [crowding.stet](site/src/reports/crowding.stet) and [runs.stet](site/src/reports/runs.stet).
 
-- Each hour of a wait is blamed on just one clause, and for a slot, a gap or a cap above 0 on one email, by the rules under "Saved slots" and "Where the brief was silent", ties included.
+- Each hour of a wait is blamed on just one clause, and for a slot, a gap or a cap above 0 on one email, by the rules under "Saved slots", "Waiving a gap" and "Where the brief was silent", ties included.
 - A campaign is named for an email only if it stood in that email's way, and one is named whenever any did. The table finds that out by a quick [replay](site/src/rules/replay.stet), which gives the same hour as playing the whole month without the campaign.
 - Every late or expired email counts in exactly one square, by the rule under "Who crowded an email out", ties included. It's under "No rival" just when quiet hours or a cap of 0 would have held it for its whole wait, and any other would have been sent sooner with the queue to itself.
 - No campaign is named unless one of its emails had a slot for that customer, or reached them before the loser left the queue.
@@ -109,12 +117,12 @@ Saved clauses are **checked at run time** as they're read. A repeated id or a nu
 
 ### Only tested
 
-A [slow model](site/src/rules/model.tests), which shares no helper with the queue, has to agree with it on when each email is sent or dropped, why, and what each hour of its wait is blamed on. It checks the quick replay too. They're compared on generated months, 3,000 crowded ones, 1,000 more with saved slots, and the page's own month under each preset, with its boxes ticked and not. The page's totals and every square that it draws are compared with the model too, under clauses that have audiences, and so is each email's column in 600 crowded months, half of them with saved slots. These have tests and no proof:
+A [slow model](site/src/rules/model.tests), which shares no helper with the queue, has to agree with it on when each email is sent or dropped, why, and what each hour of its wait is blamed on. It checks the quick replay too. They're compared on generated months, 3,000 crowded ones, 1,000 more with saved slots, 1,000 with waived gaps, and the page's own month under each preset, with its boxes ticked and not, and its gap waived and not. The page's totals and every square that it draws are compared with the model too, under clauses that have audiences, and so is each email's column in 800 crowded months, half of them with saved slots and a quarter with waived gaps. These have tests and no proof:
 
 - Which reason is given when there are several for dropping an email.
 - The busiest week, how many emails a clause holds up, the other figures, the wording (including a story's closing sentence), and the made-up month itself.
 - That a priority says so if it's outranked, or puts no email ahead of another.
-- All that the page draws and does, including editing, dragging, undo, saving, and two tabs at once. The colors have only been looked at.
+- All that the page draws and does, including editing, dragging, undo, saving, opening clauses that were saved earlier, and two tabs at once. The colors have only been looked at.
 
 ## Where the brief was silent
 
