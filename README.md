@@ -8,6 +8,10 @@ It's written in Stet, whose pages are experimental. It has no server, and has on
     stet test
     stet prove
 
+## Open question
+
+Should a saved slot still be in a lower email's way when the slot's own email will be in its offer's last hours by then, and so wouldn't wait for that gap? For now it is, since "Saved slots" goes only by the hours between the two.
+
 ## Using it
 
 - **Clauses** set priorities, minimum gaps, weekly caps, quiet hours, and events that cancel a waiting email. Each can be limited to some teams or campaigns, and to one kind of customer. Click one to edit it, and the editor shows the month's new totals before you save. Drag priorities to rank them. A priority can also save slots for its calendar emails, and a gap can be waived in an offer's last hours.
@@ -47,8 +51,6 @@ Once an email's offer has that many hours left, or fewer, the email no longer wa
 In deciding which clause will hold an email longest, such a gap lifts when that email's last hours begin, if that's sooner than it would have.
 
 **A waiver doesn't change who gives way to a saved slot.** An email in its last hours still waits while a higher rank's slot is in its way, and may expire. Otherwise it would start the gap afresh, and take the slot.
-
-**Open question:** should a slot stay in the way when its own email will be in its last hours by then, and so wouldn't wait for that gap? For now it does, since "Saved slots" goes only by the hours between them.
 
 ## Who crowded an email out
 
