@@ -71,15 +71,17 @@ An email's story says what it waited behind, which may not be its column. So unl
 **The queue,** for any clauses and any customer's month. The claims are on `play` in [queue.stet](site/src/rules/queue.stet), in the words of [promises.stet](site/src/rules/promises.stet), and in [inbox.stet](site/src/rules/inbox.stet) and [clauses.stet](site/src/rules/clauses.stet).
 
 - Nobody gets marketing in or after the hour that they unsubscribe.
-- No seven days hold more emails than a cap allows, and two emails are closer than a gap that covers both only if the later one went in its offer's last hours, as that gap sets them. In one hour, the later is the one further down the line.
+- No seven days hold more emails than a cap allows.
+- Two emails are closer than a gap that covers both only if the later one went in its offer's last hours, as that gap sets them. In one hour, the later is the one further down the line.
 - Every purchase has its receipt in the inbox in the same hour, whatever the clauses, and even after unsubscribing.
 - However long an email has waited, it isn't sent once its offer has expired, in its quiet hours, or after an event that cancels it. Nor is it sent before it's due.
-- Every email ends up sent or dropped, just once. It's dropped in the first hour that it's due and there's a reason to, and the reason given is true. The inbox has exactly the marketing that was sent, newest first.
-- An email waits only in hours when a clause forbids sending it or a slot is in its way, and never because one further down the line took its slot in that hour. The line goes by priority, then first come, first served, and then by the emails' ids.
+- Every email ends up sent or dropped, just once. It's dropped in the first hour that it's due and there's a reason to, and the reason given is true.
+- The inbox has exactly the marketing that was sent, with the latest hour first.
+- An email waits only in hours when a clause forbids sending it or a saved slot is in its way. It's never held by an email from further down the line that went in that same hour. The line goes by priority, then first come, first served, and then by the emails' ids.
 - A clause of any kind applies to just its own audience, teams and campaigns, and to nothing while it's switched off.
 - Playing a month always ends, and never panics.
 
-The page's customers reach the queue with every purchase, the first hour that they unsubscribed, and offers of the right length ([shopping.stet](site/src/month/shopping.stet)).
+The page's customers reach the queue with every purchase, the first hour that they unsubscribed, and offers of the right length ([shopping.stet](site/src/month/shopping.stet)). That their complaints, their visits and the emails meant for them reach it too is only tested.
 
 **Saved slots,** in the words of [room.stet](site/src/rules/room.stet), on `play` and in [assurances.stet](site/src/rules/assurances.stet).
 
@@ -91,16 +93,18 @@ The page's customers reach the queue with every purchase, the first hour that th
 
 **Waived gaps,** on `play`, and in [waivers.stet](site/src/rules/waivers.stet) and [drafts.stet](site/src/rules/drafts.stet).
 
-- In its last hours, an email never waits for that gap, and no hour is blamed on it. So an email that expires was held in its last hour by a cap, quiet hours, a slot or a gap whose field is blank.
+- In its last hours, an email never waits for that gap after an earlier email, and no hour is blamed on the gap. It still has to leave that gap before a higher rank's saved slot, and may expire for it.
+- An email that expires was held in its last hour by a cap, quiet hours, a saved slot or a gap whose field is blank.
 - A gap whose field is blank keeps any two of its emails apart, and holds an email just as long whatever its offer has left.
-- A gap's draft has a problem unless its field is blank or a whole number from 1 to 48, and then its clause has that number. That the editor won't save a draft with a problem is only tested.
+- The editor's check refuses any waiver but a blank or a whole number from 1 to 48, and the clause gets the number that was typed. That the check accepts good numbers, and that Save obeys it, is only tested.
 
 **The crowding table and the totals,** in the words of [blame.stet](site/src/rules/blame.stet) and [squares.stet](site/src/reports/squares.stet), and in [crowding.stet](site/src/reports/crowding.stet) and [runs.stet](site/src/reports/runs.stet).
 
-- Each hour of a wait is blamed on just one clause, and for a slot, a gap or a cap above 0 on one email, by the rules under "Saved slots", "Waiving a gap" and "Where the brief was silent", ties included.
+- Each hour of a wait is blamed on just one clause. For a slot, a gap or a cap above 0, it's also spent behind just one email. Both follow the rules under "Saved slots", "Waiving a gap" and "Where the brief was silent", ties included.
 - A campaign is named for an email only if it stood in that email's way, and one is named whenever any did. The table finds that out by a quick [replay](site/src/rules/replay.stet), which gives the same hour as playing the whole month without the campaign.
-- Every late or expired email counts in exactly one square, by the rule under "Who crowded an email out", ties included. It's under "No rival" just when quiet hours or a cap of 0 would have held it for its whole wait, and any other would have been sent sooner with the queue to itself.
-- No campaign is named unless one of its emails had a slot for that customer, or reached them before the loser left the queue.
+- Every late or expired email counts in exactly one square, by the rule under "Who crowded an email out", ties included.
+- An email is under "No rival" just when quiet hours or a cap of 0 would have held it for its whole wait. An email in any other column would have been sent sooner with the queue to itself.
+- No campaign is named for an email unless it had a slot for that customer, or reached them before that email was sent or dropped.
 - On time, late and never sent each count just those emails, and add up to all of them.
 
 **The list of clauses,** in [rulebook.stet](site/src/rules/rulebook.stet).
@@ -112,7 +116,7 @@ The page's customers reach the queue with every purchase, the first hour that th
 
 - They're about calls that return. That the reports never panic, as they would if a wait named an unknown email, is only tested.
 - They end at the values that the page is given. The table and the stories are proved to get months that were played under the clauses that they're given. No claim covers what the page draws, or which clauses it hands to the queue.
-- Two claims in [app.stet](site/src/app.stet) prove that the page checks for another tab's saves before it adopts a change, and for a yes or a ready-made set before it starts from a preset. That those checks answer rightly is only tested.
+- Two claims in [app.stet](site/src/app.stet) prove that the page checks for another tab's saves before it changes your clauses, and that "Start from" needs a yes unless the clauses are a ready-made set. That those checks answer rightly is only tested, and so is replacing clauses that couldn't be read.
 - They take the table of campaigns and their teams as given. That the campaigns which can have slots are just those on the shop's calendar is only tested.
 
 Saved clauses are **checked at run time** as they're read. A repeated id or a number out of range gives way to the house rules, and the next save keeps the old text in the browser's storage as "rulebook.unread". A customer's emails are checked too, as each is added, to have rising ids.
