@@ -18,3 +18,32 @@ All of it was on the built page, in Chromium.
 - **The editor,** by real keys: each end of a waiver's and a gap's range, blanks, fractions, signs, spaces and other digits, a double click on Save, and Ctrl+Z while it's open.
 - **Saved work:** dragging, Undo in the middle of a move, replacing one's own clauses and getting them back, two tabs on one clause, a change under an open story, full storage, and stored text that's cut short or repeats an id.
 - **The rest:** changing clauses while the clock plays, the month's last hour, sorting and searching, and a phone's width. With 50 clauses and the table open, a change took 0.8 s.
+
+## 8 January 2027, a second review, at d3177e5
+
+**One small bug, in how the timeline is drawn.** No figure was wrong.
+
+### The bug
+
+**In high contrast, and in print, the timeline shows only the late emails.**
+
+- **Input:** open the page afresh, on House rules and Maya Okafor, with forced colors on, as Windows' contrast themes set them. This was tried by Chromium's emulation, light and dark. Or print it to a PDF with "Background graphics" off, which is the default.
+- **Right answer:** all 23 of her emails, of which 7 are on time, 10 late and 6 never sent. SPEC.md has the page show "which emails each customer would receive, receive late or never get", and the ordinary screen does.
+- **What it did:** it drew the 10 late ones and no others, with no bars for their waits. The lanes for Flash sale, Cart reminder, Price drop and Newsletter are empty, as if nobody had planned those emails, so her three lost flash sales can't be seen. Nothing says that marks are missing, though the legend has lost the same two. The totals, and the lists below the timeline, are still right.
+
+### For the owner to decide
+
+1. **A tab that still runs the page from before waivers shows other totals, and can't save.** In a new tab, waive the house rules' gap for 6, which gives 958 on time. A tab left open on the build of 3919d5d shows 962 and the gap with no waiver, and gives no warning. It doesn't overwrite the waiver. Its first change says "Your changes couldn't be saved on this device", but not that a reload would help.
+2. **That notice doesn't come back once it's dismissed.** Later changes look as if they were saved, and are gone after a reload. It doesn't come back in a browser that blocks storage, either.
+
+### What was tried
+
+All of it was on the built page, in Chromium. The queue's rules weren't modeled again.
+
+- **The views against each other,** for all 100 customers under four sets of clauses. The Waiting, Inbox and Never sent lists agreed with the timeline at 4,780 points on the clock, as did every row of Campaigns and Customers, the busiest week and the receipts. No email's mark hides another's at a width of 1,400 pixels, though three customers have a visit hidden behind a purchase.
+- **The crowding table's filters** under the house rules, with the list behind every square, and "Go to when it was due".
+- **The notes on 215 random priorities,** against a separate model of "No effect" and "Puts no email ahead of another".
+- **300 random steps** of adding, editing, removing, switching, presets, Undo, Redo and reloading. Undo always gave the right clauses, each edit's preview matched its save, and a second tab agreed at every tenth step.
+- **Other tabs:** one in the back/forward cache, a frozen one, two adding a clause at once, and a save while the other asks "Replace your clauses?".
+- **Input:** the field for teams by keyboard, each end of a cap's range, ranking by keyboard past a switched-off priority, Ctrl+Z in the search box, double clicks on cards at five widths, and touch on a phone in dark mode, upright and sideways.
+- **Speed:** with 48 clauses, including ten priorities that save slots, the crowding table opened in 1.7 s.
