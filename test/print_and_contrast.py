@@ -1,5 +1,5 @@
 #!/usr/bin/env -S python3 -B
-"""The timeline, the bars and the crowding table can be read in high contrast and in print."""
+"""What can be seen on the ordinary screen can be seen in high contrast and in print."""
 import tempfile
 from collections import Counter
 
@@ -68,13 +68,39 @@ def check_squares(tab, picture, way):
         expect(f"{way}, {count} is as readable as 69", contrast(count) >= 0.9 * contrast(69), True)
 
 
+def ink_by_element(tab, picture):
+    """The ink of each element in the window that has words of its own, or nothing inside it."""
+    elements = tab.run("""
+        // A handle to drag by is no use on paper.
+        [...document.querySelectorAll(".app :not(svg *, .sortable-handle)")].flatMap((it, place) => {
+          const box = it.getBoundingClientRect().toJSON()
+          const has_words = [...it.childNodes].some(node => node.nodeType == 3 && node.data.trim())
+          const shows = it.checkVisibility() && box.width > 1 && box.height > 1 && box.right <= innerWidth
+          const name = `<${it.localName} class="${it.classList}">${it.textContent}`
+          return shows && (has_words || !it.querySelector(":not(svg *)")) ? [[place, name, box]] : []
+        })
+    """)
+    return {(place, name): picture.ink_in(box) for place, name, box in elements}
+
+
+def check_nothing_fades(inks, on_screen, where):
+    """What's strong on the screen keeps most of its ink. Black needn't stay darker than mid gray."""
+    for (place, name), ink in on_screen.items():
+        if ink >= STRONG and inks.get((place, name), 0) < 0.75 * min(ink, 128):
+            faults.append(f"{where}: {name} has faded")
+
+
 with tempfile.TemporaryDirectory(ignore_cleanup_errors=True) as profile, Browser(profile) as browser:
     camera, tab = Camera(browser), Tab(browser)
     tab.visit(serve_site())
-    for report in ["Inboxes", "Crowding out", "Campaigns"]:
+    for report in ["Inboxes", "Crowding out", "Campaigns", "Customers"]:
         tab.click(report)
         for way in WAYS:
             picture = camera.look(tab, way)
+            inks = ink_by_element(tab, picture)
+            if way == "screen":
+                on_screen = inks
+            check_nothing_fades(inks, on_screen, f"{way}, {report}")
             if report == "Inboxes":
                 check_timeline(tab, picture, way)
                 check_shares(tab, picture, way, ".summary")
