@@ -5,7 +5,7 @@ Five teams at a garden shop all want to email the same customer on Friday. On th
 It's written in Stet, whose pages are experimental. It has no server, and has only been tried in Chromium.
 
     stet run --watch    # serves it on port 8080, and needs Node 22.15 or later
-    stet test
+    stet test --scripts # the scripts in test/ need Python 3 and Chromium
     stet prove
 
 ## Open question
@@ -18,6 +18,8 @@ Should a saved slot still be in a lower email's way when the slot's own email wi
 - **Inboxes** plays one customer's month. Click a marketing email to see what held it and for how long, and which campaign stood in its way.
 - **Crowding out** is the table of which campaigns delay or displace which others. Click a square for its emails.
 - **Campaigns** and **Customers** have the results for each.
+
+On the timeline, an email is a disc if it's on time, a ring if it's late and a cross if it's never sent, with a bar for its wait. Those and the bars of the three shares also show in print, even without background graphics, and in high contrast, where the shares are solid, hollow and hatched.
 
 Your clauses are saved in the browser. "Start from" replaces them with a ready-made set, and asks first if they're your own. Undo (Ctrl+Z or ⌘Z) takes a change back, until you reload or another tab saves. A tab that has missed another's save catches up, and refuses a change that was meant for the old clauses.
 
@@ -129,6 +131,7 @@ A [slow model](site/src/rules/model.tests), which shares no helper with the queu
 - The busiest week, how many emails a clause holds up, the other figures, the wording (including a story's closing sentence), and the made-up month itself.
 - That a priority says so if it's outranked, or puts no email ahead of another.
 - All that the page draws and does, including editing, dragging, undo, saving, opening clauses that were saved earlier, and two tabs at once. The colors have only been looked at.
+- That nothing in the four reports fades in print or in high contrast. A [script](test/print_and_contrast.py) reads the pixels of a real printout and of Chromium's emulated high contrast, under the house rules.
 
 ## Where the brief was silent
 

@@ -13,6 +13,11 @@
 .late { --tone: #e9a21b; --tone-text: light-dark(#8f5a00, #f2c063); }
 .lost { --tone: #dc4b3e; --tone-text: light-dark(#b92f24, #ff958a); }
 
+/* In high contrast, outcomes differ only in shape, and take the color that was chosen for text. */
+@media (forced-colors: active) {
+  .on_time, .late, .lost { --tone: CanvasText; }
+}
+
 /* The stripe along the top is an airmail envelope's. */
 .app > header {
   display: flex;

@@ -8,9 +8,18 @@
 .heat-1 { --heat: 12%; }
 .heat-2 { --heat: 30%; }
 .heat-3 { --heat: 52%; }
-.heat-4 { --heat: 74%; }
-.heat-5 { --heat: 100%; color: white; font-weight: 600; }
+.heat-4, .heat-5 { --heat: 74%; }
+.heat-5 { font-weight: 600; }
 button.square:hover, .square[aria-pressed="true"] { box-shadow: inset 0 0 0 2px var(--foreground); }
+
+/* White figures need their background, which a printout may leave out. */
+@media screen {
+  .heat-5 { --heat: 100%; color: white; }
+}
+
+@media (forced-colors: active) {
+  .square[aria-pressed="true"] { border: 4px solid Highlight; background: Canvas; box-shadow: none; color: CanvasText; }
+}
 
 h3 { margin: .25rem 0 .5rem; font: 600 1.1rem var(--font-heading); }
 ul { display: grid; grid-template-columns: repeat(auto-fill, minmax(13.5rem, 1fr)); gap: .35rem; margin: 0; padding: 0; list-style: none; }

@@ -12,5 +12,12 @@ dd { margin: 0; }
 /* A change doesn't take its total's color, since fewer emails on time would then look like good news. */
 .change { padding: .1rem .35rem; border-radius: 1rem; background: color-mix(in srgb, var(--foreground) 10%, transparent); color: var(--foreground); font-size: .75rem; font-weight: 600; vertical-align: .3rem; }
 
-.shares { display: flex; gap: 2px; min-width: 7rem; height: .5rem; }
+.shares { display: flex; gap: 2px; min-width: 7rem; height: .5rem; print-color-adjust: exact; forced-color-adjust: none; }
 .shares span { border-radius: 3px; background: var(--tone); transition: flex-grow .3s; }
+
+/* With one color for them all, the shares are solid, hollow and hatched, after the timeline's marks. */
+@media (forced-colors: active) {
+  .shares span { box-shadow: inset 0 0 0 1px var(--tone); }
+  .shares .late { background: none; }
+  .shares .lost { background: repeating-linear-gradient(45deg, var(--tone) 0 2px, transparent 0 4px); }
+}

@@ -1,4 +1,5 @@
-.timeline { --dot: 11px; container-type: inline-size; border: 1px solid var(--border); border-radius: var(--radius); background: var(--card); }
+/* The chart is drawn with backgrounds, which a printout would leave out. */
+.timeline { --dot: 11px; print-color-adjust: exact; container-type: inline-size; border: 1px solid var(--border); border-radius: var(--radius); background: var(--card); }
 
 .controls { display: flex; flex-wrap: wrap; align-items: center; gap: .25rem; padding: .5rem .75rem .25rem; }
 .play { width: 6rem; }
@@ -75,6 +76,12 @@ input::-moz-range-thumb { width: 14px; height: 14px; border: 0; border-radius: 5
   .controls { gap: .35rem 0; }
   .play { width: 5.3rem; }
   .clock { margin-left: .25rem; font-size: .85rem; }
+}
+
+/* High contrast would paint them out too. A wait stops short of its mark there, so as not to blur its shape. */
+@media (forced-colors: active) {
+  .trip, .dot, input { --card: Canvas; --primary-text: CanvasText; --ring: Highlight; forced-color-adjust: none; }
+  .trip { background: linear-gradient(color-mix(in srgb, var(--tone) 55%, transparent) 0 0) left / calc(100% - var(--dot)) 5px no-repeat; }
 }
 
 @media (prefers-reduced-motion: no-preference) {
