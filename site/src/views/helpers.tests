@@ -1,5 +1,5 @@
 import json
-import test_tabs { BrowserTab, open_tab }
+import test_tabs { BrowserTab, css, open_tab, role }
 import ../month/people
 import ../month/presets { Preset }
 import ../rules/clauses { Clause, GapHours }
@@ -10,6 +10,13 @@ pub fn open_with(clauses: [Clause]) -> BrowserTab {
   tab = open_tab("/")
   tab.store(:local, "rulebook", json.encode(Rulebook(clauses)))
   tab
+}
+
+pub fn watch(tab: BrowserTab, name: Str) {
+  tab.click(role(:tab, "Customers"))
+  tab.type(css("input[type=search]"), name)
+  tab.press("enter")
+  tab.click(name)
 }
 
 // How many customers of these segments are still subscribed in this hour.

@@ -1,4 +1,6 @@
 import test_tabs { css, open_tab, role, wait }
+import ../rules/clauses { Clause }
+import ./helpers { open_with, watch }
 
 with test_tabs
 
@@ -67,4 +69,14 @@ test "the keyboard can find out what a customer did, and when" {
   tab.press_in("Hour of the month", "tab")
   wait(1s)
   expect tab.texts(role(:tooltip)) == ["Fri 12 Mar, 08:00: visited the shop"]
+}
+
+// One of Gwen's review requests is due at 18:00, and the other at 08:00 the next day.
+test "two emails of one campaign that go in the same hour both have a mark to see" {
+  set_time_limit(120s)
+  tab = open_with([Clause { id: 1, rule: :quiet(18, 8) }])
+  watch(tab, "Gwen Ivanov")
+  late = tab.bounding_box(css(`[aria-label^="Review request, due Sat 20 Mar"].late .dot`))
+  on_time = tab.bounding_box(css(`[aria-label^="Review request, due Sun 21 Mar"].on_time .dot`))
+  expect not late.overlaps(on_time)
 }
