@@ -1,5 +1,7 @@
 import test_tabs { css, open_tab, role, wait }
+import ../month/people
 import ../rules/clauses { Clause }
+import ../rules/queue
 import ./helpers { open_with, watch }
 
 with test_tabs
@@ -79,4 +81,51 @@ test "two emails of one campaign that go in the same hour both have a mark to se
   late = tab.bounding_box(css(`[aria-label^="Review request, due Sat 20 Mar"].late .dot`))
   on_time = tab.bounding_box(css(`[aria-label^="Review request, due Sun 21 Mar"].on_time .dot`))
   expect not late.overlaps(on_time)
+}
+
+// How many hours lie between the closest two marks of any lane.
+fn closest_marks(clauses: [Clause], customer: Customer) -> Int {
+  trips = queue.play(clauses, customer)
+  trips
+      .flat_map(
+        one => trips
+          .filter(other => other.email.campaign == one.email.campaign and other.email != one.email)
+          .map(other => (other.ended_at() - one.ended_at()).abs())
+      )
+      .min()
+    else month_hours
+}
+
+test "no mark is half hidden by another, under the clauses that bring a customer's closest" {
+  set_time_limit(120s)
+  customer = each(
+    people.everyone().filter(
+      customer => customer.emails.any(
+        one => customer.emails.any(
+          other => other.campaign == one.campaign and one.due < other.due <= one.expires
+        )
+      )
+    )
+  )
+
+  // Each lets emails go in just one hour of the day, and has them wait out a gap for some days.
+  var choices = List<List<Clause>>()
+  for hour in 0..24 {
+    quiet = Clause { id: 1, rule: :quiet((hour + 1) % 24, hour) }
+    choices.push([quiet])
+    choices.push([quiet, Clause { id: 2, rule: :gap(336), waiver: 48 }])
+  }
+
+  tab = open_with(choices.min_by(clauses => closest_marks(clauses, customer)) else [])
+  watch(tab, customer.name)
+  for width in [1280, 390] {
+    tab.resize(width, 800)
+    marks = tab.bounding_boxes(css(".trip .dot"))
+    expect marks.size == customer.emails.size
+    for index, one in marks {
+      expect marks[..index].all(
+        other => max((one.x - other.x).abs(), (one.y - other.y).abs()) >= one.width / 2.0
+      )
+    }
+  }
 }
