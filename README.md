@@ -19,7 +19,7 @@ Should a saved slot still be in a lower email's way when the slot's own email wi
 - **Crowding out** is the table of which campaigns delay or displace which others. Click a square for its emails.
 - **Campaigns** and **Customers** have the results for each.
 
-On the timeline, an email is a disc if it's on time, a ring if it's late and a cross if it's never sent, with a bar for its wait. Those and the bars of the three shares also show in print, even without background graphics, and in high contrast, where the shares are solid, hollow and hatched.
+On the timeline, an email is a disc if it's on time, a ring if it's late and a cross if it's never sent, with a bar for its wait. Two in one lane that are under 12 hours apart are drawn one above the other. The marks and the bars of the three shares also show in print, even without background graphics, and in high contrast, where the shares are solid, hollow and hatched.
 
 Your clauses are saved in the browser. "Start from" replaces them with a ready-made set, and asks first if they're your own. Undo (Ctrl+Z or ⌘Z) takes a change back, until you reload or another tab saves. A tab that has missed another's save catches up, and refuses a change that was meant for the old clauses.
 

@@ -53,6 +53,8 @@ input::-moz-range-thumb { width: 14px; height: 14px; border: 0; border-radius: 5
   border-radius: var(--dot);
   background: color-mix(in srgb, var(--tone) 32%, transparent);
 }
+.trip.upper { translate: 0 -50%; }
+.trip.lower { translate: 0 50%; }
 .trip:hover { outline: 3px solid color-mix(in srgb, var(--tone) 32%, transparent); }
 .trip .dot { position: absolute; top: 0; right: 0; }
 

@@ -118,22 +118,34 @@ view Deed(icon: icons.Drawing, at: Hour, words: Str) {
   </span>
 }
 
+// Marks that are fewer hours apart than this would hide each other on a phone.
+const close_hours = 12
+
+type Level = upper | middle | lower
+
+// Two marks that are close share the height of their lane. The month never brings three together.
+fn level_in(lane: [Trip], trip: Trip) -> Level {
+  neighbor = lane.first_where(
+    other => other.email != trip.email and (other.ended_at() - trip.ended_at()).abs() < close_hours
+  ) else return :middle
+  if trip.email.id < neighbor.email.id { :upper } else { :lower }
+}
+
 view Lane(campaign: Campaign) {
+  live trips = player.watched.trips.filter(trip => trip.email.campaign == campaign)
+
   <div class="lane">
     <span class="name"><CampaignName campaign={campaign}/></span>
     <div class="track">
-      for trip in player.watched.trips.filter(trip => trip.email.campaign == campaign)
-          key trip.email.id {
-        <TripBar trip={trip}/>
-      }
+      for trip in @trips key trip.email.id { <TripBar trip={trip} level={level_in(@trips, trip)}/> }
     </div>
   </div>
 }
 
 // The bar runs for as long as the email waited, and the dot at its end says what became of it.
-view TripBar(trip: Trip) {
+view TripBar(trip: Trip, level: Level) {
   <button
-    class="plain trip {outcome(trip).name}"
+    class="plain trip {outcome(trip).name} {level.name}"
     aria-label={trip_text(trip)}
     data-tip={trip_text(trip)}
     style.left="{percent(trip.email.due)}%"

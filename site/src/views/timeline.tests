@@ -129,3 +129,17 @@ test "no mark is half hidden by another, under the clauses that bring a customer
     }
   }
 }
+
+// A lane has room for only two marks, one above the other.
+test "whatever the clauses, no mark can be close to two others" {
+  for customer in people.everyone() {
+    for email in customer.emails {
+      within_reach = customer.emails.count(
+        other => other.campaign == email.campaign
+          and other.due < email.expires + close_hours
+          and email.due < other.expires + close_hours
+      )
+      expect within_reach <= 2
+    }
+  }
+}
