@@ -1,5 +1,5 @@
 import json
-import test_tabs { css, open_tab }
+import test_tabs { BrowserTab, css, open_tab, role }
 
 with test_tabs
 
@@ -91,4 +91,58 @@ test "a gap that was saved before it could be waived still opens, and is never w
   expect tab.count(css(".alert")) == 0
   expect tab.texts(css(".sentence")) == ["Leave 24 hours between marketing emails"]
   expect tab.texts(css(".summary .count")) == ["920", "819", "163"]
+}
+
+const cap_switch = "Use: Send at most 4 marketing emails in any 7 days"
+const quiet_switch = "Use: Hold marketing emails from 21:00 to 08:00"
+
+const not_saved =
+  "Your latest changes aren't saved on this device, and will be lost if you reload or leave."
+
+fn totals_in(tab: BrowserTab) -> List<Text> { tab.texts(css(".summary .count")) }
+
+test "with storage full, changes take effect under one warning, and a reload loses them" {
+  set_time_limit(120s)
+  tab = open_tab("/")
+  tab.set_storage_full(true)
+  tab.click(gap_switch)
+  expect totals_in(tab) == ["1,120", "404", "378"] and tab.texts(role(:alert)) == [not_saved]
+  expect not tab.has_text(css("body"), "couldn't be saved") and tab.count(css(".alert button")) == 0
+  tab.click(cap_switch)
+  expect totals_in(tab) == ["1,782", "50", "70"] and tab.texts(role(:alert)) == [not_saved]
+  tab.reload()
+  expect totals_in(tab) == ["962", "557", "383"] and not tab.is_visible(not_saved)
+}
+
+test "the warning goes when a save succeeds, and is back when another fails" {
+  set_time_limit(120s)
+  tab = open_tab("/")
+  tab.set_storage_full(true)
+  for target in [gap_switch, cap_switch] { tab.click(target) }
+  tab.set_storage_full(false)
+  expect tab.is_visible(not_saved)
+  tab.click(quiet_switch)
+  expect totals_in(tab) == ["1,834", "0", "68"] and not tab.is_visible(not_saved)
+  if each(false, true) { tab.reload() }
+  expect totals_in(tab) == ["1,834", "0", "68"]
+  tab.set_storage_full(true)
+  for target in ["Add weekly cap", "Save"] { tab.click(target) }
+  expect tab.is_visible(not_saved)
+}
+
+test "the warning is in sight wherever the page is scrolled, and covers no switch that's in use" {
+  set_time_limit(120s)
+  (width, height) = each((360, 640), (740, 360), (1280, 500))
+  tab = open_tab("/")
+  tab.resize(width, height)
+  tab.set_storage_full(true)
+  tab.click(gap_switch)
+
+  // The focus goes from the top of the page to its foot, and the browser scrolls to follow it.
+  for target in ["Undo", "Play"] + tab.texts(css(".sentence")).map(words => "Use: {words}") {
+    tab.focus(target)
+    warning = tab.bounding_box(role(:alert))
+    expect warning.y >= 0.0 and (warning.y + warning.height).round() <= F64(height)
+    expect not warning.overlaps(tab.bounding_box(target))
+  }
 }
