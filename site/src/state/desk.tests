@@ -146,3 +146,55 @@ test "the warning is in sight wherever the page is scrolled, and covers no switc
     expect not warning.overlaps(tab.bounding_box(target))
   }
 }
+
+type Step = switch | add | amend | remove | replace | undo | redo | fill_or_free | reload
+type Steps = List<Step> where it.size <= 8
+
+// Returns whether the step was a change, which the page should try to save.
+fn try_change(tab: BrowserTab, step: Step) -> Bool {
+  before = tab.texts(css(".clause"))
+  edit_quiet = css("#group-quiet .words")
+  match step {
+    :switch => tab.click(css("#group-gap input"))
+    :add => for target in ["Add weekly cap", "Save"] { tab.click(target) }
+    :amend | :remove => if tab.is_visible(edit_quiet) {
+      tab.click(edit_quiet)
+      tab.type("Audience", "Only regulars")
+      tab.click(if step == :amend { "Save" } else { "Remove" })
+    }
+    :replace => {
+      for target in ["Start from", "Go gently"] { tab.click(target) }
+      if tab.is_visible("Replace") { tab.click("Replace") }
+    }
+    :undo => tab.press("ctrl+z")
+    :redo => tab.press("ctrl+shift+z")
+    :fill_or_free | :reload => {}
+  }
+
+  tab.texts(css(".clause")) != before
+}
+
+test "whatever is changed while storage fills and empties, no loss comes unannounced" (
+  steps: Steps,
+) {
+  set_time_limit(120s)
+  (tab, other) = (open_tab("/"), open_tab("/"))
+  var is_full = true, has_failed = false
+  tab.set_storage_full(is_full)
+  for step in steps {
+    if step == :fill_or_free {
+      is_full = not is_full
+      tab.set_storage_full(is_full)
+    } else if step == :reload {
+      tab.reload()
+      has_failed = false
+    } else if try_change(tab, step) {
+      has_failed = is_full
+    }
+
+    // The other tab shows what's saved. Going back to that takes no room, so it may succeed.
+    is_saved = tab.texts(css(".clause")) == other.texts(css(".clause"))
+    expect tab.is_visible(not_saved) or is_saved
+    expect has_failed or not tab.is_visible(not_saved)
+  }
+}
