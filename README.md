@@ -23,6 +23,8 @@ On the timeline, an email is a disc if it's on time, a ring if it's late and a c
 
 Your clauses are saved in the browser. "Start from" replaces them with a ready-made set, and asks first if they're your own. Undo (Ctrl+Z or ⌘Z) takes a change back, until you reload or another tab saves. A tab that has missed another's save catches up, and refuses a change that was meant for the old clauses.
 
+If storage is full or blocked, a change still takes effect on the screen. From then until a save succeeds, a warning that can't be dismissed stays at the foot of the window. Meanwhile that tab doesn't catch up with others, and its next save replaces theirs.
+
 The browser's storage is the clauses' only home, which has two risks. A browser that's killed can lose a minute of saves, and one unreadable clause puts the house rules in place of them all.
 
 Try this first: Maya misses all three flash sales, though Promotions ranks second. Find out why, and get them to her.
@@ -130,7 +132,7 @@ A [slow model](site/src/rules/model.tests), which shares no helper with the queu
 - Which reason is given when there are several for dropping an email.
 - The busiest week, how many emails a clause holds up, the other figures, the wording (including a story's closing sentence), and the made-up month itself.
 - That a priority says so if it's outranked, or puts no email ahead of another.
-- All that the page draws and does, including editing, dragging, undo, saving, opening clauses that were saved earlier, and two tabs at once. The colors have only been looked at.
+- All that the page draws and does, including editing, dragging, undo, saving, the warning when a save fails, opening clauses that were saved earlier, and two tabs at once. The colors have only been looked at.
 - That nothing in the four reports fades in print or in high contrast. A [script](test/print_and_contrast.py) reads the pixels of a real printout and of Chromium's emulated high contrast, under the house rules.
 
 ## Where the brief was silent

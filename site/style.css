@@ -41,7 +41,11 @@ main { display: grid; grid-template-columns: minmax(0, 1fr); grid-auto-rows: max
 .app { display: grid; grid-template-columns: minmax(0, 1fr); }
 .app > aside { order: 1; }
 
-/* On a wide one they're side by side, and each scrolls by itself. */
+/* This keeps to the foot of the window, and has a row of its own that the rest can be scrolled clear of. */
+.unsaved { position: sticky; z-index: 10; bottom: 0; order: 2; grid-column: 1 / -1; margin: 0; border-radius: 0; }
+:root:has(.unsaved) { scroll-padding-bottom: 6rem; }
+
+/* On a wide screen the clauses and the results are side by side, and each scrolls by itself. */
 @media screen and (min-width: 62rem) {
   .app { grid-template: auto minmax(0, 1fr) / 22.5rem minmax(0, 1fr); height: 100dvh; }
   .app > header { grid-column: 1 / -1; }

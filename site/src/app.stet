@@ -58,6 +58,11 @@ view Page() {
       <Summary/>
       <Results/>
     </main>
+    if desk.is_unsaved {
+      <p class="alert warning unsaved" role="alert">
+        "Your latest changes aren't saved on this device, and will be lost if you reload or leave."
+      </p>
+    }
     <StoryDialog/>
     <dialog.ConfirmDialog/>
     <tooltips.Tooltips/>

@@ -7,7 +7,13 @@ import ../reports/runs { Tally, play_all, tally }
 import ../rules/clauses { Clause }
 import ../rules/rulebook { Rulebook }
 
-live saved = storage.slot("rulebook", Preset.house.rulebook(), on.outside_change: forget_history())
+live saved = storage.slot(
+  "rulebook",
+  Preset.house.rulebook(),
+  shows_notice: false,
+  on.outside_change: forget_history(),
+)
+
 var history = undo.History<Rulebook>.new()
 
 // The totals as they were before the latest change, which show what that change did.
@@ -18,6 +24,7 @@ pub var was_refused = false
 
 pub live book = @saved.value
 pub live is_unreadable = @saved.is_unreadable
+pub live is_unsaved = @saved.has_failed
 pub live can_undo = @history.can_undo()
 pub live can_redo = @history.can_redo()
 

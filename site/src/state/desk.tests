@@ -1,4 +1,5 @@
 import json
+import random
 import test_tabs { BrowserTab, css, open_tab, role }
 
 with test_tabs
@@ -148,7 +149,6 @@ test "the warning is in sight wherever the page is scrolled, and covers no switc
 }
 
 type Step = switch | add | amend | remove | replace | undo | redo | fill_or_free | reload
-type Steps = List<Step> where it.size <= 8
 
 // Returns whether the step was a change, which the page should try to save.
 fn try_change(tab: BrowserTab, step: Step) -> Bool {
@@ -174,13 +174,14 @@ fn try_change(tab: BrowserTab, step: Step) -> Bool {
   tab.texts(css(".clause")) != before
 }
 
-test "whatever is changed while storage fills and empties, no loss comes unannounced" (
-  steps: Steps,
-) {
+test "whatever is changed while storage fills and empties, no loss comes unannounced" {
   set_time_limit(120s)
+  var rng = random.new(each(1, 2, 3, 4))
   (tab, other) = (open_tab("/"), open_tab("/"))
   var is_full = true, has_failed = false
   tab.set_storage_full(is_full)
+  var steps = Step.all.flat_map(step => [step, step, step])
+  rng.shuffle(edit steps)
   for step in steps {
     if step == :fill_or_free {
       is_full = not is_full
