@@ -1,4 +1,5 @@
 """Drives the built site in a real Chromium, for what Stet's page tests can't do."""
+import contextlib
 import functools
 import http.server
 import json
@@ -54,7 +55,14 @@ class Browser:
         return self
 
     def __exit__(self, *_):
-        os.killpg(self.process.pid, signal.SIGKILL)
+        if self.process.poll() is None:
+            os.killpg(self.process.pid, signal.SIGKILL)
+            self.process.wait()
+
+    def quit(self):
+        """Ends in good order, with all of its storage on the disk."""
+        with contextlib.suppress(EOFError):
+            self.call("Browser.close")
         self.process.wait()
 
     def call(self, method, session=None, **params):
