@@ -25,7 +25,11 @@ Your clauses are saved in the browser. "Start from" replaces them with a ready-m
 
 If storage is full or blocked, a change still takes effect on the screen. From then until a save succeeds, a warning that can't be dismissed stays at the foot of the window. Meanwhile that tab doesn't catch up with others, and its next save replaces theirs.
 
-The browser's storage is the clauses' only home, which has two risks. A browser that's killed can lose a minute of saves, and one unreadable clause puts the house rules in place of them all.
+A change that was saved two seconds before a crash is back a moment after the page next opens. That needs the browser's IndexedDB, and the page isn't told if only that fails.
+
+Clauses that an older version of the page saved open until this one has saved any, and never after that. So from then on, a change that's made in a tab left open on the older version is lost when that tab is reloaded.
+
+The browser's storage is the clauses' only home, and one unreadable clause puts the house rules in place of them all.
 
 Try this first: Maya misses all three flash sales, though Promotions ranks second. Find out why, and get them to her.
 
@@ -123,7 +127,7 @@ The page's customers reach the queue with every purchase, the first hour that th
 - Two claims in [app.stet](site/src/app.stet) prove that the page checks for another tab's saves before it changes your clauses, and that "Start from" needs a yes unless the clauses are a ready-made set. That those checks answer rightly is only tested, and so is replacing clauses that couldn't be read.
 - They take the table of campaigns and their teams as given. That the campaigns which can have slots are just those on the shop's calendar is only tested.
 
-Saved clauses are **checked at run time** as they're read. A repeated id or a number out of range gives way to the house rules, and the next save keeps the old text in the browser's storage as "rulebook.unread". A customer's emails are checked too, as each is added, to have rising ids.
+Saved clauses are **checked at run time** as they're read. A repeated id or a number out of range gives way to the house rules, and the next save keeps the old text in the browser's storage as "rulebook.unread". Text that an older version saved is left where it is, as "rulebook". A customer's emails are checked too, as each is added, to have rising ids.
 
 ### Only tested
 
@@ -134,6 +138,7 @@ A [slow model](site/src/rules/model.tests), which shares no helper with the queu
 - That a priority says so if it's outranked, or puts no email ahead of another.
 - All that the page draws and does, including editing, dragging, undo, saving, the warning when a save fails, opening clauses that were saved earlier, and two tabs at once. The colors have only been looked at.
 - That nothing in the four reports fades in print or in high contrast. A [script](test/print_and_contrast.py) reads the pixels of a real printout and of Chromium's emulated high contrast, under the house rules.
+- That changes outlast a crash. Another [script](test/crashes.py) kills Chromium two seconds after each of several sessions.
 
 ## Where the brief was silent
 

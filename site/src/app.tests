@@ -62,7 +62,7 @@ test "two tabs keep each other's changes, and neither can undo the other's" {
 test "saved clauses that can't be read give way to the house rules, and the page says so" {
   tab = open_tab("/")
   expect tab.count(css(".alert")) == 0
-  tab.store(:local, "rulebook", `{"clauses":[{"id":1,"rule":{"gap":0}}]}`)
+  tab.store(:unsent, "rulebook", `{"clauses":[{"id":1,"rule":{"gap":0}}]}`)
   tab.reload()
   expect tab.count(css(".alert")) == 1 and tab.count(css(".clause")) == 8
 }

@@ -7,12 +7,25 @@ import ../reports/runs { Tally, play_all, tally }
 import ../rules/clauses { Clause }
 import ../rules/rulebook { Rulebook }
 
-live saved = storage.slot(
+// This area outlasts a crash. A slot doesn't save the value that it already shows, so its default
+// is none, which differs from every rulebook.
+live saved = storage.slot<Rulebook?>(
   "rulebook",
-  Preset.house.rulebook(),
+  none,
+  area: :unsent,
   shows_notice: false,
   on.outside_change: forget_history(),
 )
+
+// What older versions of the page saved stands in until there's something in `saved`. It's never
+// copied there as the page opens, since that could replace later clauses that a crash has hidden.
+live inherited = storage.slot(
+  "rulebook",
+  Preset.house.rulebook(),
+  on.outside_change: if @is_inherited { forget_history() },
+)
+
+live is_inherited = @saved.value is none and not @saved.is_unreadable
 
 var history = undo.History<Rulebook>.new()
 
@@ -22,8 +35,13 @@ pub var totals_before: Tally? = none
 // Whether the latest change was refused, because it was meant for clauses that had since changed.
 pub var was_refused = false
 
-pub live book = @saved.value
-pub live is_unreadable = @saved.is_unreadable
+pub live book = if @is_inherited {
+  @inherited.value
+} else {
+  @saved.value else Preset.house.rulebook()
+}
+
+pub live is_unreadable = if @is_inherited { @inherited.is_unreadable } else { @saved.is_unreadable }
 pub live is_unsaved = @saved.has_failed
 pub live can_undo = @history.can_undo()
 pub live can_redo = @history.can_redo()
@@ -55,12 +73,8 @@ pub fn is_ready_made() -> Bool {
 pub fn start_from(preset: Preset) {
   amend(book => book = preset.rulebook())
 
-  // A slot doesn't save the value that it already shows, even one that stands in for unreadable
-  // text, so the house rules get there by way of another.
-  if @is_unreadable and not @was_refused {
-    @saved.set(Rulebook([]))
-    @saved.set(preset.rulebook())
-  }
+  // The house rules are no change from those that stand in for unreadable text, but replace it too.
+  if @is_unreadable and not @was_refused { @saved.set(preset.rulebook()) }
 }
 
 pub fn undo_change() {
@@ -76,7 +90,10 @@ pub fn redo_change() {
 }
 
 // A tab that was frozen, or in the back/forward cache, hasn't heard what other tabs have saved.
-pub fn catch_up() { @saved.read_again() }
+pub fn catch_up() {
+  @saved.read_again()
+  @inherited.read_again()
+}
 
 // A change is meant for the clauses on the screen, and an id may stand for another in newer ones.
 fn may_change() -> Bool {
@@ -95,7 +112,7 @@ fn amend(make_change: fn(edit Rulebook)) {
   adopt(next)
 }
 
-fn adopt(next: Rulebook) {
+fn adopt(take next: Rulebook) {
   @totals_before = @totals
   @saved.set(next)
 }

@@ -1,6 +1,6 @@
 import json
 import random
-import test_tabs { BrowserTab, css, open_tab, role }
+import test_tabs { BrowserTab, css, open_blank_tab, open_tab, role }
 
 with test_tabs
 
@@ -11,9 +11,9 @@ test "Undo doesn't erase clauses that another tab saved while this one was aslee
   tab = open_tab("/")
   tab.click(gap_switch)
   theirs = json.encode(Preset.gentle.rulebook())
-  tab.store(:local, "rulebook", theirs, is_heard: false)
+  tab.store(:unsent, "rulebook", theirs, is_heard: false)
   tab.click("Undo")
-  expect tab.stored(:local, "rulebook") == theirs
+  expect tab.stored(:unsent, "rulebook") == theirs
   expect tab.count(css(".alert")) == 1
   tab.click(css("#group-gap input"))
   expect tab.count(css(".alert")) == 0 and tab.count(css(".clause.off")) == 1
@@ -35,7 +35,7 @@ test "no control changes a clause that its tab hasn't shown, and each brings the
   }
 
   theirs = Preset.gentle.rulebook().clauses + [Clause { id: 9, rule: :gap(3) }]
-  tab.store(:local, "rulebook", json.encode(Rulebook(theirs)), is_heard: false)
+  tab.store(:unsent, "rulebook", json.encode(Rulebook(theirs)), is_heard: false)
   match control {
     :undo => tab.click("Undo")
     :redo => tab.click("Redo")
@@ -49,7 +49,7 @@ test "no control changes a clause that its tab hasn't shown, and each brings the
   }
 
   kept = if control == :add { theirs + [Clause { id: 10, rule: :cap(3) }] } else { theirs }
-  expect tab.stored(:local, "rulebook") == json.encode(Rulebook(kept))
+  expect tab.stored(:unsent, "rulebook") == json.encode(Rulebook(kept))
   expect tab.count(css(".clause")) == kept.size
   expect tab.has_text(css("body"), "Another tab") == (control != :add)
 }
@@ -60,12 +60,12 @@ test "any preset is saved in place of unreadable clauses, whose text is kept" {
   set_time_limit(120s)
   preset = Preset.all[each(0..Preset.all.size)]
   tab = open_tab("/")
-  tab.store(:local, "rulebook", unreadable)
+  tab.store(:unsent, "rulebook", unreadable)
   expect tab.count(css(".alert")) == 1
   for target in ["Start from", preset.label] { tab.click(target) }
   tab.reload()
-  expect tab.stored(:local, "rulebook") == json.encode(preset.rulebook())
-  expect tab.stored(:local, "rulebook.unread") == unreadable
+  expect tab.stored(:unsent, "rulebook") == json.encode(preset.rulebook())
+  expect tab.stored(:unsent, "rulebook.unread") == unreadable
   expect tab.count(css(".alert")) == 0
 }
 
@@ -92,6 +92,69 @@ test "a gap that was saved before it could be waived still opens, and is never w
   expect tab.count(css(".alert")) == 0
   expect tab.texts(css(".sentence")) == ["Leave 24 hours between marketing emails"]
   expect tab.texts(css(".summary .count")) == ["920", "819", "163"]
+}
+
+// The house rules with their gap waived for 6, just as the page saved them in :local.
+const waived_house = `{"clauses":[`
+  + `{"id":1,"rule":"priority","senders":[{"campaign":"cart_reminder"}],"is_on":true,"saves_slots":false},`
+  + `{"id":2,"rule":"priority","senders":[{"team":"promotions"}],"is_on":true,"saves_slots":false},`
+  + `{"id":3,"rule":"priority","senders":[{"team":"loyalty"}],"is_on":true,"saves_slots":false},`
+  + `{"id":4,"rule":{"gap":20},"senders":[],"is_on":true,"saves_slots":false,"waiver":6},`
+  + `{"id":5,"rule":{"cap":4},"senders":[],"is_on":true,"saves_slots":false},`
+  + `{"id":6,"rule":{"quiet":[21,8]},"senders":[],"is_on":true,"saves_slots":false},`
+  + `{"id":7,"rule":{"cancel":"purchase"},"senders":[{"campaign":"cart_reminder"}],"is_on":true,"saves_slots":false},`
+  + `{"id":8,"rule":{"cancel":"complaint"},"senders":[],"is_on":true,"saves_slots":false}]}`
+
+fn open_inheriting(text: Str) -> BrowserTab {
+  tab = open_blank_tab()
+  tab.store(:local, "rulebook", text)
+  tab.visit("/")
+  tab
+}
+
+test "an older page's clauses open, and don't come back once the house rules have replaced them" {
+  tab = open_inheriting(waived_house)
+  expect totals_in(tab) == ["958", "561", "383"] and tab.count(css(".alert")) == 0
+  for target in ["Start from", "House rules", "Replace"] { tab.click(target) }
+  expect totals_in(tab) == ["962", "557", "383"]
+  tab.reload()
+  expect totals_in(tab) == ["962", "557", "383"] and tab.count(css(".alert")) == 0
+}
+
+test "an older page's save is heard until this page has saved, and then changes nothing" {
+  tab = open_tab("/")
+  tab.store(:local, "rulebook", waived_house, is_heard: false)
+  tab.click(cap_switch)
+  expect totals_in(tab) == ["958", "561", "383"] and tab.has_text(css("body"), "Another tab")
+  tab.click(cap_switch)
+  tab.store(:local, "rulebook", each(json.encode(Preset.gentle.rulebook()), unreadable))
+  expect tab.count(css(".clause.off")) == 1 and tab.count(css(".alert")) == 0
+  tab.click("Undo")
+  tab.reload()
+  expect totals_in(tab) == ["958", "561", "383"]
+}
+
+test "an older page's clauses don't come back in place of later ones that can't be read" {
+  tab = open_inheriting(waived_house)
+  tab.store(:unsent, "rulebook", unreadable)
+  expect totals_in(tab) == ["962", "557", "383"] and tab.has_text(css(".alert"), "couldn't be read")
+}
+
+test "an older page's unreadable clauses warn until a preset is saved, and their text is kept" {
+  tab = open_inheriting(unreadable)
+  expect totals_in(tab) == ["962", "557", "383"] and tab.has_text(css(".alert"), "couldn't be read")
+  for target in ["Start from", each("House rules", "Go gently")] { tab.click(target) }
+  tab.reload()
+  expect tab.count(css(".alert")) == 0 and tab.stored(:local, "rulebook") == unreadable
+}
+
+test "an older page's clauses are still there after a change to them has failed to save" {
+  tab = open_inheriting(waived_house)
+  tab.set_storage_full(true)
+  tab.click(cap_switch)
+  expect tab.is_visible(not_saved) and tab.count(css(".clause.off")) == 1
+  tab.reload()
+  expect totals_in(tab) == ["958", "561", "383"] and tab.count(css(".alert")) == 0
 }
 
 const cap_switch = "Use: Send at most 4 marketing emails in any 7 days"

@@ -113,7 +113,7 @@ test "the lowest priority has a note just when it changes nobody's line" {
   for senders in scopes {
     for audience in Segment.all.map(segment => some(segment)) + [none] {
       ladder = [top, Clause { id: 2, rule: :priority, senders, audience }]
-      tab.store(:local, "rulebook", json.encode(Rulebook(ladder)))
+      tab.store(:unsent, "rulebook", json.encode(Rulebook(ladder)))
       has_note = tab.texts(css(".effect"))[1] != "Rank 2 of 2"
       expect has_note == (lines_under(ladder) == lines_under([top]))
     }
@@ -127,7 +127,7 @@ test "a ticked priority's card adds how many emails it holds up, after any note"
     == "Give priority to Flash sale emails, and save their slots"
   expect tab.texts(css(".effect"))[0] == "Rank 1 of 4. Holds up 169 emails"
   expect tab.texts(css(".summary .count")) == ["985", "530", "387"]
-  tab.store(:local, "rulebook", json.encode(Rulebook(house + [flash_first])))
+  tab.store(:unsent, "rulebook", json.encode(Rulebook(house + [flash_first])))
   expect tab.texts(css(".effect"))[3]
     == "Rank 4 of 4. No effect unless it's moved up. Holds up 0 emails"
 }

@@ -8,7 +8,7 @@ import ../rules/rulebook { Rulebook }
 
 pub fn open_with(clauses: [Clause]) -> BrowserTab {
   tab = open_tab("/")
-  tab.store(:local, "rulebook", json.encode(Rulebook(clauses)))
+  tab.store(:unsent, "rulebook", json.encode(Rulebook(clauses)))
   tab
 }
 

@@ -16,11 +16,11 @@ test "a preset waits for a yes, even over clauses that this tab hadn't heard of,
   set_time_limit(120s)
   own = json.encode(Rulebook([keep_points_from_arrivals(5)]))
   tab = open_tab("/")
-  tab.store(:local, "rulebook", own, is_heard: each(true, false))
+  tab.store(:unsent, "rulebook", own, is_heard: each(true, false))
   for target in ["Start from", "Sales first", "Cancel"] { tab.click(target) }
-  expect tab.stored(:local, "rulebook") == own
+  expect tab.stored(:unsent, "rulebook") == own
   for target in ["Start from", "Sales first", "Replace"] { tab.click(target) }
   expect tab.count(css(".clause")) == 5
   tab.click("Undo")
-  expect tab.stored(:local, "rulebook") == own
+  expect tab.stored(:unsent, "rulebook") == own
 }
