@@ -1,5 +1,7 @@
 import test_tabs { css, open_tab }
 import ../rules/calendar { march }
+import ../rules/clauses { Clause }
+import ./helpers { open_with, watch }
 
 with test_tabs
 
@@ -47,4 +49,27 @@ test "after Priya unsubscribes, all that she gets is a receipt" {
 
   // Three were waiting, and eleven more mailings and a review request came due afterward.
   expect tab.texts(css("#dropped .note")) == List.filled(15, "The customer had unsubscribed")
+}
+
+test "a flash sale that's let through in the same hour as New arrivals is listed above it" {
+  tab = open_with([Clause { id: 1, rule: :gap(24), waiver: 15 }])
+  watch(tab, "Dev Fischer")
+  expect tab.texts(css("#inbox b"))[..3] == ["Flash sale", "New arrivals", "Newsletter"]
+}
+
+test "of five emails in one hour, the first in line is at the bottom" {
+  expect open_with([]).texts(css("#inbox b"))[..5]
+    == ["Cart reminder", "Flash sale", "Bonus points", "Growing guide", "New arrivals"]
+
+  tab = open_with([Clause { id: 1, rule: :priority, senders: [:campaign(:flash_sale)] }])
+  expect tab.texts(css("#inbox b"))[..5]
+    == ["Cart reminder", "Bonus points", "Growing guide", "New arrivals", "Flash sale"]
+}
+
+test "a receipt is below the marketing of its hour" {
+  tab = open_with([])
+  watch(tab, "Chloe Gill")
+  tab.type("Hour of the month", "{march(27, 13)}")
+  expect tab.texts(css("#inbox .when"))[..2] == ["Sat 27 Mar, 13:00", "Sat 27 Mar, 13:00"]
+  expect tab.texts(css("#inbox b"))[..2] == ["Price drop", "Receipt"]
 }
