@@ -8,6 +8,12 @@ import ./trips { Trip }
 pub type Content = receipt | marketing(Email)
 pub data Message { at: Hour, content: Content }
 
+spec fn is_ahead(line: [Trip], first: Email, second: Email) -> Bool {
+  any j in 0..line.size {
+    any i in 0..j { line[i].email == first and line[j].email == second }
+  }
+}
+
 // The inbox as it stands in the hour `now`, newest first.
 pub fn messages(customer: Customer, trips: [Trip], now: Hour) -> List<Message> {
   // Each purchase has its receipt in that same hour, even after unsubscribing.
@@ -37,6 +43,15 @@ pub fn messages(customer: Customer, trips: [Trip], now: Hour) -> List<Message> {
   claim result.size == purchases + trips.count(trip => trip.fate is :sent(at) and at <= now)
 
   claim every i in 1..result.size { result[i - 1].at >= result[i].at }
+
+  // Within an hour, all that's above a marketing email is marketing from further down the line.
+  claim every j in 0..result.size {
+    every i in 0..j {
+      if result[i].at == result[j].at and result[j].content is :marketing(below) {
+        result[i].content is :marketing(above) and is_ahead(trips, below, above)
+      }
+    }
+  }
 
   var arrived = List<Message>()
   for event in customer.events {
