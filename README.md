@@ -84,7 +84,7 @@ An email's story says what it waited behind, which may not be its column. So unl
 - Every purchase has its receipt in the inbox in the same hour, whatever the clauses, and even after unsubscribing.
 - However long an email has waited, it isn't sent once its offer has expired, in its quiet hours, or after an event that cancels it. Nor is it sent before it's due.
 - Every email ends up sent or dropped, just once. It's dropped in the first hour that it's due and there's a reason to, and the reason given is true.
-- The inbox has exactly the marketing that was sent, with the latest hour first.
+- The inbox has exactly the marketing that was sent, with the latest hour first. Within an hour, the email further down the line is on top, and receipts are below the marketing.
 - An email waits only in hours when a clause forbids sending it or a saved slot is in its way. It's never held by an email from further down the line that went in that same hour. The line goes by priority, then first come, first served, and then by the emails' ids.
 - A clause of any kind applies to just its own audience, teams and campaigns, and to nothing while it's switched off.
 - Playing a month always ends, and never panics.

@@ -1,6 +1,6 @@
 // What a customer has received. Receipts go straight here, and never meet a clause or the queue.
 import ./calendar { Hour }
-import ./clauses { Clause }
+import ./clauses { Clause, rank }
 import ./customers { Customer, Email }
 import ./queue
 import ./trips { Trip }
@@ -8,13 +8,16 @@ import ./trips { Trip }
 pub type Content = receipt | marketing(Email)
 pub data Message { at: Hour, content: Content }
 
-spec fn is_ahead(line: [Trip], first: Email, second: Email) -> Bool {
-  any j in 0..line.size {
-    any i in 0..j { line[i].email == first and line[j].email == second }
+// Of two messages in one hour, this says that `first` can come before `second`. Receipts come
+// before the sending, which goes down the line.
+spec fn comes_before(first: Message, second: Message, line: [Trip]) -> Bool {
+  :marketing(ahead) = first.content else return true
+  second.content is :marketing(behind) and any j in 0..line.size {
+    line[j].email == behind and any i in 0..j { line[i].email == ahead }
   }
 }
 
-// The inbox as it stands in the hour `now`, newest first.
+// The inbox as it stands in the hour `now`, newest first. The trips are in the order of the line.
 pub fn messages(customer: Customer, trips: [Trip], now: Hour) -> List<Message> {
   // Each purchase has its receipt in that same hour, even after unsubscribing.
   claim every event in customer.events {
@@ -43,31 +46,49 @@ pub fn messages(customer: Customer, trips: [Trip], now: Hour) -> List<Message> {
   claim result.size == purchases + trips.count(trip => trip.fate is :sent(at) and at <= now)
 
   claim every i in 1..result.size { result[i - 1].at >= result[i].at }
-
-  // Within an hour, all that's above a marketing email is marketing from further down the line.
   claim every j in 0..result.size {
     every i in 0..j {
-      if result[i].at == result[j].at and result[j].content is :marketing(below) {
-        result[i].content is :marketing(above) and is_ahead(trips, below, above)
-      }
+      result[i].at != result[j].at or comes_before(result[j], result[i], trips)
     }
   }
 
   var arrived = List<Message>()
   for event in customer.events {
+    invariant every message in arrived { message.content == :receipt }
+
     if event.activity == :purchase and event.at <= now {
       arrived.push(Message { at: event.at, content: :receipt })
     }
   }
 
-  for trip in trips {
+  for place, trip in trips {
+    invariant every message in arrived {
+      if message.content is :marketing(email) {
+        any i in 0..place { trips[i].email == email }
+      }
+    }
+
+    invariant every j in 0..arrived.size {
+      every i in 0..j { comes_before(arrived[i], arrived[j], trips) }
+    }
+
     if trip.fate is :sent(at) and at <= now {
       arrived.push(Message { at, content: :marketing(trip.email) })
     }
   }
 
-  arrived.sort_by(message => -message.at)
-  arrived
+  // The sort is stable, so within an hour these stay in the order that they came.
+  spec unsorted = arrived
+  arrived.sort_by(message => message.at)
+  prove every j in 0..arrived.size {
+    every i in 0..j {
+      arrived[i].at != arrived[j].at or comes_before(arrived[i], arrived[j], trips)
+    }
+  } by {
+    tied_items_kept_order(arrived, unsorted, i, j, (a, b) => a.at < b.at)
+  }
+
+  arrived.reversed()
 }
 
 // The harms, as the customer would see them. No rulebook can put marketing in an inbox after
@@ -76,6 +97,21 @@ pub proof fn no_unwanted_marketing(clauses: [Clause], customer: Customer, now: H
   claim every message in messages(customer, queue.play(clauses, customer), now) {
     if message.content is :marketing(email) {
       message.at < email.expires and if customer.unsubscribed_at is some(left) { message.at < left }
+    }
+  }
+}
+
+// Of two emails that went in one hour, the inbox has the one that stood further back on top.
+pub proof fn later_is_on_top(clauses: [Clause], customer: Customer, now: Hour) {
+  spec line = queue.play(clauses, customer)
+  spec inbox = messages(customer, line, now)
+  claim every j in 0..inbox.size {
+    every i in 0..j {
+      if inbox[i].at == inbox[j].at and inbox[j].content is :marketing(below) {
+        inbox[i].content is :marketing(above)
+          and (rank(clauses, customer.segment, below.campaign), below.due, below.id)
+            < (rank(clauses, customer.segment, above.campaign), above.due, above.id)
+      }
     }
   }
 }
