@@ -8,10 +8,6 @@ It's written in Stet, whose pages are experimental. It has no server, and has on
     stet test --scripts # the scripts in test/ need Python 3 and Chromium
     stet prove
 
-## Open question
-
-Should a saved slot still be in a lower email's way when the slot's own email will be in its offer's last hours by then, and so wouldn't wait for that gap? For now it is, since "Saved slots" goes only by the hours between the two.
-
 ## Using it
 
 - **Clauses** set priorities, minimum gaps, weekly caps, quiet hours, and events that cancel a waiting email. Each can be limited to some teams or campaigns, and to one kind of customer. Click one to edit it, and the editor shows the month's new totals before you save. Drag priorities to rank them. A priority can also save slots for its calendar emails, and a gap can be waived in an offer's last hours.
@@ -27,9 +23,9 @@ If storage is full or blocked, a change still takes effect on the screen. From t
 
 A change that was saved two seconds before a crash is back a moment after the page next opens. That needs the browser's IndexedDB, and the page isn't told if only that fails.
 
-Clauses that an older version of the page saved open until this one has saved any, and never after that. So from then on, a change that's made in a tab left open on the older version is lost when that tab is reloaded.
+Clauses that an older version of the page saved open until this one has saved any, and never after that. A tab left open on an older version may show other totals until it's reloaded, and once this version has saved, that reload loses any change that was made there.
 
-The browser's storage is the clauses' only home, and one unreadable clause puts the house rules in place of them all.
+The browser's storage is the clauses' only home, and one unreadable clause puts the house rules in place of them all, with a warning.
 
 Try this first: Maya misses all three flash sales, though Promotions ranks second. Find out why, and get them to her.
 
@@ -59,6 +55,8 @@ Once an email's offer has that many hours left, or fewer, the email no longer wa
 In deciding which clause will hold an email longest, such a gap lifts when that email's last hours begin, if that's sooner than it would have.
 
 **A waiver doesn't change who gives way to a saved slot.** An email in its last hours still waits while a higher rank's slot is in its way, and may expire. Otherwise it would start the gap afresh, and take the slot.
+
+**A slot stays in a lower email's way even if the slot's own email would be waived.** The box keeps room before its email, and that can cost others their offers. Take only a priority for Flash sale, and a gap of 48 hours waived for 15. Unticked, no email expires, but 199 flash sales follow another email by 1 to 47 hours. Ticked, none does that, and 205 emails expire.
 
 ## Who crowded an email out
 

@@ -1,10 +1,12 @@
 // What waiving a gap does to the page's own month.
+import ../month/people
 import ../month/presets { Preset }
 import ../rules/calendar { march }
 import ../rules/campaigns { Campaign }
 import ../rules/clauses { Clause, WaiverHours }
+import ../rules/trips { Trip }
 import ./letters { Letter, all_trips, letter }
-import ./runs { Tally, tally }
+import ./runs { Tally, play_all, tally }
 import ./scores { score_campaign }
 
 const friday = march(12, 9)
@@ -72,4 +74,23 @@ test "with Flash first, no waiver lets a lesser email take a flash sale's slot" 
     .map(it => Clause { ..it, waiver: 6 }))
   score = score_campaign(:flash_sale, all_trips([first] + rest))
   expect score.counts == Tally { on_time: 287, late: 0, lost: 13 } and score.unsubscribed == 13
+}
+
+test "a slot keeps room before a flash sale that would be waived, and others expire for it" {
+  (saves_slots, totals, expired, crowded) = each(
+    (false, Tally { on_time: 506, late: 1316, lost: 80 }, 0, 199),
+    (true, Tally { on_time: 504, late: 1111, lost: 287 }, 205, 0),
+  )
+  first = Clause { id: 1, rule: :priority, senders: [:campaign(:flash_sale)], saves_slots }
+  played = play_all([first, Clause { id: 2, rule: :gap(48), waiver: 15 }], people.everyone())
+  trips = played.flat_map(run => run.trips)
+  expect tally(trips) == totals
+  expect trips.count(trip => trip.fate is :dropped(_, :expired)) == expired
+  expect played.sum(run => run.trips.count(trip => is_crowded_sale(trip, run.trips))) == crowded
+}
+
+fn is_crowded_sale(trip: Trip, trips: [Trip]) -> Bool {
+  trip.email.campaign == :flash_sale
+    and trip.fate is :sent(at)
+    and trips.any(other => other.fate is :sent(before) and 1 <= at - before <= 47)
 }
