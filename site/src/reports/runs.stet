@@ -17,6 +17,14 @@ pub fn play_all(clauses: [Clause], crowd: [Customer]) -> List<Run> {
   crowd.map(customer => Run { customer, trips: queue.play(clauses, customer) })
 }
 
+// Everyone's month, with the clauses that it was played under, for a report that replays it.
+pub type Month { pub readonly clauses: List<Clause>, pub readonly runs: List<Run> }
+  claim every run in @runs { run.trips == queue.play(@clauses, run.customer) }
+
+pub fn Month.new(clauses: [Clause], crowd: [Customer]) -> Month {
+  Month { clauses, runs: play_all(clauses, crowd) }
+}
+
 pub fn Run.trip(self, email_id: Int) -> Trip? {
   @trips.first_where(trip => trip.email.id == email_id)
 }

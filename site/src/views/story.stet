@@ -10,9 +10,10 @@ import ./marks { CampaignName }
 
 pub view StoryDialog() {
   (customer, email_id) = player.opened else return
-  owner = desk.played[customer]
+  month = desk.month
+  owner = month.runs[customer]
   trip = owner.trip(email_id) else return
-  closing = rival_text(desk.book.clauses, owner, trip)
+  closing = rival_text(month.clauses, owner, trip)
 
   <dialog.Dialog aria-label="What happened to this email" on.close={player.close_email()}>
     <div class="story">
