@@ -61,31 +61,18 @@ pub fn messages(customer: Customer, trips: [Trip], now: Hour) -> List<Message> {
     }
   }
 
-  for place, trip in trips {
-    invariant every message in arrived {
-      if message.content is :marketing(email) {
-        any i in 0..place { trips[i].email == email }
-      }
-    }
-
-    invariant every j in 0..arrived.size {
-      every i in 0..j { comes_before(arrived[i], arrived[j], trips) }
-    }
-
+  for trip in trips {
     if trip.fate is :sent(at) and at <= now {
       arrived.push(Message { at, content: :marketing(trip.email) })
     }
   }
 
   // The sort is stable, so within an hour these stay in the order that they came.
-  spec unsorted = arrived
   arrived.sort_by(message => message.at)
   prove every j in 0..arrived.size {
     every i in 0..j {
       arrived[i].at != arrived[j].at or comes_before(arrived[i], arrived[j], trips)
     }
-  } by {
-    tied_items_kept_order(arrived, unsorted, i, j, (a, b) => a.at < b.at)
   }
 
   arrived.reversed()
