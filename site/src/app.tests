@@ -1,9 +1,8 @@
 import test_tabs { css, open_tab, role }
+import ./helpers { gap_switch, quiet_switch, totals_in }
 import ./month/people
 
 with test_tabs
-
-const gap_switch = "Use: Leave 20 hours between marketing emails"
 
 test "with no clauses only unsubscribing stops an email, and the totals say what changed" {
   wanted = people.everyone().sum(customer => customer.emails.size)
@@ -11,11 +10,11 @@ test "with no clauses only unsubscribing stops an email, and the totals say what
     customer => customer.emails.count(email => email.due >= (customer.unsubscribed_at else 744))
   )
   tab = open_tab("/")
-  before = tab.texts(css(".summary .count")).filter_map(text => text.replace(",", "").to_int())
+  before = totals_in(tab).filter_map(text => text.replace(",", "").to_int())
   expect tab.count(css(".change")) == 0
   tab.click("Start from")
   tab.click("Free-for-all")
-  expect tab.texts(css(".summary .count")) == [(wanted - unwanted).with_commas(), "0", "{unwanted}"]
+  expect totals_in(tab) == [(wanted - unwanted).with_commas(), "0", "{unwanted}"]
   expect tab.texts(css(".summary .change"))[1..] == ["−{before[1]}", "−{before[2] - unwanted}"]
   expect tab.is_visible("First come, first served.")
 }
@@ -54,7 +53,7 @@ test "starting from the rulebook that's already there leaves nothing to undo" {
 test "two tabs keep each other's changes, and neither can undo the other's" {
   (first, second) = (open_tab("/"), open_tab("/"))
   first.click(gap_switch)
-  second.click("Use: Hold marketing emails from 21:00 to 08:00")
+  second.click(quiet_switch)
   expect first.count(css(".clause.off")) == 2 and second.count(css(".clause.off")) == 2
   expect first.is_disabled("Undo") and first.count(css(".change")) == 0
 }
@@ -92,7 +91,7 @@ test "whatever has a tooltip can take the focus, in every report" {
 test "the summary's bar is divided as its figures are" {
   set_time_limit(120s)
   tab = open_tab("/")
-  counts = tab.texts(css(".summary .count")).filter_map(text => text.replace(",", "").to_float())
+  counts = totals_in(tab).filter_map(text => text.replace(",", "").to_float())
   widths = ["on_time", "late", "lost"].map(kind => tab.bounding_box(css(".shares .{kind}")).width)
   for part in 0..3 {
     expect (widths[part] / widths.sum() * counts.sum()).round() == counts[part]

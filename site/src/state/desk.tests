@@ -1,10 +1,9 @@
 import json
 import random
 import test_tabs { BrowserTab, css, open_blank_tab, open_tab, role }
+import ../helpers { cap_switch, gap_switch, quiet_switch, totals_in }
 
 with test_tabs
-
-const gap_switch = "Use: Leave 20 hours between marketing emails"
 
 // A tab that's frozen, or in the back/forward cache, doesn't hear what other tabs save.
 test "Undo doesn't erase clauses that another tab saved while this one was asleep" {
@@ -91,7 +90,7 @@ test "a gap that was saved before it could be waived still opens, and is never w
   tab.reload()
   expect tab.count(css(".alert")) == 0
   expect tab.texts(css(".sentence")) == ["Leave 24 hours between marketing emails"]
-  expect tab.texts(css(".summary .count")) == ["920", "819", "163"]
+  expect totals_in(tab) == ["920", "819", "163"]
 }
 
 // The house rules with their gap waived for 6, just as the page saved them in :local.
@@ -157,13 +156,8 @@ test "an older page's clauses are still there after a change to them has failed 
   expect totals_in(tab) == ["958", "561", "383"] and tab.count(css(".alert")) == 0
 }
 
-const cap_switch = "Use: Send at most 4 marketing emails in any 7 days"
-const quiet_switch = "Use: Hold marketing emails from 21:00 to 08:00"
-
 const not_saved =
   "Your latest changes aren't saved on this device, and will be lost if you reload or leave."
-
-fn totals_in(tab: BrowserTab) -> List<Text> { tab.texts(css(".summary .count")) }
 
 test "with storage full, changes take effect under one warning, and a reload loses them" {
   set_time_limit(120s)

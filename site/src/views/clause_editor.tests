@@ -1,6 +1,6 @@
 import test_tabs { css, open_tab }
+import ../helpers { open_with, totals_in }
 import ../rules/clauses { Clause }
-import ./helpers { open_with }
 
 with test_tabs
 
@@ -162,10 +162,10 @@ test "ticking Promotions is previewed, saved and undone, and gets Maya two flash
   expect tab.texts(css(".preview .count")) == ["1,154", "314", "434"]
   tab.click("Save")
   tab.click("Undo")
-  expect tab.texts(css(".summary .count")) == ["962", "557", "383"]
+  expect totals_in(tab) == ["962", "557", "383"]
   tab.click("Redo")
   tab.reload()
-  expect tab.texts(css(".summary .count")) == ["1,154", "314", "434"]
+  expect totals_in(tab) == ["1,154", "314", "434"]
   expect tab.is_visible("Flash sale, due Mon 22 Mar, 09:00. On time.")
   expect tab.is_visible("Flash sale, due Wed 31 Mar, 09:00. On time.")
   tab.click("Flash sale, due Fri 12 Mar, 09:00. Its offer expired while it waited.")
@@ -180,7 +180,7 @@ test "ticking Cart reminder changes nothing, since it isn't on the calendar" {
   tab.click("Edit: Give priority to Cart reminder emails")
   tab.click(box)
   tab.click("Save")
-  expect tab.texts(css(".summary .count")) == ["962", "557", "383"]
+  expect totals_in(tab) == ["962", "557", "383"]
   expect tab.texts(css("#group-priority .effect"))
     == ["Rank 1 of 3. Holds up 0 emails", "Rank 2 of 3", "Rank 3 of 3"]
 }
@@ -220,10 +220,10 @@ test "a waiver is previewed, saved and undone" {
   expect tab.texts(css(".preview .count")) == ["914", "912", "76"]
   tab.click("Save")
   tab.click("Undo")
-  expect tab.texts(css(".summary .count")) == ["920", "819", "163"]
+  expect totals_in(tab) == ["920", "819", "163"]
   tab.click("Redo")
   tab.reload()
-  expect tab.texts(css(".summary .count")) == ["914", "912", "76"]
+  expect totals_in(tab) == ["914", "912", "76"]
   expect tab.texts(css(".effect")) == ["Holds up 920 emails"]
   tab.click("Edit: {sentence}")
   expect tab.value(waiver_field) == "6"
@@ -233,13 +233,13 @@ test "clearing a waiver brings back the old sentence and the old totals" {
   plain = "Leave 24 hours between marketing emails, for VIPs"
   waived = "Leave 24 hours between marketing emails, except in an offer's last hour, for VIPs"
   tab = open_with([Clause { id: 1, rule: :gap(24), audience: :vip }])
-  before = tab.texts(css(".summary .count"))
+  before = totals_in(tab)
   tab.click("Edit: {plain}")
   tab.type(waiver_field, "1")
   tab.click("Save")
-  expect tab.texts(css(".summary .count")) != before
+  expect totals_in(tab) != before
   tab.click("Edit: {waived}")
   tab.type(waiver_field, each("", " "))
   tab.click("Save")
-  expect tab.texts(css(".sentence")) == [plain] and tab.texts(css(".summary .count")) == before
+  expect tab.texts(css(".sentence")) == [plain] and totals_in(tab) == before
 }

@@ -1,5 +1,8 @@
-import json
 import test_tabs { css, open_tab }
+import ../helpers {
+  flash_first, gap_switch, keep_points_from_arrivals, mixed_clauses, open_with, store_clauses,
+  subscribers, totals_in,
+}
 import ../month/people
 import ../month/presets { Preset }
 import ../rules/calendar { march }
@@ -7,12 +10,8 @@ import ../rules/campaigns { Team }
 import ../rules/clauses { Clause, Sender }
 import ../rules/customers { Segment }
 import ../rules/model { model }
-import ../rules/rulebook { Rulebook }
-import ./helpers { flash_first, keep_points_from_arrivals, mixed_clauses, open_with, subscribers }
 
 with test_tabs
-
-const gap_switch = "Use: Leave 20 hours between marketing emails"
 
 // Two of Maya's four slots went on Saturday and Tuesday.
 test "with the gap switched off, the cap lets two of Friday's five through, and that's saved" {
@@ -82,10 +81,9 @@ test "the totals are the model's as a clause for one audience is switched off an
   lapsed_switch = "Use: Leave 14 days between marketing emails, for lapsed customers"
   tab = open_with(mixed_clauses())
   tab.click(lapsed_switch)
-  expect tab.texts(css(".summary .count"))
-    == model_totals(mixed_clauses().filter(clause => clause.rule != :gap(336)))
+  expect totals_in(tab) == model_totals(mixed_clauses().filter(clause => clause.rule != :gap(336)))
   tab.click(lapsed_switch)
-  expect tab.texts(css(".summary .count")) == model_totals(mixed_clauses())
+  expect totals_in(tab) == model_totals(mixed_clauses())
 }
 
 test "a new priority for all marketing says that it does nothing" {
@@ -113,7 +111,7 @@ test "the lowest priority has a note just when it changes nobody's line" {
   for senders in scopes {
     for audience in Segment.all.map(segment => some(segment)) + [none] {
       ladder = [top, Clause { id: 2, rule: :priority, senders, audience }]
-      tab.store(:unsent, "rulebook", json.encode(Rulebook(ladder)))
+      store_clauses(tab, ladder)
       has_note = tab.texts(css(".effect"))[1] != "Rank 2 of 2"
       expect has_note == (lines_under(ladder) == lines_under([top]))
     }
@@ -126,8 +124,8 @@ test "a ticked priority's card adds how many emails it holds up, after any note"
   expect tab.texts(css(".sentence"))[0]
     == "Give priority to Flash sale emails, and save their slots"
   expect tab.texts(css(".effect"))[0] == "Rank 1 of 4. Holds up 169 emails"
-  expect tab.texts(css(".summary .count")) == ["985", "530", "387"]
-  tab.store(:unsent, "rulebook", json.encode(Rulebook(house + [flash_first])))
+  expect totals_in(tab) == ["985", "530", "387"]
+  store_clauses(tab, house + [flash_first])
   expect tab.texts(css(".effect"))[3]
     == "Rank 4 of 4. No effect unless it's moved up. Holds up 0 emails"
 }

@@ -1,4 +1,7 @@
 import test_tabs { BrowserTab, css, open_tab }
+import ../helpers {
+  flash_first, keep_points_from_arrivals, mixed_clauses, open_with, subscribers, totals_in,
+}
 import ../month/people
 import ../month/presets { Preset }
 import ../reports/crowding { Rival }
@@ -7,7 +10,6 @@ import ../rules/campaigns { Campaign }
 import ../rules/clauses { Clause }
 import ../rules/customers { Segment }
 import ../rules/model { model }
-import ./helpers { flash_first, keep_points_from_arrivals, mixed_clauses, open_with, subscribers }
 
 with test_tabs
 
@@ -113,7 +115,7 @@ test "under the house rules, squares of several together open and filter like th
   expect row(tab, :weekly_deals) == "Weekly deals|2||7|||1||1|21|1|69||102"
   expect ["Several together", "No rival", "Total"].map(name => column_total(tab, name))
     == [158, 25, 831]
-  expect tab.texts(css(".summary .count")) == ["962", "557", "383"]
+  expect totals_in(tab) == ["962", "557", "383"]
   words = "Several campaigns together crowded out 69 Weekly deals emails"
   tab.click(words)
   expect tab.texts(css(".cases h3")) == [words] and tab.count(css(".cases li")) == 69

@@ -1,7 +1,7 @@
 import test_tabs { css, open_tab }
+import ../helpers { open_with, watch }
 import ../rules/calendar { march }
 import ../rules/clauses { Clause }
-import ./helpers { open_with, watch }
 
 with test_tabs
 

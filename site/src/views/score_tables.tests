@@ -1,6 +1,6 @@
 import test_tabs { css, open_tab, role }
+import ../helpers { keep_points_from_arrivals, open_with, subscribers }
 import ../rules/calendar { march }
-import ./helpers { keep_points_from_arrivals, open_with, subscribers }
 
 with test_tabs
 

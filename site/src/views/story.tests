@@ -1,7 +1,7 @@
 import test_tabs { css, open_tab }
+import ../helpers { flash_first, open_with, watch }
 import ../month/presets { Preset }
 import ../rules/clauses { Clause }
-import ./helpers { flash_first, open_with }
 
 with test_tabs
 
@@ -84,9 +84,7 @@ test "only the story of a late or expired email that has a rival gains a sentenc
   ]
   tab = open_tab("/")
   for (name, email, sentence) in stories {
-    tab.click("Customers")
-    tab.type(css(`input[type="search"]`), name)
-    tab.click(name)
+    watch(tab, name)
     tab.click(css("[aria-label^=\"{email}\"]"))
     expect tab.texts(css(".closing")) == if sentence == "" { [] } else { [sentence] }
     tab.press("escape")

@@ -1,8 +1,8 @@
 import test_tabs { css, open_tab, role, wait }
+import ../helpers { open_with, watch }
 import ../month/people
 import ../rules/clauses { Clause }
 import ../rules/queue
-import ./helpers { open_with, watch }
 
 with test_tabs
 

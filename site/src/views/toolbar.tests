@@ -1,7 +1,7 @@
 import json
 import test_tabs { css, open_tab }
+import ../helpers { keep_points_from_arrivals }
 import ../rules/rulebook { Rulebook }
-import ./helpers { keep_points_from_arrivals }
 
 with test_tabs
 

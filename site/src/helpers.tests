@@ -1,16 +1,29 @@
+// What the page tests share.
 import json
 import test_tabs { BrowserTab, css, open_tab, role }
-import ../month/people
-import ../month/presets { Preset }
-import ../rules/clauses { Clause, GapHours }
-import ../rules/customers { Segment }
-import ../rules/rulebook { Rulebook }
+import ./month/people
+import ./month/presets { Preset }
+import ./rules/clauses { Clause, GapHours }
+import ./rules/customers { Segment }
+import ./rules/rulebook { Rulebook }
+
+// These switch three of the house rules off and on.
+pub const gap_switch = "Use: Leave 20 hours between marketing emails"
+pub const cap_switch = "Use: Send at most 4 marketing emails in any 7 days"
+pub const quiet_switch = "Use: Hold marketing emails from 21:00 to 08:00"
+
+pub fn store_clauses(tab: BrowserTab, clauses: [Clause]) {
+  tab.store(:unsent, "rulebook", json.encode(Rulebook(clauses)))
+}
 
 pub fn open_with(clauses: [Clause]) -> BrowserTab {
   tab = open_tab("/")
-  tab.store(:unsent, "rulebook", json.encode(Rulebook(clauses)))
+  store_clauses(tab, clauses)
   tab
 }
+
+// How many emails the summary says are on time, late and never sent.
+pub fn totals_in(tab: BrowserTab) -> List<Text> { tab.texts(css(".summary .count")) }
 
 pub fn watch(tab: BrowserTab, name: Str) {
   tab.click(role(:tab, "Customers"))
