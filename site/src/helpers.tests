@@ -44,13 +44,6 @@ pub fn keep_points_from_arrivals(hours: GapHours) -> Clause {
   Clause { id: 1, rule: :gap(hours), senders: [:campaign(:new_arrivals), :campaign(:bonus_points)] }
 }
 
-pub const flash_first = Clause {
-  id: 20,
-  rule: :priority,
-  senders: [:campaign(:flash_sale)],
-  saves_slots: true,
-}
-
 // The house rules, with a clause of each kind for one audience, and one that's switched off.
 pub fn mixed_clauses() -> List<Clause> {
   extras: List<Clause> = [

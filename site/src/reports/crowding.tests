@@ -3,6 +3,7 @@ import ../month/presets { Preset }
 import ../rules/calendar { march }
 import ../rules/model { model }
 import ../rules/sketches
+import ./letters { look_up }
 import ./sample { sample_clauses, sample_run }
 
 // The win-back would have gone at 10 without the flash sale, and at 11 without the newsletter. The
@@ -39,7 +40,7 @@ test "an email has a rival just when it would have gone sooner alone" {
   }
 
   for seed in 0..1000 {
-    for sketch in [sketches.crowded(seed), sketches.saving(seed)] {
+    for sketch in [sketches.crowded(seed), sketches.crowded(seed, saves_slots: true)] {
       compare_with_going_alone(sketch.clauses(), [sketch.customer()])
     }
   }
@@ -73,7 +74,7 @@ test "a campaign is named only if leaving it out would help, and one is whenever
   }
 
   for seed in 0..300 {
-    for sketch in [sketches.crowded(seed), sketches.saving(seed)] {
+    for sketch in [sketches.crowded(seed), sketches.crowded(seed, saves_slots: true)] {
       compare_with_giving_way(sketch.clauses(), [sketch.customer()])
     }
   }
@@ -90,27 +91,16 @@ fn compare_columns(sketch: sketches.Sketch) {
 test "each email's column is the model's, in crowded months where ties are common" {
   set_time_limit(480s)
   saves_slots = each(false, true)
-  for seed in 0..300 {
-    compare_columns(if saves_slots { sketches.saving(seed) } else { sketches.crowded(seed) })
-  }
-}
-
-test "each email's column is the model's, in crowded months with waived gaps" {
-  set_time_limit(480s)
-  for seed in 0..100 {
-    for sketch in [sketches.crowded(seed), sketches.saving(seed)] {
-      compare_columns(sketches.waiving(sketch, seed))
-    }
+  (waives_gaps, months) = each((false, 300), (true, 100))
+  for seed in 0..months {
+    compare_columns(sketches.crowded(seed, saves_slots: saves_slots, waives_gaps: waives_gaps))
   }
 }
 
 fn column_of(preset: Preset, name: Str, campaign: Campaign, due: Hour) -> Rival? {
   clauses = preset.rulebook().clauses
-  played = runs.play_all(clauses, people.everyone().filter(customer => customer.name == name))
-  wanted = try played[0].customer.emails.first_where(
-    email => email.campaign == campaign and email.due == due
-  )
-  find_cases(clauses, played).first_where(case => case.email_id == wanted.id)?.rival
+  (run, trip) = look_up(clauses, name, campaign, due)
+  find_cases(clauses, [run]).first_where(case => case.email_id == trip.email.id)?.rival
 }
 
 test "Maya's growing guide is put down to the campaign that she'd have to do without" {

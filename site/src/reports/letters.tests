@@ -5,15 +5,20 @@ import ../rules/campaigns { Campaign }
 import ../rules/clauses { Clause }
 import ../rules/rulebook { Rulebook }
 import ../rules/trips { Fate, Trip }
-import ./runs { play_all }
+import ./runs { Run, play_all }
 import ./wording { obstacle_text, rival_text }
 
 pub data Letter { fate: Fate, holds: List<(Hour, Int, Text)>, closing: Text? }
 
-pub fn letter(clauses: [Clause], name: Str, campaign: Campaign, due: Hour) -> Letter {
+pub fn look_up(clauses: [Clause], name: Str, campaign: Campaign, due: Hour) -> (Run, Trip) {
   run = play_all(clauses, people.everyone().filter(customer => customer.name == name))[0]
   trip = run.trips.first_where(it => it.email.campaign == campaign and it.email.due == due)
     else panic("there's no such email")
+  (run, trip)
+}
+
+pub fn letter(clauses: [Clause], name: Str, campaign: Campaign, due: Hour) -> Letter {
+  (run, trip) = look_up(clauses, name, campaign, due)
   book = Rulebook(clauses)
   Letter {
     fate: trip.fate,

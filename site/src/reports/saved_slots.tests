@@ -2,12 +2,12 @@
 import ../month/presets { Preset }
 import ../rules/calendar { march }
 import ../rules/clauses { Clause, Sender }
+import ../rules/examples { flash_first }
 import ./letters { Letter, all_trips, letter }
 import ./runs { Tally }
 import ./scores { score_campaign }
 
 const sales: List<Sender> = [:campaign(:flash_sale)]
-const flash_first = Clause { id: 20, rule: :priority, senders: sales, saves_slots: true }
 const promotions = Clause { ..flash_first, senders: [:team(:promotions)] }
 
 test "with Flash first, only unsubscribing stops a flash sale" {

@@ -4,6 +4,7 @@ import ../month/presets { Preset }
 import ../rules/calendar { march }
 import ../rules/campaigns { Campaign }
 import ../rules/clauses { Clause, WaiverHours }
+import ../rules/examples { flash_first }
 import ../rules/trips { Trip }
 import ./letters { Letter, all_trips, letter }
 import ./runs { Tally, play_all, tally }
@@ -69,10 +70,9 @@ test "two emails are let through in one hour, and the next waits behind the seco
 }
 
 test "with Flash first, no waiver lets a lesser email take a flash sale's slot" {
-  first = Clause { id: 20, rule: :priority, senders: [:campaign(:flash_sale)], saves_slots: true }
   rest = each([day_gap(6)], [day_gap(14)], Preset.house.rulebook().clauses
     .map(it => Clause { ..it, waiver: 6 }))
-  score = score_campaign(:flash_sale, all_trips([first] + rest))
+  score = score_campaign(:flash_sale, all_trips([flash_first] + rest))
   expect score.counts == Tally { on_time: 287, late: 0, lost: 13 } and score.unsubscribed == 13
 }
 
@@ -81,7 +81,7 @@ test "a slot keeps room before a flash sale that would be waived, and others exp
     (false, Tally { on_time: 506, late: 1316, lost: 80 }, 0, 199),
     (true, Tally { on_time: 504, late: 1111, lost: 287 }, 205, 0),
   )
-  first = Clause { id: 1, rule: :priority, senders: [:campaign(:flash_sale)], saves_slots }
+  first = Clause { ..flash_first, saves_slots }
   played = play_all([first, Clause { id: 2, rule: :gap(48), waiver: 15 }], people.everyone())
   trips = played.flat_map(run => run.trips)
   expect tally(trips) == totals

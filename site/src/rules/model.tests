@@ -7,7 +7,7 @@ import ../month/schedule
 import ../reports/crowding { Rival }
 import ../reports/runs { Run, count_stopped_by }
 import ./campaigns { Campaign }
-import ./clauses { Clause }
+import ./clauses { Clause, WaiverHours }
 import ./customers { Customer, Email }
 import ./queue
 import ./sketches { Sketch }
@@ -233,53 +233,22 @@ test "the queue agrees with the model in a generated month" (sketch: Sketch) {
   compare(sketch.clauses(), sketch.customer())
 }
 
-// A generated month is often too sparse for three things to meet in one hour.
-test "the queue agrees with the model in three thousand crowded months" {
+test "the queue agrees with the model in five thousand crowded months" {
   set_time_limit(120s)
-  for seed in 0..3000 {
-    sketch = sketches.crowded(seed)
+  (months, saves_slots, waives_gaps) =
+    each((3000, false, false), (1000, true, false), (500, false, true), (500, true, true))
+  for seed in 0..months {
+    sketch = sketches.crowded(seed, saves_slots: saves_slots, waives_gaps: waives_gaps)
     compare(sketch.clauses(), sketch.customer())
   }
 }
 
-test "the queue agrees with the model in the page's own month" {
+test "the queue agrees with the model in the page's own month, under each preset" {
   set_time_limit(120s)
+  (saves_slots, waiver) =
+    each<(Bool, WaiverHours?)>((false, none), (true, none), (false, 6), (true, 6), (false, 48))
   for preset in Preset.all {
-    for customer in people.everyone() { compare(preset.rulebook().clauses, customer) }
-  }
-}
-
-test "the queue agrees with the model in a thousand crowded months with saved slots" {
-  set_time_limit(120s)
-  for seed in 0..1000 {
-    sketch = sketches.saving(seed)
-    compare(sketch.clauses(), sketch.customer())
-  }
-}
-
-test "the queue agrees with the model in the page's own month, with every box ticked" {
-  set_time_limit(120s)
-  for preset in [Preset.house, :sales_first, :gentle] {
-    clauses = preset.rulebook().clauses.map(clause => Clause { ..clause, saves_slots: true })
-    for customer in people.everyone() { compare(clauses, customer) }
-  }
-}
-
-test "the queue agrees with the model in a thousand crowded months with waived gaps" {
-  set_time_limit(120s)
-  saves_slots = each(false, true)
-  for seed in 0..500 {
-    sketch = if saves_slots { sketches.saving(seed) } else { sketches.crowded(seed) }
-    waived = sketches.waiving(sketch, seed)
-    compare(waived.clauses(), waived.customer())
-  }
-}
-
-test "the queue agrees with the model in the page's own month, with each gap waived" {
-  set_time_limit(120s)
-  (waiver, saves_slots) = each((6, false), (6, true), (48, false))
-  for preset in [Preset.house, :sales_first, :gentle] {
-    clauses = preset.rulebook().clauses.map(clause => Clause { ..clause, waiver, saves_slots })
+    clauses = preset.rulebook().clauses.map(clause => Clause { ..clause, saves_slots, waiver })
     for customer in people.everyone() { compare(clauses, customer) }
   }
 }

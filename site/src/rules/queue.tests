@@ -3,6 +3,7 @@ import ../month/presets { Preset }
 import ./campaigns { Campaign }
 import ./clauses { Rule }
 import ./customers { Email, Event }
+import ./examples { flash_first, for_all }
 import ./trips { Fate, Hold, Obstacle }
 
 // A regular who is owed these emails, each given as its campaign, its due hour and its expiry.
@@ -13,10 +14,6 @@ fn owed(emails: [(Campaign, Hour, Hour)]) -> Customer {
   }
 
   customer
-}
-
-fn for_all(rules: [Rule]) -> List<Clause> {
-  List.filled_by(rules.size, id => Clause { id, rule: rules[id] })
 }
 
 fn fates(clauses: [Clause], customer: Customer) -> List<Fate> {
@@ -144,13 +141,6 @@ test "in the real month, a trip's holds fill its wait, each behind the latest em
   }
 }
 
-const flash_first = Clause {
-  id: 9,
-  rule: :priority,
-  senders: [:campaign(:flash_sale)],
-  saves_slots: true,
-}
-
 test "an email gives way to a slot that's fewer hours away than the gap" {
   customer = owed([(:newsletter, 0, 99), (:flash_sale, 10, 25)])
   expect fates([flash_first] + for_all([:gap(10)]), customer) == [:sent(0), :sent(10)]
@@ -177,7 +167,7 @@ test "a slot isn't renewed when its email misses it" {
 
 test "a slot takes the blame for an hour unless a clause will hold the email until its hour" {
   customer = owed([(:newsletter, 0, 99), (:flash_sale, 10, 25)])
-  (until, blamed) = each((9, 9), (10, 1), (11, 1))
+  (until, blamed) = each((9, flash_first.id), (10, 1), (11, 1))
   quiet = Clause { id: 1, rule: :quiet(0, until), senders: [:team(:editorial)] }
   waited = play([flash_first, quiet] + for_all([:gap(20)]), customer)[1]
   expect waited.holds[0].obstacle.clause_id == blamed
@@ -187,7 +177,7 @@ test "of two slots in the same hour, a wait is behind the one further up the lin
   customer = owed([(:newsletter, 0, 99), (:win_back, 10, 99), (:flash_sale, 10, 25)])
   second = Clause { id: 8, rule: :priority, senders: [:team(:lifecycle)], saves_slots: true }
   expect play([flash_first, second] + for_all([:gap(20)]), customer)[2].holds[0]
-    == Hold { obstacle: Obstacle { clause_id: 9, behind: 2, lifts_at: 10 }, from: 0, hours: 10 }
+    == Hold { obstacle: Obstacle { clause_id: 20, behind: 2, lifts_at: 10 }, from: 0, hours: 10 }
 }
 
 const waived_gap = Clause { id: 7, rule: :gap(24), waiver: 6 }
@@ -233,7 +223,7 @@ test "an email in its last hours still gives way to a higher rank's slot, and is
   customer = owed([(:newsletter, 0, 99), (:price_drop, 1, 20), (:flash_sale, 24, 39)])
   expect fates([flash_first, waived_gap], customer) == [:sent(0), :dropped(20, :expired), :sent(24)]
   expect play([flash_first, waived_gap], customer)[2].holds
-    == [Hold { obstacle: Obstacle { clause_id: 9, behind: 2, lifts_at: 24 }, from: 1, hours: 19 }]
+    == [Hold { obstacle: Obstacle { clause_id: 20, behind: 2, lifts_at: 24 }, from: 1, hours: 19 }]
 }
 
 test "an email that gave way to a slot is let through just after it, if its offer lasts" {

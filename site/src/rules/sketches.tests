@@ -98,8 +98,16 @@ pub fn Sketch.customer(self) -> Customer {
   customer
 }
 
-// A dozen emails under up to eight clauses, most of which bind.
-pub fn crowded(seed: Int) -> Sketch {
+// A generated month is often too sparse for three things to meet in one hour, and these aren't.
+pub fn crowded(seed: Int, saves_slots: Bool = false, waives_gaps: Bool = false) -> Sketch {
+  var sketch = dozen_emails(seed)
+  if saves_slots { sketch.add_slots(seed) }
+  if waives_gaps { sketch.add_waivers(seed) }
+  sketch
+}
+
+// They're under up to eight clauses, most of which bind.
+fn dozen_emails(seed: Int) -> Sketch {
   var rng = random.new(seed)
   Sketch {
     rules: List.filled_by(2 + rng.below(7), _ => ClauseSketch {
@@ -123,10 +131,10 @@ pub fn crowded(seed: Int) -> Sketch {
   }
 }
 
-// The same, with up to three more priorities on top, most of which save slots. Quiet hours and a
+// Puts up to three more priorities on top, most of which save slots. Quiet hours and a
 // cancellation are often added too, so that an email can be dropped before its slot.
-pub fn saving(seed: Int) -> Sketch {
-  var sketch = crowded(seed), rng = random.new(-1 - seed)
+fn Sketch.add_slots(edit self, seed: Int) {
+  var rng = random.new(-1 - seed)
   var kinds = List.filled(1 + rng.below(3), Kind.priority) + [Kind.all[1 + rng.below(2)]]
   if rng.chance(0.4) { kinds.extend([:quiet, :cancel]) }
   extras = kinds.map(kind => ClauseSketch {
@@ -138,12 +146,11 @@ pub fn saving(seed: Int) -> Sketch {
     saves_slots: rng.chance(0.8),
   })
 
-  sketch.rules = extras + sketch.rules
-  sketch
+  @rules = extras + @rules
 }
 
-// The same month with one more gap. Most clauses get a waiver, which only a gap should heed.
-pub fn waiving(take sketch: Sketch, seed: Int) -> Sketch {
+// Adds one more gap. Most clauses get a waiver, which only a gap should heed.
+fn Sketch.add_waivers(edit self, seed: Int) {
   var rng = random.new(1_000_000 + seed)
   gap = ClauseSketch {
     kind: :gap,
@@ -154,10 +161,8 @@ pub fn waiving(take sketch: Sketch, seed: Int) -> Sketch {
     saves_slots: false,
   }
 
-  sketch.rules.insert(rng.below(sketch.rules.size + 1), gap)
-  for edit rule in sketch.rules {
+  @rules.insert(rng.below(@rules.size + 1), gap)
+  for edit rule in @rules {
     if rng.chance(0.8) { rule.waiver = rng.below(5) }
   }
-
-  sketch
 }

@@ -1,15 +1,11 @@
 import ../month/schedule
 import ./campaigns { Campaign }
-import ./clauses { Rule }
 import ./customers { Event }
+import ./examples { flash_first, for_all }
 
-const ticked = Clause { id: 1, rule: :priority, saves_slots: true }
+const ticked = Clause { ..flash_first, senders: [] }
 const ann = Customer { name: "Ann", segment: :regular }
 const sale = Email { id: 0, campaign: :flash_sale, subject: "", due: 9, expires: 24 }
-
-fn ticked_and(rules: [Rule]) -> List<Clause> {
-  [ticked] + List.filled_by(rules.size, place => Clause { id: place + 2, rule: rules[place] })
-}
 
 test "just the campaigns on the shop's calendar have slots" {
   for campaign in Campaign.all {
@@ -20,7 +16,7 @@ test "just the campaigns on the shop's calendar have slots" {
 
 test "only the priority that ranks an email for this customer can save its slot" {
   plain = Clause { id: 2, rule: :priority }
-  expect find_slot([ticked, plain], ann, sale) == Slot { clause_id: 1, at: 9, ends: 9 }
+  expect find_slot([ticked, plain], ann, sale) == Slot { clause_id: ticked.id, at: 9, ends: 9 }
   expect find_slot([plain, ticked], ann, sale) is none
   expect find_slot([Clause { ..plain, audience: :vip }, ticked], ann, sale) is not none
   expect find_slot([Clause { ..ticked, audience: :vip }], ann, sale) is none
@@ -29,19 +25,19 @@ test "only the priority that ranks an email for this customer can save its slot"
 }
 
 test "a slot is the offer's first hour that quiet hours and a cap of 0 leave open" {
-  expect find_slot(ticked_and([:gap(336), :cap(1)]), ann, sale)?.at == 9
-  expect find_slot(ticked_and([:quiet(21, 10), :quiet(10, 12)]), ann, sale)?.at == 12
-  expect find_slot(ticked_and([:quiet(9, 23)]), ann, sale)?.at == 23
-  expect find_slot(ticked_and([:quiet(9, 0)]), ann, sale) is none
-  expect find_slot(ticked_and([:cap(0)]), ann, sale) is none
+  expect find_slot([ticked] + for_all([:gap(336), :cap(1)]), ann, sale)?.at == 9
+  expect find_slot([ticked] + for_all([:quiet(21, 10), :quiet(10, 12)]), ann, sale)?.at == 12
+  expect find_slot([ticked] + for_all([:quiet(9, 23)]), ann, sale)?.at == 23
+  expect find_slot([ticked] + for_all([:quiet(9, 0)]), ann, sale) is none
+  expect find_slot([ticked] + for_all([:cap(0)]), ann, sale) is none
 }
 
 test "a slot ends early only if its email is dropped, which is never before that's due" {
-  clauses = ticked_and([:quiet(9, 20), :cancel(:complaint)])
+  clauses = [ticked] + for_all([:quiet(9, 20), :cancel(:complaint)])
   for (at, ends) in [(8, 20), (9, 9), (16, 16), (21, 20)] {
     events: List<Event> = [Event { activity: :complaint, at }]
     expect find_slot(clauses, Customer { ..ann, events }, sale)
-      == Slot { clause_id: 1, at: 20, ends }
+      == Slot { clause_id: ticked.id, at: 20, ends }
   }
 
   expect find_slot(clauses, Customer { ..ann, unsubscribed_at: 2 }, sale)?.ends == 9

@@ -1,7 +1,7 @@
 import test_tabs { css, open_tab }
 import ../helpers {
-  flash_first, gap_switch, keep_points_from_arrivals, mixed_clauses, open_with, store_clauses,
-  subscribers, totals_in,
+  gap_switch, keep_points_from_arrivals, mixed_clauses, open_with, store_clauses, subscribers,
+  totals_in,
 }
 import ../month/people
 import ../month/presets { Preset }
@@ -9,6 +9,7 @@ import ../rules/calendar { march }
 import ../rules/campaigns { Team }
 import ../rules/clauses { Clause, Sender }
 import ../rules/customers { Segment }
+import ../rules/examples { flash_first }
 import ../rules/model { model }
 
 with test_tabs

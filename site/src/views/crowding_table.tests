@@ -1,7 +1,5 @@
 import test_tabs { BrowserTab, css, open_tab }
-import ../helpers {
-  flash_first, keep_points_from_arrivals, mixed_clauses, open_with, subscribers, totals_in,
-}
+import ../helpers { keep_points_from_arrivals, mixed_clauses, open_with, subscribers, totals_in }
 import ../month/people
 import ../month/presets { Preset }
 import ../reports/crowding { Rival }
@@ -9,6 +7,7 @@ import ../rules/calendar { march }
 import ../rules/campaigns { Campaign }
 import ../rules/clauses { Clause }
 import ../rules/customers { Segment }
+import ../rules/examples { flash_first }
 import ../rules/model { model }
 
 with test_tabs

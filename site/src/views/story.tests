@@ -1,7 +1,8 @@
 import test_tabs { css, open_tab }
-import ../helpers { flash_first, open_with, watch }
+import ../helpers { open_with, watch }
 import ../month/presets { Preset }
 import ../rules/clauses { Clause }
+import ../rules/examples { flash_first }
 
 with test_tabs
 
