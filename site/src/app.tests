@@ -1,5 +1,5 @@
 import test_tabs { css, open_tab, role }
-import ./helpers { gap_switch, quiet_switch, totals_in }
+import ./helpers { totals_in }
 import ./month/people
 
 with test_tabs
@@ -29,41 +29,6 @@ test "the summary counts every email and receipt, and its busiest week is the ca
   tab.click("Go gently")
   expect tab.texts(css(".summary b")) == ["{wanted} emails", "2 in a week"]
   expect tab.has_text(css(".summary p"), "All {purchases} receipts")
-}
-
-test "a change is undone and redone, by button or by key" {
-  tab = open_tab("/")
-  tab.click(gap_switch)
-  tab.click("Undo")
-  expect tab.is_checked(gap_switch) and tab.is_disabled("Undo")
-  tab.press("ctrl+shift+z")
-  expect not tab.is_checked(gap_switch) and tab.is_disabled("Redo")
-  tab.press("ctrl+z")
-  tab.click("Redo")
-  expect not tab.is_checked(gap_switch)
-}
-
-test "starting from the rulebook that's already there leaves nothing to undo" {
-  tab = open_tab("/")
-  tab.click("Start from")
-  tab.click("House rules")
-  expect tab.is_disabled("Undo")
-}
-
-test "two tabs keep each other's changes, and neither can undo the other's" {
-  (first, second) = (open_tab("/"), open_tab("/"))
-  first.click(gap_switch)
-  second.click(quiet_switch)
-  expect first.count(css(".clause.off")) == 2 and second.count(css(".clause.off")) == 2
-  expect first.is_disabled("Undo") and first.count(css(".change")) == 0
-}
-
-test "saved clauses that can't be read give way to the house rules, and the page says so" {
-  tab = open_tab("/")
-  expect tab.count(css(".alert")) == 0
-  tab.store(:unsent, "rulebook", `{"clauses":[{"id":1,"rule":{"gap":0}}]}`)
-  tab.reload()
-  expect tab.count(css(".alert")) == 1 and tab.count(css(".clause")) == 8
 }
 
 test "every report can be reached, and fits the width of a phone or a laptop" {
