@@ -7,6 +7,8 @@ import ../month/presets { Preset }
 
 with test_tabs
 
+const not_read = "Your saved clauses couldn't be read, so these are the house rules."
+
 const not_saved =
   "Your latest changes aren't saved on this device, and will be lost if you reload or leave."
 
@@ -22,6 +24,12 @@ const waived_house = `{"clauses":[`
   + `{"id":6,"rule":{"quiet":[21,8]},"senders":[],"is_on":true,"saves_slots":false},`
   + `{"id":7,"rule":{"cancel":"purchase"},"senders":[{"campaign":"cart_reminder"}],"is_on":true,"saves_slots":false},`
   + `{"id":8,"rule":{"cancel":"complaint"},"senders":[],"is_on":true,"saves_slots":false}]}`
+
+// This is just as the page saves it in :unsent.
+const slot_and_waiver = `{"clauses":[`
+  + `{"id":1,"rule":"priority","senders":[{"campaign":"flash_sale"}],"is_on":true,"saves_slots":true},`
+  + `{"id":2,"rule":{"gap":24},"senders":[],"is_on":true,"saves_slots":false,"waiver":6},`
+  + `{"id":3,"rule":{"cap":3},"senders":[],"is_on":true,"saves_slots":false}]}`
 
 fn open_inheriting(text: Str) -> BrowserTab {
   tab = open_blank_tab()
@@ -75,6 +83,39 @@ test "any preset is saved in place of unreadable clauses, whose text is kept" {
   expect tab.stored(:unsent, "rulebook") == json.encode(preset.rulebook())
   expect tab.stored(:unsent, "rulebook.unread") == unreadable
   expect tab.count(css(".alert")) == 0
+}
+
+test "the house rules replace unreadable clauses with no question, no change shown and no Undo" {
+  tab = open_tab("/")
+  tab.store(:unsent, "rulebook", unreadable)
+  for target in ["Start from", "House rules"] { tab.click(target) }
+  expect tab.count(css("dialog, .alert, .change")) == 0 and tab.is_disabled("Undo")
+  expect totals_in(tab) == ["962", "557", "383"]
+  tab.reload()
+  expect totals_in(tab) == ["962", "557", "383"] and tab.count(css(".alert")) == 0
+}
+
+test "saving a clause as it was doesn't replace unreadable clauses" {
+  tab = open_tab("/")
+  tab.store(:unsent, "rulebook", unreadable)
+  for target in ["Edit: Give priority to Loyalty emails", "Save"] { tab.click(target) }
+  expect tab.texts(role(:alert)) == [not_read] and tab.stored(:unsent, "rulebook") == unreadable
+}
+
+test "clauses that were saved with a slot and a waiver open, and give the same month" {
+  tab = open_tab("/")
+  tab.store(:unsent, "rulebook", slot_and_waiver)
+  tab.reload()
+  expect totals_in(tab) == ["606", "607", "689"] and tab.count(css(".alert")) == 0
+  tab.click(css(`[aria-label^="Cart reminder, due Fri 12 Mar"]`))
+  expect tab.texts(css("dialog b"))[1..] == [
+    "Held 24 hours by the 24-hour gap, behind Flash sale",
+    "Held 24 hours by the cap of 3 a week, behind New arrivals",
+    "Dropped",
+  ]
+  expect tab.texts(css("dialog .why")).last() == "Its offer expired while it waited"
+  expect tab.texts(css(".closing"))
+    == ["Without Newsletter, it would have gone on Sun 14 Mar, 03:00."]
 }
 
 test "clauses that were saved before a priority could save slots still open, and are unticked" {
@@ -136,6 +177,23 @@ test "an older page's unreadable clauses warn until a preset is saved, and their
   for target in ["Start from", each("House rules", "Go gently")] { tab.click(target) }
   tab.reload()
   expect tab.count(css(".alert")) == 0 and tab.stored(:local, "rulebook") == unreadable
+}
+
+test "an older page's unreadable clauses warn again after a failed save, until one succeeds" {
+  tab = open_inheriting(unreadable)
+  tab.set_storage_full(true)
+  for target in ["Start from", "House rules"] { tab.click(target) }
+  expect tab.texts(role(:alert)) == [not_saved]
+  tab.reload()
+  expect tab.texts(role(:alert)) == [not_read]
+  tab.set_storage_full(false)
+  tab.click(gap_switch)
+  expect totals_in(tab) == ["1,120", "404", "378"] and tab.count(role(:alert)) == 0
+  tab.click("Undo")
+  expect totals_in(tab) == ["962", "557", "383"] and tab.count(role(:alert)) == 0
+  tab.reload()
+  expect totals_in(tab) == ["962", "557", "383"] and tab.count(role(:alert)) == 0
+  expect tab.stored(:local, "rulebook") == unreadable
 }
 
 test "an older page's clauses are still there after a change to them has failed to save" {

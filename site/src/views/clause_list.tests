@@ -70,6 +70,21 @@ test "a clause says how many emails it holds up" {
   expect tab.texts(css(".effect")) == ["Holds up {held} emails"]
 }
 
+test "a looser cap or a repeated gap holds up nothing, and a later clause loses its ties" {
+  extras: List<Clause> = [
+    Clause { id: 9, rule: :cap(7), audience: :vip },
+    Clause { id: 10, rule: :gap(20) },
+  ]
+  tab = open_with(Preset.house.rulebook().clauses + extras)
+  expect totals_in(tab) == ["962", "557", "383"]
+  expect tab.texts(css("#group-gap .effect")) == ["Holds up 176 emails", "Holds up 0 emails"]
+  expect tab.texts(css("#group-cap .effect")) == ["Holds up 730 emails", "Holds up 0 emails"]
+  tab.click(css("#group-gap .loose:first-of-type input"))
+  expect totals_in(tab) == ["962", "557", "383"]
+  expect tab.texts(css("#group-gap .effect")) == ["Switched off", "Holds up 169 emails"]
+  expect tab.texts(css("#group-cap .effect")) == ["Holds up 733 emails", "Holds up 0 emails"]
+}
+
 fn model_totals(clauses: [Clause]) -> List<Text> {
   stories = people.everyone().flat_map(customer => model(clauses, customer))
   late = stories.count(story => story.is_late())

@@ -12,6 +12,15 @@ import ../rules/model { model }
 
 with test_tabs
 
+fn row(tab: BrowserTab, loser: Campaign) -> Text {
+  tab.texts(css("tbody td")).chunks(14).list()[Int(loser)].join("|")
+}
+
+fn column_total(tab: BrowserTab, heading: Str) -> Int {
+  column = tab.texts(css("thead th")).find(heading) else panic("the column is missing")
+  tab.texts(css("tbody td")).chunks(14).list().filter_map(cells => cells[column].to_int()).sum()
+}
+
 test "a count is in the loser's row and the winner's column, and can be narrowed by its harm" {
   (gap, waited, kept, emptied) =
     each((5, 5, "Only late", "Only expired"), (70, 63, "Only expired", "Only late"))
@@ -89,15 +98,6 @@ test "every square that the page draws has the model's count" {
   }
 }
 
-fn row(tab: BrowserTab, loser: Campaign) -> Text {
-  tab.texts(css("tbody td")).chunks(14).list()[Int(loser)].join("|")
-}
-
-fn column_total(tab: BrowserTab, heading: Str) -> Int {
-  column = tab.texts(css("thead th")).find(heading) else panic("the column is missing")
-  tab.texts(css("tbody td")).chunks(14).list().filter_map(cells => cells[column].to_int()).sum()
-}
-
 test "going gently, the growing guide loses mostly to the newsletter" {
   tab = open_with(Preset.gentle.rulebook().clauses)
   tab.click("Crowding out")
@@ -136,6 +136,25 @@ test "with a gap waived, Flash sale is named for the emails that wait behind it"
   tab.click("Crowding out")
   expect ["Flash sale", "Several together", "Total"].map(name => column_total(tab, name))
     == [92, 77, 912]
+}
+
+test "with sales first, the cap holds up the most, and every email in the table has a rival" {
+  tab = open_tab("/")
+  for target in ["Start from", "Sales first", "Crowding out"] { tab.click(target) }
+  expect totals_in(tab) == ["924", "449", "529"]
+  expect tab.texts(css(".effect"))[2..]
+    == ["Holds up 187 emails", "Holds up 854 emails", "Cancels 25 emails"]
+  headings = ["New arrivals", "Several together", "No rival", "Total"]
+  expect headings.map(name => column_total(tab, name)) == [252, 193, 0, 872]
+}
+
+test "under a cap of 0 only receipts go, and no email has a rival" {
+  tab = open_with([Clause { id: 1, rule: :cap(0) }])
+  expect totals_in(tab) == ["0", "0", "1,902"]
+  expect tab.has_text(css(".summary p"), "gets is 0 in a week. All 62 receipts go at once.")
+  expect tab.texts(css(".effect")) == ["Holds up 1,834 emails"]
+  tab.click("Crowding out")
+  expect ["No rival", "Total"].map(name => column_total(tab, name)) == [1812, 1812]
 }
 
 // Every flash sale runs from 09:00 to midnight, so these quiet hours leave it no chance.

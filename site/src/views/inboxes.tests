@@ -40,6 +40,21 @@ test "Tom's purchase cancels his cart reminder" {
   expect tab.texts(css("#inbox b")) == ["Receipt", "Weekly deals", "Newsletter"]
 }
 
+test "Grace's complaint cancels all that's waiting, and nothing that comes due later" {
+  tab = open_tab("/")
+  tab.click("Grace")
+  tab.type("Hour of the month", "{march(12, 16)}")
+  expect tab.is_visible("Fri 12 Mar, 16:00: made a complaint")
+  expect tab.is_visible("Nothing is waiting at this hour.")
+  expect tab.texts(css("#dropped b"))
+    == ["Bonus points", "Review request", "New arrivals", "Growing guide"]
+  expect tab.texts(css("#dropped .note")) == List.filled(4, "Canceled by a complaint")
+  expect tab.is_visible("Newsletter, due Tue 16 Mar, 08:00. On time.")
+  tab.click(css("#dropped b", text: "Review request"))
+  expect tab.texts(css("dialog b")).has("Held 2 hours by the 20-hour gap, behind Flash sale")
+  expect tab.count(css(".closing")) == 0
+}
+
 test "after Priya unsubscribes, all that she gets is a receipt" {
   tab = open_tab("/")
   tab.click("Priya")
