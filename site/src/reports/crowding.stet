@@ -2,14 +2,12 @@
 import ../rules/calendar { Hour }
 import ../rules/campaigns { Campaign }
 import ../rules/checks { find_obstacle }
-import ../rules/clauses { Clause }
 import ../rules/customers { Customer }
 import ../rules/queue
 import ../rules/trips { Trip }
 import ./runs { Run, outcome }
 import ./squares {
-  Square, cases_in, emails_in, had_a_slot, is_played, is_real, is_rival, stood_in_the_way,
-  was_sent_before,
+  Square, cases_in, emails_in, had_a_slot, is_real, is_rival, stood_in_the_way, was_sent_before,
 }
 
 part proofs/crowding
@@ -30,9 +28,9 @@ pub fn harm_to(trip: Trip) -> Harm? {
 }
 
 // When the email would have gone without the campaign's other emails, if that's any sooner.
-pub fn sent_without(clauses: [Clause], run: Run, trip: Trip, campaign: Campaign) -> Hour? {
-  proved require is_played(clauses, run) and run.trips.has(trip)
-  claim result == squares.sooner_without(clauses, run, trip, campaign)
+pub fn sent_without(run: Run, trip: Trip, campaign: Campaign) -> Hour? {
+  proved require run.trips.has(trip)
+  claim result == squares.sooner_without(run, trip, campaign)
 
   // Emails that had no slot and hadn't gone by then changed nothing, so there's nothing to play.
   end = trip.ended_at()
@@ -41,12 +39,12 @@ pub fn sent_without(clauses: [Clause], run: Run, trip: Trip, campaign: Campaign)
       and (other.slot is not none or other.fate is :sent(at) and at < end)
   )
   if not took_room {
-    proof silent_campaign_is_not_in_the_way(clauses, run, trip, campaign)
+    proof silent_campaign_is_not_in_the_way(run, trip, campaign)
     return none
   }
 
-  proof sooner_is_a_send(clauses, run, trip, campaign)
-  queue.sent_before(clauses, run.customer.without(campaign, trip.email), trip.email, end)
+  proof sooner_is_a_send(run, trip, campaign)
+  queue.sent_before(run.clauses, run.customer.without(campaign, trip.email), trip.email, end)
 }
 
 fn hours_behind(run: Run, trip: Trip, campaign: Campaign) -> Int {
@@ -61,12 +59,13 @@ fn hours_behind(run: Run, trip: Trip, campaign: Campaign) -> Int {
   hours
 }
 
-fn had_a_chance(clauses: [Clause], run: Run, trip: Trip) -> Bool {
-  claim result
-    == any hour in trip.email.due..trip.ended_at() { squares.is_open(clauses, run, trip, hour) }
+fn had_a_chance(run: Run, trip: Trip) -> Bool {
+  claim result == any hour in trip.email.due..trip.ended_at() { squares.is_open(run, trip, hour) }
 
   for hour in trip.email.due..trip.ended_at() {
-    if find_obstacle(clauses, run.customer.segment, trip.email, [], hour) is none { return true }
+    if find_obstacle(run.clauses, run.customer.segment, trip.email, [], hour) is none {
+      return true
+    }
   }
 
   false
@@ -74,21 +73,21 @@ fn had_a_chance(clauses: [Clause], run: Run, trip: Trip) -> Bool {
 
 // What an email waited behind may not be what kept it out, since a cap is filled by several emails,
 // and one wait leads to another. So this leaves out each campaign in turn.
-pub fn rival_of(clauses: [Clause], run: Run, trip: Trip) -> Rival {
-  proved require is_played(clauses, run) and run.trips.has(trip)
-  claim is_rival(clauses, run, trip, result)
+pub fn rival_of(run: Run, trip: Trip) -> Rival {
+  proved require run.trips.has(trip)
+  claim is_rival(run, trip, result)
 
   // No team is asked to give way unless that would help.
-  claim if result is :one(named) { stood_in_the_way(clauses, run, trip, named) }
+  claim if result is :one(named) { stood_in_the_way(run, trip, named) }
 
   // And one is named whenever that would.
   claim every campaign: Campaign {
-    if stood_in_the_way(clauses, run, trip, campaign) { result is :one(_) }
+    if stood_in_the_way(run, trip, campaign) { result is :one(_) }
   }
 
-  if not had_a_chance(clauses, run, trip) {
-    prove every campaign: Campaign { not stood_in_the_way(clauses, run, trip, campaign) } by {
-      hopeless_email_has_none_in_the_way(clauses, run, trip, campaign)
+  if not had_a_chance(run, trip) {
+    prove every campaign: Campaign { not stood_in_the_way(run, trip, campaign) } by {
+      hopeless_email_has_none_in_the_way(run, trip, campaign)
     }
 
     return :nobody
@@ -96,15 +95,15 @@ pub fn rival_of(clauses: [Clause], run: Run, trip: Trip) -> Rival {
 
   var rival = Rival.several, soonest = trip.ended_at(), longest = 0
   for column, campaign in Campaign.all {
-    invariant leads_so_far(clauses, run, trip, rival, column)
+    invariant leads_so_far(run, trip, rival, column)
     invariant if rival is :one(named) {
-      squares.sooner_without(clauses, run, trip, named) == soonest
+      squares.sooner_without(run, trip, named) == soonest
         and squares.time_behind(run, trip.holds, named) == longest
     } else {
       soonest == trip.ended_at()
     }
 
-    at = sent_without(clauses, run, trip, campaign) else continue
+    at = sent_without(run, trip, campaign) else continue
     hours = hours_behind(run, trip, campaign)
     if at < soonest or at == soonest and hours > longest {
       (rival, soonest, longest) = (:one(campaign), at, hours)
@@ -114,34 +113,32 @@ pub fn rival_of(clauses: [Clause], run: Run, trip: Trip) -> Rival {
   rival
 }
 
-pub fn find_cases(clauses: [Clause], runs: [Run]) -> List<Case> {
-  proved require every run in runs { is_played(clauses, run) }
+pub fn find_cases(runs: [Run]) -> List<Case> {
   claim every square: Square {
-    cases_in(square, result) == runs.sum(run => emails_in(square, clauses, run, run.trips))
+    cases_in(square, result) == runs.sum(run => emails_in(square, run, run.trips))
   }
 
-  claim every case in result { is_real(case, clauses, runs) }
+  claim every case in result { is_real(case, runs) }
 
   // No email is in two squares, or in none.
   claim result.size == runs.sum(run => squares.count_late_or_expired(run.trips))
 
   var cases = List<Case>()
   for customer, run in runs {
-    invariant every case in cases { is_real(case, clauses, runs) }
+    invariant every case in cases { is_real(case, runs) }
     invariant every square: Square {
-      cases_in(square, cases)
-        == runs[..customer].sum(past => emails_in(square, clauses, past, past.trips))
+      cases_in(square, cases) == runs[..customer].sum(past => emails_in(square, past, past.trips))
     }
 
     spec earlier = cases
     for done, trip in run.trips {
       invariant every square: Square {
         cases_in(square, cases)
-          == cases_in(square, earlier) + emails_in(square, clauses, run, run.trips[..done])
+          == cases_in(square, earlier) + emails_in(square, run, run.trips[..done])
       }
 
       harm = harm_to(trip) else continue
-      (email, rival) = (trip.email, rival_of(clauses, run, trip))
+      (email, rival) = (trip.email, rival_of(run, trip))
       cases.push(Case { customer, email_id: email.id, campaign: email.campaign, rival, harm })
     }
   }
@@ -167,45 +164,39 @@ pub fn count_pairs(cases: [Case]) -> Map<Pair, Int> {
 
 // The harm, as a team would see it. No rulebook gets a campaign blamed unless one of its emails
 // had a slot for that customer, or really reached them before the loser had left the queue.
-pub proof fn no_campaign_is_framed(clauses: [Clause], customer: Customer) {
-  spec run = Run { customer, trips: queue.play(clauses, customer) }
+pub proof fn no_campaign_is_framed(run: Run) {
   claim every loser in run.trips {
-    if rival_of(clauses, run, loser) returns :one(rival) {
+    if rival_of(run, loser) returns :one(rival) {
       had_a_slot(run, rival) or was_sent_before(run, rival, loser.ended_at())
     }
   } by {
     prove every campaign: Campaign {
       if not had_a_slot(run, campaign) and not was_sent_before(run, campaign, loser.ended_at()) {
-        not stood_in_the_way(clauses, run, loser, campaign)
+        not stood_in_the_way(run, loser, campaign)
       }
     } by {
-      silent_campaign_is_not_in_the_way(clauses, run, loser, campaign)
+      silent_campaign_is_not_in_the_way(run, loser, campaign)
     }
   }
 }
 
 // Nor is one blamed for an email that would have done no better with the queue to itself.
-pub proof fn a_rival_made_a_difference(
-  clauses: [Clause],
-  customer: Customer,
-  alone: Customer,
-  loser: Trip,
-) {
-  spec run = Run { customer, trips: queue.play(clauses, customer) }
-
+pub proof fn a_rival_made_a_difference(run: Run, alone: Customer, loser: Trip) {
   require run.trips.has(loser)
   require alone.emails == [loser.email]
-    and identical(alone, Customer { ..customer, emails: alone.emails })
+    and identical(alone, Customer { ..run.customer, emails: alone.emails })
 
-  claim if rival_of(clauses, run, loser) returns :one(_) | :several {
-    every trip in queue.play(clauses, alone) { trip.fate is :sent(at) and at < loser.ended_at() }
+  claim if rival_of(run, loser) returns :one(_) | :several {
+    every trip in queue.play(run.clauses, alone) {
+      trip.fate is :sent(at) and at < loser.ended_at()
+    }
   } by {
     prove every hour in loser.email.due..loser.ended_at() {
-      if squares.is_open(clauses, run, loser, hour) {
-        every trip in queue.play(clauses, alone) { trip.fate is :sent(at) and at <= hour }
+      if squares.is_open(run, loser, hour) {
+        every trip in queue.play(run.clauses, alone) { trip.fate is :sent(at) and at <= hour }
       }
     } by {
-      lone_email_goes(clauses, alone, loser.email, hour)
+      lone_email_goes(run.clauses, alone, loser.email, hour)
     }
   }
 }

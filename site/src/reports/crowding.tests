@@ -1,28 +1,27 @@
 import ../month/people
 import ../month/presets { Preset }
 import ../rules/calendar { march }
+import ../rules/clauses { Clause }
 import ../rules/model { model }
 import ../rules/sketches
 import ./letters { look_up }
-import ./sample { sample_clauses, sample_run }
+import ./sample { sample_run }
 
 // The win-back would have gone at 10 without the flash sale, and at 11 without the newsletter. The
 // price drop is fourth in line, and only two emails can go before it expires.
 test "each late or expired email is charged to the campaign without which it would go soonest" {
-  expect find_cases(sample_clauses, [sample_run()])
-      .map(case => (case.campaign, case.harm, case.rival))
-    == [
-      (:flash_sale, :delayed, :one(:newsletter)),
-      (:win_back, :delayed, :one(:flash_sale)),
-      (:price_drop, :expired, :several),
-      (:growing_guide, :delayed, :nobody),
-    ]
+  expect find_cases([sample_run()]).map(case => (case.campaign, case.harm, case.rival)) == [
+    (:flash_sale, :delayed, :one(:newsletter)),
+    (:win_back, :delayed, :one(:flash_sale)),
+    (:price_drop, :expired, :several),
+    (:growing_guide, :delayed, :nobody),
+  ]
 }
 
 // This asks what a team would ask: had there been no other marketing, would ours have done better?
 fn compare_with_going_alone(clauses: [Clause], crowd: [Customer]) {
   played = runs.play_all(clauses, crowd)
-  for case in find_cases(clauses, played) {
+  for case in find_cases(played) {
     trip = played[case.customer].trip(case.email_id) else panic("a case names an unknown email")
     alone = queue.play(clauses, Customer { ..crowd[case.customer], emails: [trip.email] })[0]
     if case.rival is :nobody {
@@ -49,7 +48,7 @@ test "an email has a rival just when it would have gone sooner alone" {
 // And then: had the campaign that's named given way, would that have been enough?
 fn compare_with_giving_way(clauses: [Clause], crowd: [Customer]) {
   played = runs.play_all(clauses, crowd)
-  for case in find_cases(clauses, played) {
+  for case in find_cases(played) {
     customer = crowd[case.customer]
     trip = played[case.customer].trip(case.email_id) else panic("a case names an unknown email")
     in_the_way = Campaign.all.filter(campaign => {
@@ -83,8 +82,7 @@ test "a campaign is named only if leaving it out would help, and one is whenever
 fn compare_columns(sketch: sketches.Sketch) {
   (clauses, customer) = (sketch.clauses(), sketch.customer())
   losers = model(clauses, customer).filter(story => story.is_late() or story.has_expired())
-  expect find_cases(clauses, runs.play_all(clauses, [customer]))
-      .map(case => (case.email_id, case.rival))
+  expect find_cases([Run(clauses, customer)]).map(case => (case.email_id, case.rival))
     == losers.map(story => (story.email.id, story.rival(clauses, customer)))
 }
 
@@ -98,9 +96,8 @@ test "each email's column is the model's, in crowded months where ties are commo
 }
 
 fn column_of(preset: Preset, name: Str, campaign: Campaign, due: Hour) -> Rival? {
-  clauses = preset.rulebook().clauses
-  (run, trip) = look_up(clauses, name, campaign, due)
-  find_cases(clauses, [run]).first_where(case => case.email_id == trip.email.id)?.rival
+  (run, trip) = look_up(preset.rulebook().clauses, name, campaign, due)
+  find_cases([run]).first_where(case => case.email_id == trip.email.id)?.rival
 }
 
 test "Maya's growing guide is put down to the campaign that she'd have to do without" {

@@ -3,7 +3,6 @@ import ../month/people
 import ../rules/calendar { Hour }
 import ../rules/campaigns { Campaign }
 import ../rules/clauses { Clause }
-import ../rules/rulebook { Rulebook }
 import ../rules/trips { Fate, Trip }
 import ./runs { Run, play_all }
 import ./wording { obstacle_text, rival_text }
@@ -19,11 +18,10 @@ pub fn look_up(clauses: [Clause], name: Str, campaign: Campaign, due: Hour) -> (
 
 pub fn letter(clauses: [Clause], name: Str, campaign: Campaign, due: Hour) -> Letter {
   (run, trip) = look_up(clauses, name, campaign, due)
-  book = Rulebook(clauses)
   Letter {
     fate: trip.fate,
-    holds: trip.holds.map(hold => (hold.from, hold.hours, obstacle_text(book, run, hold.obstacle))),
-    closing: rival_text(clauses, run, trip),
+    holds: trip.holds.map(hold => (hold.from, hold.hours, obstacle_text(run, hold.obstacle))),
+    closing: rival_text(run, trip),
   }
 }
 

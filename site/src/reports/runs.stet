@@ -6,24 +6,27 @@ import ../rules/customers { Customer }
 import ../rules/queue
 import ../rules/trips { Trip }
 
-pub data Run { customer: Customer, trips: List<Trip> }
+// It keeps the clauses that it was played under, so whatever explains or replays it has the right
+// ones.
+pub type Run {
+  pub readonly clauses: List<Clause>,
+  pub readonly customer: Customer,
+  pub readonly trips: List<Trip>,
+}
+  claim @trips == queue.play(@clauses, @customer)
+
+pub fn Run.new(clauses: [Clause], customer: Customer) -> Run {
+  Run { clauses, customer, trips: queue.play(clauses, customer) }
+}
 
 pub fn play_all(clauses: [Clause], crowd: [Customer]) -> List<Run> {
   claim result.size == crowd.size
-  claim every i, run in result {
-    run.customer == crowd[i] and run.trips == queue.play(clauses, crowd[i])
-  }
+  claim every i, run in result { run.customer == crowd[i] and run.clauses == clauses }
 
-  crowd.map(customer => Run { customer, trips: queue.play(clauses, customer) })
+  crowd.map(customer => Run(clauses, customer))
 }
 
-// Everyone's month, with the clauses that it was played under, for a report that replays it.
-pub type Month { pub readonly clauses: List<Clause>, pub readonly runs: List<Run> }
-  claim every run in @runs { run.trips == queue.play(@clauses, run.customer) }
-
-pub fn Month.new(clauses: [Clause], crowd: [Customer]) -> Month {
-  Month { clauses, runs: play_all(clauses, crowd) }
-}
+pub fn Run.clause(self, id: Int) -> Clause? { @clauses.first_where(clause => clause.id == id) }
 
 pub fn Run.trip(self, email_id: Int) -> Trip? {
   @trips.first_where(trip => trip.email.id == email_id)

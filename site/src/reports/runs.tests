@@ -7,9 +7,9 @@ test "an email exactly a week after another is in the next week" {
 }
 
 test "an email an hour less than a week after another is in the same week" {
-  var run = sample_run()
-  run.trips[5].fate = :sent(167)
-  expect run.busiest_week() == 4
+  sample = sample_run()
+  run = Run(sample.clauses.filter(clause => clause.rule is not :quiet(_, _)), sample.customer)
+  expect run.trips[5].fate == :sent(167) and run.busiest_week() == 4
 }
 
 test "a clause is credited with what it held or canceled, unless a stricter one hides it" {

@@ -9,13 +9,13 @@ import ../rules/calendar { Hour }
 import ../rules/campaigns { Campaign }
 import ../rules/clauses { Clause }
 import ../rules/customers { Customer, Email, Event }
-import ./runs { Run, play_all }
+import ./runs { Run }
 
 fn email(id: Int, campaign: Campaign, due: Hour, expires: Hour) -> Email {
   Email { id, campaign, subject: "", due, expires }
 }
 
-pub const sample_clauses: List<Clause> = [
+const sample_clauses: List<Clause> = [
   Clause { id: 1, rule: :gap(10) },
   Clause { id: 2, rule: :gap(3) },
   Clause { id: 3, rule: :quiet(23, 0) },
@@ -37,5 +37,5 @@ pub fn sample_run() -> Run {
     ],
   }
 
-  play_all(sample_clauses, [customer])[0]
+  Run(sample_clauses, customer)
 }

@@ -1,7 +1,6 @@
 // Which emails belong in each square of the crowding table. crowding.stet claims to follow this,
 // and shares with it only helpers that have claims of their own.
 import ../rules/campaigns { Campaign }
-import ../rules/clauses { Clause }
 import ../rules/promises { is_quiet }
 import ../rules/queue
 import ../rules/trips { Hold, Trip }
@@ -17,53 +16,42 @@ pub spec fn time_behind(run: Run, holds: [Hold], rival: Campaign) -> Int {
   holds.sum(hold => if campaign_ahead(run, hold) == rival { hold.hours } else { 0 })
 }
 
-pub spec fn is_played(clauses: [Clause], run: Run) -> Bool {
-  run.trips == queue.play(clauses, run.customer)
-}
-
 // The hour in which the email would have gone without the campaign, if that's an earlier one.
-pub spec fn sooner_without(clauses: [Clause], run: Run, trip: Trip, campaign: Campaign) -> Int? {
-  replay = queue.play(clauses, run.customer.without(campaign, trip.email))
+pub spec fn sooner_without(run: Run, trip: Trip, campaign: Campaign) -> Int? {
+  replay = queue.play(run.clauses, run.customer.without(campaign, trip.email))
   again = try replay.first_where(other => other.email == trip.email)
   if again.fate is :sent(at) and at < trip.ended_at() { at } else { none }
 }
 
-pub spec fn stood_in_the_way(clauses: [Clause], run: Run, trip: Trip, campaign: Campaign) -> Bool {
-  sooner_without(clauses, run, trip, campaign) is not none
+pub spec fn stood_in_the_way(run: Run, trip: Trip, campaign: Campaign) -> Bool {
+  sooner_without(run, trip, campaign) is not none
 }
 
 // The campaign stood in the way. If the other did too, then the email would have gone later without
 // that, or as soon but waited behind it less, or the same again and its column isn't further left.
-pub spec fn comes_before(
-  clauses: [Clause],
-  run: Run,
-  trip: Trip,
-  campaign: Campaign,
-  other: Campaign,
-) -> Bool {
-  at = sooner_without(clauses, run, trip, campaign) else return false
-  other_at = sooner_without(clauses, run, trip, other) else return true
+pub spec fn comes_before(run: Run, trip: Trip, campaign: Campaign, other: Campaign) -> Bool {
+  at = sooner_without(run, trip, campaign) else return false
+  other_at = sooner_without(run, trip, other) else return true
   lead = time_behind(run, trip.holds, campaign) - time_behind(run, trip.holds, other)
   at < other_at or at == other_at and (lead > 0 or lead == 0 and Int(campaign) <= Int(other))
 }
 
 // In this hour, only another email could be in this one's way.
-pub spec fn is_open(clauses: [Clause], run: Run, trip: Trip, hour: Int) -> Bool {
-  every clause in clauses {
+pub spec fn is_open(run: Run, trip: Trip, hour: Int) -> Bool {
+  every clause in run.clauses {
     if clause.applies(run.customer.segment, trip.email.campaign) {
       clause.rule != :cap(0) and not is_quiet(clause, hour)
     }
   }
 }
 
-pub spec fn is_rival(clauses: [Clause], run: Run, trip: Trip, rival: Rival) -> Bool {
-  had_a_chance = any hour in trip.email.due..trip.ended_at() { is_open(clauses, run, trip, hour) }
+pub spec fn is_rival(run: Run, trip: Trip, rival: Rival) -> Bool {
+  had_a_chance = any hour in trip.email.due..trip.ended_at() { is_open(run, trip, hour) }
   match rival {
     :nobody => not had_a_chance
-    :one(named) => had_a_chance
-      and every other: Campaign { comes_before(clauses, run, trip, named, other) }
+    :one(named) => had_a_chance and every other: Campaign { comes_before(run, trip, named, other) }
     :several => had_a_chance
-      and every campaign: Campaign { not stood_in_the_way(clauses, run, trip, campaign) }
+      and every campaign: Campaign { not stood_in_the_way(run, trip, campaign) }
   }
 }
 
@@ -74,15 +62,13 @@ spec fn square_of(case: Case) -> Square {
   Square { campaign: case.campaign, rival: case.rival, harm: case.harm }
 }
 
-spec fn belongs_in(square: Square, clauses: [Clause], run: Run, trip: Trip) -> Bool {
+spec fn belongs_in(square: Square, run: Run, trip: Trip) -> Bool {
   was_harmed = match square.harm {
     :delayed => trip.fate is :sent(at) and at != trip.email.due
     :expired => trip.fate is :dropped(_, :expired)
   }
 
-  was_harmed
-    and trip.email.campaign == square.campaign
-    and is_rival(clauses, run, trip, square.rival)
+  was_harmed and trip.email.campaign == square.campaign and is_rival(run, trip, square.rival)
 }
 
 pub spec fn count_late_or_expired(trips: [Trip]) -> Int {
@@ -95,15 +81,15 @@ pub spec fn cases_in(square: Square, cases: [Case]) -> Int {
   cases.count(case => square_of(case) == square)
 }
 
-pub spec fn emails_in(square: Square, clauses: [Clause], run: Run, trips: [Trip]) -> Int {
-  trips.count(trip => belongs_in(square, clauses, run, trip))
+pub spec fn emails_in(square: Square, run: Run, trips: [Trip]) -> Int {
+  trips.count(trip => belongs_in(square, run, trip))
 }
 
 // The case names an email of its customer's that does belong in its square.
-pub spec fn is_real(case: Case, clauses: [Clause], runs: [Run]) -> Bool {
+pub spec fn is_real(case: Case, runs: [Run]) -> Bool {
   run = runs.get(case.customer) else return false
   any trip in run.trips {
-    trip.email.id == case.email_id and belongs_in(square_of(case), clauses, run, trip)
+    trip.email.id == case.email_id and belongs_in(square_of(case), run, trip)
   }
 }
 

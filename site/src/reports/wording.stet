@@ -1,11 +1,9 @@
 // Puts clauses, waits and losses into words.
 import ../rules/calendar { moment_text, span_text, time_text }
 import ../rules/clauses { Clause, Sender }
-import ../rules/rulebook { Rulebook }
 import ../rules/trips { Loss, Obstacle, Trip }
 import ./crowding { harm_to, rival_of, sent_without }
 import ./runs { Run }
-import ./squares
 
 pub fn sender_label(sender: Sender) -> Text {
   match sender {
@@ -47,8 +45,8 @@ pub fn clause_text(clause: Clause) -> Text {
 }
 
 // Names what's in an email's way, in words that can follow "held by".
-pub fn obstacle_text(book: Rulebook, run: Run, obstacle: Obstacle) -> Text {
-  clause = book.get(obstacle.clause_id) else panic("a hold names an unknown clause")
+pub fn obstacle_text(run: Run, obstacle: Obstacle) -> Text {
+  clause = run.clause(obstacle.clause_id) else panic("a hold names an unknown clause")
   ahead = obstacle.behind.map(id => run.trip(id) else panic("a hold names an unknown email"))
   name = match clause.rule {
     :priority => return slot_text(ahead else panic("a slot is saved for no email"))
@@ -84,13 +82,13 @@ pub fn fate_text(trip: Trip) -> Text {
 }
 
 // Explains the column of a late or expired email, unless it has no rival.
-pub fn rival_text(clauses: [Clause], run: Run, trip: Trip) -> Text? {
-  proved require squares.is_played(clauses, run) and run.trips.has(trip)
+pub fn rival_text(run: Run, trip: Trip) -> Text? {
+  proved require run.trips.has(trip)
 
   if harm_to(trip) is none { return none }
-  match rival_of(clauses, run, trip) {
+  match rival_of(run, trip) {
     :one(rival) => {
-      at = sent_without(clauses, run, trip, rival) else panic("a rival wasn't in the way")
+      at = sent_without(run, trip, rival) else panic("a rival wasn't in the way")
       left_out = if rival == trip.email.campaign {
         "the other {rival.label} emails"
       } else {

@@ -218,7 +218,7 @@ fn compare_replay(clauses: [Clause], customer: Customer, story: Story) {
 }
 
 fn compare(clauses: [Clause], customer: Customer) {
-  run = Run { customer, trips: queue.play(clauses, customer) }
+  run = Run(clauses, customer)
   stories = model(clauses, customer)
   expect run.trips.size == stories.size
   for place, trip in run.trips { expect story_of(run, trip) == stories[place] }

@@ -3,7 +3,7 @@ import storage
 import extra/undo
 import ../month/people
 import ../month/presets { Preset }
-import ../reports/runs { Month, Tally, play_all, tally }
+import ../reports/runs { Tally, play_all, tally }
 import ../rules/clauses { Clause }
 import ../rules/rulebook { Rulebook }
 
@@ -47,8 +47,7 @@ pub live can_undo = @history.can_undo()
 pub live can_redo = @history.can_redo()
 
 pub live crowd = people.everyone()
-pub live month = Month(@book.clauses, @crowd)
-pub live played = @month.runs
+pub live played = play_all(@book.clauses, @crowd)
 pub live all_trips = @played.flat_map(run => run.trips)
 pub live totals = tally(@all_trips)
 

@@ -2,7 +2,7 @@
 import fields
 import extra/data_table
 import ../reports/crowding { Case, Harm, Pair, Rival, count_pairs, find_cases }
-import ../reports/runs { Month, outcome }
+import ../reports/runs { outcome }
 import ../reports/wording { fate_text }
 import ../rules/calendar { date_text }
 import ../rules/campaigns { Campaign }
@@ -37,11 +37,9 @@ fn rival_in(field: Str) -> Rival {
   if field == "several" { :several } else { :nobody }
 }
 
-fn cases_of(month: Month) -> List<Case> { find_cases(month.clauses, month.runs) }
-
 pub view CrowdingTable() {
   var measure = Measure.both
-  live all_cases = cases_of(desk.month)
+  live all_cases = find_cases(desk.played)
   live cases = @all_cases.filter(case => @measure.harm is none or @measure.harm == case.harm)
 
   <div class="report-heading">

@@ -10,10 +10,9 @@ import ./marks { CampaignName }
 
 pub view StoryDialog() {
   (customer, email_id) = player.opened else return
-  month = desk.month
-  owner = month.runs[customer]
+  owner = desk.played[customer]
   trip = owner.trip(email_id) else return
-  closing = rival_text(month.clauses, owner, trip)
+  closing = rival_text(owner, trip)
 
   <dialog.Dialog aria-label="What happened to this email" on.close={player.close_email()}>
     <div class="story">
@@ -39,14 +38,14 @@ view Steps(owner: Run, trip: Trip) {
     for hold in trip.holds key hold.from {
       <Step
         at={hold.from}
-        title="Held {span_text(hold.hours)} by {obstacle_text(desk.book, owner, hold.obstacle)}"
+        title="Held {span_text(hold.hours)} by {obstacle_text(owner, hold.obstacle)}"
       >
-        <Quote clause_id={hold.obstacle.clause_id}/>
+        <Quote owner={owner} clause_id={hold.obstacle.clause_id}/>
       </Step>
     }
     <Step class="{outcome(trip).name}" at={trip.ended_at()} title={ending(outcome(trip))}>
       {fate_text(trip)}
-      if trip.fate is :dropped(_, :canceled(id, _)) { ": "<Quote clause_id={id}/> }
+      if trip.fate is :dropped(_, :canceled(id, _)) { ": "<Quote owner={owner} clause_id={id}/> }
     </Step>
   </ol>
 }
@@ -63,6 +62,6 @@ view Step(at: Hour, title: Str, children: view(), ...li) {
   </li>
 }
 
-view Quote(clause_id: Int) {
-  if desk.book.get(clause_id) is some(clause) { <q>{clause_text(clause)}</q> }
+view Quote(owner: Run, clause_id: Int) {
+  if owner.clause(clause_id) is some(clause) { <q>{clause_text(clause)}</q> }
 }

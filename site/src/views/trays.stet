@@ -4,7 +4,6 @@ import ../reports/wording { fate_text, obstacle_text }
 import ../rules/calendar { Hour, moment_text, span_text }
 import ../rules/inbox { Message }
 import ../rules/trips { Trip }
-import ../state/desk
 import ../state/player
 import ./marks { ReceiptMark, TeamMark }
 
@@ -53,9 +52,7 @@ view Tray(title: Str, count: Int, empty: Str, children: view(), ...section) {
 view Waiting(trip: Trip) {
   <Letter trip={trip} at={trip.email.due}>
     if trip.holds.last_where(hold => hold.from <= player.now) is some(hold) {
-      <span class="note late">
-        "Held by {obstacle_text(desk.book, player.watched, hold.obstacle)}"
-      </span>
+      <span class="note late">"Held by {obstacle_text(player.watched, hold.obstacle)}"</span>
     }
     <small class="deadline">"Offer ends in {span_text(trip.email.expires - player.now)}"</small>
   </Letter>

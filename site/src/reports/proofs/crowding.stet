@@ -1,72 +1,63 @@
 // What follows from the queue's claims for a month that's played again without one campaign.
 part of crowding
 
+import ../../rules/clauses { Clause }
 import ../../rules/customers { Email }
 import ../../rules/promises
 import ../../rules/room
 import ../squares { comes_before, is_open, sooner_without }
 
 // The rival is the right one, of the campaigns that are left of this column.
-spec fn leads_so_far(clauses: [Clause], run: Run, trip: Trip, rival: Rival, column: Int) -> Bool {
+spec fn leads_so_far(run: Run, trip: Trip, rival: Rival, column: Int) -> Bool {
   match rival {
     :one(named) => Int(named) < column and every other: Campaign {
-      Int(other) >= column or comes_before(clauses, run, trip, named, other)
+      Int(other) >= column or comes_before(run, trip, named, other)
     }
     :several => every other: Campaign {
-      Int(other) >= column or not stood_in_the_way(clauses, run, trip, other)
+      Int(other) >= column or not stood_in_the_way(run, trip, other)
     }
     :nobody => false
   }
 }
 
 // An email has just one trip, so the first that's found is the one.
-proof fn sooner_is_a_send(clauses: [Clause], run: Run, trip: Trip, campaign: Campaign) {
-  spec replay = queue.play(clauses, run.customer.without(campaign, trip.email))
-  claim if sooner_without(clauses, run, trip, campaign) is some(at) {
+proof fn sooner_is_a_send(run: Run, trip: Trip, campaign: Campaign) {
+  spec replay = queue.play(run.clauses, run.customer.without(campaign, trip.email))
+  claim if sooner_without(run, trip, campaign) is some(at) {
     at < trip.ended_at() and queue.has_send(replay, trip.email, at)
   }
 
   claim every again in replay {
     if again.email == trip.email and again.fate is :sent(at) and at < trip.ended_at() {
-      sooner_without(clauses, run, trip, campaign) == at
+      sooner_without(run, trip, campaign) == at
     }
   }
 }
 
-proof fn silent_campaign_is_not_in_the_way(
-  clauses: [Clause],
-  run: Run,
-  trip: Trip,
-  campaign: Campaign,
-) {
-  require is_played(clauses, run) and run.trips.has(trip)
+proof fn silent_campaign_is_not_in_the_way(run: Run, trip: Trip, campaign: Campaign) {
+  require run.trips.has(trip)
   require not had_a_slot(run, campaign) and not was_sent_before(run, campaign, trip.ended_at())
-  claim not stood_in_the_way(clauses, run, trip, campaign)
+  claim not stood_in_the_way(run, trip, campaign)
 
   spec fewer = run.customer.without(campaign, trip.email)
-  queue.idle_emails_change_nothing(clauses, run.customer, fewer, trip.ended_at())
-  sooner_is_a_send(clauses, run, trip, campaign)
+  queue.idle_emails_change_nothing(run.clauses, run.customer, fewer, trip.ended_at())
+  sooner_is_a_send(run, trip, campaign)
   prove queue.has_own_ids(run.trips)
 }
 
 // Any hour in which the email goes was open to it.
-proof fn hopeless_email_has_none_in_the_way(
-  clauses: [Clause],
-  run: Run,
-  trip: Trip,
-  campaign: Campaign,
-) {
-  require every hour in trip.email.due..trip.ended_at() { not is_open(clauses, run, trip, hour) }
-  claim not stood_in_the_way(clauses, run, trip, campaign)
+proof fn hopeless_email_has_none_in_the_way(run: Run, trip: Trip, campaign: Campaign) {
+  require every hour in trip.email.due..trip.ended_at() { not is_open(run, trip, hour) }
+  claim not stood_in_the_way(run, trip, campaign)
 
-  spec replay = queue.play(clauses, run.customer.without(campaign, trip.email))
+  spec replay = queue.play(run.clauses, run.customer.without(campaign, trip.email))
   prove every again in replay {
     if again.email == trip.email and again.fate is :sent(at) {
-      trip.email.due <= at and is_open(clauses, run, trip, at)
+      trip.email.due <= at and is_open(run, trip, at)
     }
   } by {
     if again.fate is :sent(hour) {
-      prove every clause in clauses {
+      prove every clause in run.clauses {
         if clause.applies(run.customer.segment, trip.email.campaign) { clause.rule != :cap(0) }
       } by {
         prove promises.sent_between(clause, replay, hour, hour + 167) >= 1
