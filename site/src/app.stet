@@ -5,6 +5,7 @@ import widgets/dialog
 import widgets/shortcuts
 import widgets/tooltips
 import ./state/desk
+import ./state/shelf
 import ./views/clause_list { ClauseList }
 import ./views/results { Results }
 import ./views/story { StoryDialog }
@@ -17,7 +18,7 @@ claim before desk.start_from(_) {
 }
 
 // No change is saved over clauses that this tab hasn't shown.
-claim before desk.adopt(_) { desk.may_change returned true }
+claim before shelf.save(_) { desk.may_change returned true }
 
 type Shortcut = undo | redo
 
@@ -45,7 +46,7 @@ view Page() {
     </header>
     <ClauseList/>
     <main>
-      if desk.is_unreadable {
+      if shelf.is_unreadable {
         <p class="alert warning" role="alert">
           "Your saved clauses couldn't be read, so these are the house rules."
         </p>
@@ -58,7 +59,7 @@ view Page() {
       <Summary/>
       <Results/>
     </main>
-    if desk.is_unsaved {
+    if shelf.is_unsaved {
       <p class="alert warning unsaved" role="alert">
         "Your latest changes aren't saved on this device, and will be lost if you reload or leave."
       </p>

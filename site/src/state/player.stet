@@ -1,7 +1,7 @@
 // Which report is showing, whose month is being watched, and how far its clock has got.
 import ../month/schedule
 import ../rules/calendar { Hour, month_hours }
-import ./desk
+import ./played
 
 pub table Report | label: Str {
   inboxes        | "Inboxes"
@@ -18,7 +18,7 @@ pub var is_playing = false
 // The customer and the id of the email whose story is being read.
 pub var opened: (Size, Int)? = none
 
-pub live watched = desk.played[@customer]
+pub live watched = played.runs[@customer]
 live moments = @watched.moments()
 pub live previous_moment = @moments.last_where(hour => hour < @now)
 pub live next_moment = @moments.first_where(hour => hour > @now)

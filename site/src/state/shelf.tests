@@ -3,7 +3,6 @@ import json
 import random
 import test_tabs { BrowserTab, css, open_blank_tab, open_tab, role }
 import ../helpers { cap_switch, gap_switch, quiet_switch, totals_in }
-import ../month/presets { Preset }
 
 with test_tabs
 

@@ -4,6 +4,8 @@ import ../reports/wording { clause_text }
 import ../rules/clauses { Clause, Kind }
 import ../rules/drafts { ClauseDraft, draft_of }
 import ../state/desk
+import ../state/played
+import ../state/shelf
 import ./clause_fields { ClauseFields }
 import ./summary { Figures }
 
@@ -17,11 +19,11 @@ table explanation(kind: Kind) -> Str {
 
 pub view ClauseEditor(start: ClauseDraft, on.close) {
   var draft = start
-  live clause = @draft.finish(desk.book.unused_id())
+  live clause = @draft.finish(shelf.book.unused_id())
   live title = "{if start.id is none { "New" } else { "Edit" }} {start.kind.noun}"
 
   // Another tab may have changed the clause, or removed it and given its id to a different one.
-  live is_stale = start.id is some(id) and desk.book.get(id).map(draft_of) != start
+  live is_stale = start.id is some(id) and shelf.book.get(id).map(draft_of) != start
   live problem: Text? = if @is_stale {
     "Another tab has changed this clause. Cancel to see how."
   } else {
@@ -29,7 +31,7 @@ pub view ClauseEditor(start: ClauseDraft, on.close) {
   }
 
   fn save() {
-    desk.catch_up()
+    shelf.catch_up()
     if @problem is not none { return }
     desk.put(copy (@clause else return))
     on.close()
@@ -37,7 +39,7 @@ pub view ClauseEditor(start: ClauseDraft, on.close) {
 
   // The button that opened the editor goes with its clause, so the focus needs somewhere else.
   fn remove(id: Int) {
-    desk.catch_up()
+    shelf.catch_up()
     if @is_stale { return }
     desk.remove(id)
     on.close()
@@ -68,11 +70,11 @@ pub view ClauseEditor(start: ClauseDraft, on.close) {
 }
 
 view Preview(clause: Clause) {
-  live counts = desk.totals_with(clause)
+  live counts = played.totals_with(clause)
 
   <p class="sentence">"{clause_text(clause)}."</p>
   if clause.is_on {
-    <Figures counts={@counts} before={desk.totals}/>
+    <Figures counts={@counts} before={played.totals}/>
   } else {
     <p class="muted">"This clause is switched off, so it changes nothing."</p>
   }

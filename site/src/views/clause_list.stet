@@ -7,6 +7,8 @@ import ../reports/wording { clause_text }
 import ../rules/clauses { Clause, Kind, is_outranked }
 import ../rules/drafts { ClauseDraft, draft_of }
 import ../state/desk
+import ../state/played
+import ../state/shelf
 import ./clause_editor { ClauseEditor }
 
 var editing: ClauseDraft? = none
@@ -27,7 +29,7 @@ pub view ClauseList() {
 }
 
 view Group(kind: Kind) {
-  live members = desk.book.clauses.filter(clause => clause.rule.kind() == kind)
+  live members = shelf.book.clauses.filter(clause => clause.rule.kind() == kind)
 
   <section id="group-{kind.name}" tabindex="-1">
     <header>
@@ -90,8 +92,8 @@ view Card(clause: Clause) {
 }
 
 view Effect(clause: Clause) {
-  live stopped = count_stopped_by(clause.id, desk.all_trips).with_noun("email", "emails")
-  live ladder = desk.book.clauses.filter(other => other.is_on and other.rule == :priority)
+  live stopped = count_stopped_by(clause.id, played.trips).with_noun("email", "emails")
+  live ladder = shelf.book.clauses.filter(other => other.is_on and other.rule == :priority)
 
   if not clause.is_on {
     "Switched off"

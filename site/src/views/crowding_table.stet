@@ -6,7 +6,7 @@ import ../reports/runs { outcome }
 import ../reports/wording { fate_text }
 import ../rules/calendar { date_text }
 import ../rules/campaigns { Campaign }
-import ../state/desk
+import ../state/played
 import ../state/player
 import ./marks { CampaignName }
 
@@ -39,7 +39,7 @@ fn rival_in(field: Str) -> Rival {
 
 pub view CrowdingTable() {
   var measure = Measure.both
-  live all_cases = find_cases(desk.played)
+  live all_cases = find_cases(played.runs)
   live cases = @all_cases.filter(case => @measure.harm is none or @measure.harm == case.harm)
 
   <div class="report-heading">
@@ -138,7 +138,7 @@ view Cases(pair: Pair, cases: List<Case>) {
     <h3>{pair_text(pair, cases.size)}</h3>
     <ul>
       for case in cases key (case.customer, case.email_id) {
-        owner = desk.played[case.customer]
+        owner = played.runs[case.customer]
         trip = owner.trip(case.email_id) else continue
         <li>
           <button

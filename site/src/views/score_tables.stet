@@ -2,13 +2,13 @@
 import extra/data_table { DataTable, column }
 import ../reports/scores { score_campaign, score_customer }
 import ../rules/campaigns { Campaign }
-import ../state/desk
+import ../state/played
 import ../state/player
 import ./marks { TeamMark }
 import ./summary { ShareBar }
 
 pub view CampaignTable() {
-  live rows = Campaign.all.map(campaign => score_campaign(campaign, desk.all_trips))
+  live rows = Campaign.all.map(campaign => score_campaign(campaign, played.trips))
   live table = data_table.table(@rows, row => row.name, [
     column("name", "Campaign"),
     column("offer_hours", "Offer lasts"),
@@ -44,7 +44,7 @@ pub view CampaignTable() {
 var customer_query = data_table.Query {}
 
 pub view CustomerTable() {
-  live rows = List.filled_by(desk.played.size, index => score_customer(index, desk.played[index]))
+  live rows = List.filled_by(played.runs.size, index => score_customer(index, played.runs[index]))
   live table = data_table.table(
     @rows,
     row => row.name,

@@ -4,13 +4,13 @@ import ../reports/runs { Run, outcome }
 import ../reports/wording { clause_text, fate_text, obstacle_text, rival_text }
 import ../rules/calendar { Hour, moment_text, span_text }
 import ../rules/trips { Trip }
-import ../state/desk
+import ../state/played
 import ../state/player
 import ./marks { CampaignName }
 
 pub view StoryDialog() {
   (customer, email_id) = player.opened else return
-  owner = desk.played[customer]
+  owner = played.runs[customer]
   trip = owner.trip(email_id) else return
   closing = rival_text(owner, trip)
 

@@ -3,10 +3,11 @@ import ../reports/runs { Outcome, Tally }
 import ../rules/calendar { month_hours }
 import ../rules/inbox
 import ../state/desk
+import ../state/played
 
 pub view Summary() {
-  live busiest = desk.played.map(run => run.busiest_week()).max() else 0
-  live receipts = desk.played.sum(
+  live busiest = played.runs.map(run => run.busiest_week()).max() else 0
+  live receipts = played.runs.sum(
     run => inbox.messages(run.customer, run.trips, month_hours)
       .count(message => message.content == :receipt)
   )
@@ -14,11 +15,11 @@ pub view Summary() {
   <section class="summary" aria-label="The whole month">
     <p>
       "In March, a garden shop's teams want to send "
-      <b>"{desk.totals.wanted().with_commas()} emails"</b>
-      " to {desk.crowd.size} customers. Under these clauses, the most that anyone gets is "
+      <b>"{played.totals.wanted().with_commas()} emails"</b>
+      " to {played.runs.size} customers. Under these clauses, the most that anyone gets is "
       <b>"{@busiest} in a week"</b>". All {@receipts} receipts go at once."
     </p>
-    <Figures counts={desk.totals} before={desk.totals_before}/>
+    <Figures counts={played.totals} before={desk.totals_before}/>
   </section>
 }
 
