@@ -2,7 +2,7 @@
 // anything in its way?
 import ./blame { describes, is_in_the_way, is_latest, is_to_blame, yields_to }
 import ./calendar { Hour, HourOfDay, day_hours, month_hours, week_hours }
-import ./clauses { Clause, GapHours }
+import ./clauses { Clause, GapHours, WeeklyCap }
 import ./customers { Customer, Email, Segment }
 import ./promises { cancels, has_unsubscribed, is_sent_between, is_wanted, sent_between }
 import ./trips { Loss, Obstacle, Trip }
@@ -104,55 +104,65 @@ fn obstacle_of(clause: Clause, email: Email, trips: [Trip], now: Hour) -> Obstac
 
   match clause.rule {
     :gap(hours) => unmet_gap(clause, hours, email, trips, now)
-    :cap(most) => full_window(clause, most, week_hours, trips, now)
+    :cap(most) => full_week(clause, most, trips, now)
     :quiet(from, until) => quiet_spell(clause, from, until, now)
     :priority | :cancel(_) => none
   }
 }
 
-// A gap lets go of an email when its offer's last hours begin, if it hasn't already.
+// A gap lifts when its hours have passed since the latest send, or when the offer's last hours begin.
 fn unmet_gap(clause: Clause, hours: GapHours, email: Email, trips: [Trip], now: Hour) -> Obstacle? {
   proved require is_past(trips, now)
 
-  last_hours = clause.waiver else return full_window(clause, 1, hours, trips, now)
-  waived_from = email.expires - last_hours
-  if now >= waived_from { return none }
-  obstacle = try full_window(clause, 1, hours, trips, now)
-  Obstacle { ..obstacle, lifts_at: obstacle.lifts_at.map(end => min(end, waived_from)) }
+  sends = try recent_sends(clause, hours, trips, now)
+  var lifts_at = sends.newest + hours
+  if clause.waiver is some(last_hours) { lifts_at = min(lifts_at, email.expires - last_hours) }
+  if lifts_at <= now { return none }
+  Obstacle { clause_id: clause.id, behind: sends.newest_id, lifts_at }
 }
 
-// A gap and a cap are the same rule at two sizes: at most so many emails in so many hours.
-fn full_window(clause: Clause, most: Int, hours: Hour, trips: [Trip], now: Hour) -> Obstacle? {
+// A cap lifts when the oldest send leaves its week.
+fn full_week(clause: Clause, most: WeeklyCap, trips: [Trip], now: Hour) -> Obstacle? {
   proved require is_past(trips, now)
-  proved require most == 1 or sent_between(clause, trips, now - hours + 1, now) <= most
-  claim (result is none) == (sent_between(clause, trips, now - hours + 1, now) < most)
-  claim if result is some(found) {
-    found.clause_id == clause.id and match found.lifts_at {
-      none => most == 0 and found.behind is none
-      some(end) => now < end
-        and sent_between(clause, trips, end - hours + 1, end) < most
-        and every hour in now..end { sent_between(clause, trips, hour - hours + 1, hour) >= most }
-        and any place, trip in trips {
-          found.behind == trip.email.id and is_latest(clause, trips, place)
-        }
-    }
+
+  if most == 0 { return Obstacle { clause_id: clause.id, behind: none, lifts_at: none } }
+  sends = try recent_sends(clause, week_hours, trips, now)
+  if sends.count < most { return none }
+  Obstacle { clause_id: clause.id, behind: sends.newest_id, lifts_at: sends.oldest + week_hours }
+}
+
+// How many emails there were, the hours of the first and the last, and which was the last.
+data Sends { count: Int, oldest: Int, newest: Int, newest_id: Int }
+
+// What the clause counts in the hours that end with this one, if there's anything.
+fn recent_sends(clause: Clause, hours: Hour, trips: [Trip], now: Hour) -> Sends? {
+  proved require is_past(trips, now)
+  claim (result?.count else 0) == sent_between(clause, trips, now - hours + 1, now)
+  claim if result is some(sends) {
+    now - hours < sends.oldest <= sends.newest <= now
+      and (any trip in trips { is_sent_between(clause, trip, sends.oldest, sends.oldest) })
+      and (every trip in trips { not is_sent_between(clause, trip, now - hours + 1, sends.oldest - 1) })
+      and any place, trip in trips {
+        trip.email.id == sends.newest_id
+          and trip.fate is :sent(at) and at == sends.newest
+          and is_latest(clause, trips, place)
+      }
   }
 
-  var count = 0, oldest = month_hours, newest = 0
-  var behind: Int? = none
+  var count = 0, oldest = month_hours, newest = 0, newest_id = 0
   spec var first = 0
   spec var last = 0
   for place, trip in trips {
     invariant count == sent_between(clause, trips[..place], now - hours + 1, now)
     invariant if count == 0 {
-      oldest == month_hours and newest == 0 and behind is none
+      oldest == month_hours and newest == 0
     } else {
       0 <= first < place
         and 0 <= last < place
         and now - hours < oldest <= newest <= now
         and is_sent_between(clause, trips[first], oldest, oldest)
         and is_sent_between(clause, trips[last], newest, newest)
-        and behind == trips[last].email.id
+        and newest_id == trips[last].email.id
     }
 
     invariant every i in 0..place {
@@ -167,20 +177,11 @@ fn full_window(clause: Clause, most: Int, hours: Hour, trips: [Trip], now: Hour)
       spec first = if at <= oldest { place } else { first }
       spec last = if at >= newest { place } else { last }
       oldest = min(oldest, at)
-      if at >= newest { (newest, behind) = (at, trip.email.id) }
+      if at >= newest { (newest, newest_id) = (at, trip.email.id) }
     }
   }
 
-  if count < most { return none }
-
-  // A waiver can put several emails in a window for one, and they all have to leave it.
-  lifts_at: Int? = match most {
-    0 => none
-    1 => newest + hours
-    else => oldest + hours
-  }
-
-  Obstacle { clause_id: clause.id, behind, lifts_at }
+  if count == 0 { none } else { Sends { count, oldest, newest, newest_id } }
 }
 
 // Counting from the start of the spell lets it run past midnight.
