@@ -1,7 +1,7 @@
 // Works out which campaigns crowd out which others.
+import ../rules/blocks { find_block }
 import ../rules/calendar { Hour }
 import ../rules/campaigns { Campaign }
-import ../rules/checks { find_obstacle }
 import ../rules/customers { Customer }
 import ../rules/queue
 import ../rules/trips { Trip }
@@ -52,7 +52,8 @@ fn hours_behind(run: Run, trip: Trip, campaign: Campaign) -> Int {
 
   var hours = 0
   for hold in trip.holds {
-    ahead = run.trip(hold.obstacle.behind else continue) else panic("a hold names an unknown email")
+    ahead =
+      run.trip(hold.obstacle.behind() else continue) else panic("a hold names an unknown email")
     if ahead.email.campaign == campaign { hours += hold.hours }
   }
 
@@ -63,9 +64,7 @@ fn had_a_chance(run: Run, trip: Trip) -> Bool {
   claim result == any hour in trip.email.due..trip.ended_at() { squares.is_open(run, trip, hour) }
 
   for hour in trip.email.due..trip.ended_at() {
-    if find_obstacle(run.clauses, run.customer.segment, trip.email, [], hour) is none {
-      return true
-    }
+    if find_block(run.clauses, run.customer.segment, trip.email, [], hour) is none { return true }
   }
 
   false

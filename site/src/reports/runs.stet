@@ -94,6 +94,6 @@ pub fn tally(trips: [Trip]) -> Tally {
 pub fn count_stopped_by(clause_id: Int, trips: [Trip]) -> Int {
   trips.count(trip => {
     is_canceled = trip.fate is :dropped(_, :canceled(id, _)) and id == clause_id
-    is_canceled or trip.holds.any(hold => hold.obstacle.clause_id == clause_id)
+    is_canceled or trip.holds.any(hold => hold.obstacle.clause_id() == clause_id)
   })
 }

@@ -8,7 +8,11 @@ import ./crowding { Case, Harm, Rival }
 import ./runs { Run }
 
 spec fn campaign_ahead(run: Run, hold: Hold) -> Campaign? {
-  id = try hold.obstacle.behind
+  id = match hold.obstacle {
+    :block(block) => try block.behind
+    :slot(slot) => slot.email_id
+  }
+
   run.trips.first_where(trip => trip.email.id == id)?.email.campaign
 }
 

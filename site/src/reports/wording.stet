@@ -1,7 +1,7 @@
 // Puts clauses, waits and losses into words.
 import ../rules/calendar { moment_text, span_text, time_text }
 import ../rules/clauses { Clause, Sender }
-import ../rules/trips { Loss, Obstacle, Trip }
+import ../rules/trips { Block, Loss, Obstacle, Trip }
 import ./crowding { harm_to, rival_of, sent_without }
 import ./runs { Run }
 
@@ -46,22 +46,27 @@ pub fn clause_text(clause: Clause) -> Text {
 
 // Names what's in an email's way, in words that can follow "held by".
 pub fn obstacle_text(run: Run, obstacle: Obstacle) -> Text {
-  clause = run.clause(obstacle.clause_id) else panic("a hold names an unknown clause")
-  ahead = obstacle.behind.map(id => run.trip(id) else panic("a hold names an unknown email"))
+  match obstacle {
+    :block(block) => block_text(run, block)
+    :slot(slot) => "a slot saved for {campaign_label(run, slot.email_id)} on {moment_text(slot.at)}"
+  }
+}
+
+fn block_text(run: Run, block: Block) -> Text {
+  clause = run.clause(block.clause_id) else panic("a hold names an unknown clause")
   name = match clause.rule {
-    :priority => return slot_text(ahead else panic("a slot is saved for no email"))
     :gap(hours) => "the {hours}-hour gap"
     :cap(most) => "the cap of {most} a week"
     :quiet(_, _) => "quiet hours"
-    :cancel(_) => panic("this kind of clause never holds an email")
+    :priority | :cancel(_) => panic("this kind of clause never blocks an email")
   }
 
-  if ahead is some(trip) { "{name}, behind {trip.email.campaign.label}" } else { name }
+  if block.behind is some(id) { "{name}, behind {campaign_label(run, id)}" } else { name }
 }
 
-fn slot_text(owner: Trip) -> Text {
-  slot = owner.slot else panic("a hold names a slot that was never saved")
-  "a slot saved for {owner.email.campaign.label} on {moment_text(slot.at)}"
+fn campaign_label(run: Run, email_id: Int) -> Text {
+  trip = run.trip(email_id) else panic("a hold names an unknown email")
+  trip.email.campaign.label
 }
 
 pub fn loss_text(loss: Loss) -> Text {

@@ -59,14 +59,15 @@ pub proof fn unticked_boxes_change_nothing(clauses: [Clause], customer: Customer
   claim every place, trip in month {
     every hold in trip.holds {
       every hour in hold.from..hold.from + hold.hours {
-        blame.is_to_blame(
-          hold.obstacle,
-          clauses,
-          customer.segment,
-          trip.email,
-          blame.as_found(month, place, hour),
-          hour,
-        )
+        hold.obstacle is :block(block)
+          and blame.is_to_blame(
+            block,
+            clauses,
+            customer.segment,
+            trip.email,
+            blame.as_found(month, place, hour),
+            hour,
+          )
       }
     }
   } by {

@@ -4,7 +4,7 @@ import ./clauses { Clause }
 import ./customers { Email, Segment }
 import ./promises { is_quiet, is_waived, sent_between }
 import ./room { gives_way, gives_way_to }
-import ./trips { Obstacle, Trip }
+import ./trips { Block, Obstacle, Trip }
 
 pub spec fn is_in_the_way(clause: Clause, email: Email, trips: [Trip], now: Int) -> Bool {
   match clause.rule {
@@ -36,15 +36,9 @@ pub spec fn is_latest(clause: Clause, trips: [Trip], place: Int) -> Bool {
   }
 }
 
-// The clause is in the way, and all that the obstacle says of it is true.
-pub spec fn describes(
-  obstacle: Obstacle,
-  clause: Clause,
-  email: Email,
-  trips: [Trip],
-  now: Int,
-) -> Bool {
-  is_end_right = match obstacle.lifts_at {
+// The clause is in the way, and all that the block says of it is true.
+pub spec fn describes(block: Block, clause: Clause, email: Email, trips: [Trip], now: Int) -> Bool {
+  is_end_right = match block.lifts_at {
     some(end) => now < end
       and holds_through(clause, email, trips, now, end - 1)
       and not is_in_the_way(clause, email, trips, end)
@@ -52,34 +46,34 @@ pub spec fn describes(
   }
 
   is_rival_right = if clause.rule is :quiet(_, _) | :cap(0) {
-    obstacle.behind is none
+    block.behind is none
   } else {
     any place, trip in trips {
-      obstacle.behind == trip.email.id and is_latest(clause, trips, place)
+      block.behind == trip.email.id and is_latest(clause, trips, place)
     }
   }
 
-  obstacle.clause_id == clause.id and is_end_right and is_rival_right
+  block.clause_id == clause.id and is_end_right and is_rival_right
 }
 
-// The clause lets go before the obstacle does, or with `may_tie`, in the same hour.
+// The clause lets go before the block does, or with `may_tie`, in the same hour.
 pub spec fn yields_to(
-  obstacle: Obstacle,
+  block: Block,
   clause: Clause,
   email: Email,
   trips: [Trip],
   now: Int,
   may_tie: Bool,
 ) -> Bool {
-  match obstacle.lifts_at {
+  match block.lifts_at {
     some(end) => not holds_through(clause, email, trips, now, if may_tie { end } else { end - 1 })
     none => may_tie or clause.rule != :cap(0)
   }
 }
 
-// The obstacle is that of the clause which will hold the email longest, or the first of those.
+// The block is that of the clause which will hold the email longest, or the first of those.
 pub spec fn is_to_blame(
-  obstacle: Obstacle,
+  block: Block,
   clauses: [Clause],
   segment: Segment,
   email: Email,
@@ -88,10 +82,10 @@ pub spec fn is_to_blame(
 ) -> Bool {
   any place, clause in clauses {
     clause.applies(segment, email.campaign)
-      and describes(obstacle, clause, email, trips, now)
+      and describes(block, clause, email, trips, now)
       and every i, other in clauses {
         if other.applies(segment, email.campaign) {
-          yields_to(obstacle, other, email, trips, now, i >= place)
+          yields_to(block, other, email, trips, now, i >= place)
         }
       }
   }
@@ -116,13 +110,6 @@ pub spec fn is_soonest_slot(
   }
 }
 
-pub spec fn names_slot(obstacle: Obstacle, owner: Trip) -> Bool {
-  slot = owner.slot else return false
-  obstacle.clause_id == slot.clause_id
-    and obstacle.behind == owner.email.id
-    and obstacle.lifts_at == slot.at
-}
-
 // The soonest slot in the way takes the blame, unless a clause will hold the email until its hour.
 pub spec fn explains_wait(
   obstacle: Obstacle,
@@ -133,7 +120,8 @@ pub spec fn explains_wait(
   now: Int,
 ) -> Bool {
   email = trip.email
-  is_clause_to_blame = is_to_blame(obstacle, clauses, segment, email, trips, now)
+  is_clause_to_blame =
+    obstacle is :block(block) and is_to_blame(block, clauses, segment, email, trips, now)
   if not gives_way(clauses, segment, trips, trip, now) { return is_clause_to_blame }
   any place, owner in trips {
     is_soonest_slot(clauses, segment, trips, trip, place, now)
@@ -144,7 +132,7 @@ pub spec fn explains_wait(
       } {
         is_clause_to_blame
       } else {
-        names_slot(obstacle, owner)
+        obstacle == :slot(slot)
       }
   }
 }

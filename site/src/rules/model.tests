@@ -198,9 +198,9 @@ fn busiest_week(stories: [Story]) -> Int {
 fn story_of(run: Run, trip: Trip) -> Story {
   var story = Story { email: trip.email, fate: trip.fate }
   for hold in trip.holds {
-    behind = if hold.obstacle.behind is some(id) { run.trip(id)?.email } else { none }
+    behind = if hold.obstacle.behind() is some(id) { run.trip(id)?.email } else { none }
     for hour in hold.from..hold.from + hold.hours {
-      story.waits.push(Wait { hour, clause_id: hold.obstacle.clause_id, behind })
+      story.waits.push(Wait { hour, clause_id: hold.obstacle.clause_id(), behind })
     }
   }
 

@@ -1,12 +1,14 @@
 // Plays the month through one customer's queue, an hour at a time.
 import ./blame { blames_rightly, holds_fill }
+import ./blocks { find_block }
 import ./calendar { Hour, month_hours }
-import ./checks { find_loss, find_obstacle }
 import ./clauses { Clause, rank }
 import ./customers { Customer }
+import ./losses { find_loss }
+import ./obstacles { find_obstacle }
 import ./promises { had_to_wait, has_fair_fate, is_in_order, is_wanted, keeps_caps, keeps_gaps }
 import ./room { gives_way, is_slot_of, keeps_slots }
-import ./slots { find_hold, find_slot, find_slot_in_the_way, next_release }
+import ./slots { find_slot, find_slot_in_the_way, next_release }
 import ./trips { Trip }
 
 part assurances
@@ -131,7 +133,7 @@ fn take_turn(
   proof windows_are_within_limits(clauses, customer.segment, trips, now)
   if find_loss(clauses, customer, trips[place].email, now) is some(loss) {
     trips[place].fate = :dropped(now, loss)
-  } else if find_hold(clauses, customer.segment, trips, trips[place], now) is some(obstacle) {
+  } else if find_obstacle(clauses, customer.segment, trips, trips[place], now) is some(obstacle) {
     trips[place].wait_an_hour(obstacle, now)
   } else {
     trips[place].fate = :sent(now)

@@ -4,7 +4,7 @@ import ./campaigns { Campaign }
 import ./clauses { Rule }
 import ./customers { Email, Event }
 import ./examples { flash_first, for_all }
-import ./trips { Fate, Hold, Obstacle }
+import ./trips { Block, Fate, Hold, Slot }
 
 // A regular who is owed these emails, each given as its campaign, its due hour and its expiry.
 fn owed(emails: [(Campaign, Hour, Hour)]) -> Customer {
@@ -99,8 +99,12 @@ test "a trip records each obstacle that it waited at, taking the longest where t
   last = play(for_all([:gap(10), :cap(2)]), customer)[2]
   expect last.fate == :sent(168)
   expect last.holds == [
-    Hold { obstacle: Obstacle { clause_id: 0, behind: 0, lifts_at: 10 }, from: 2, hours: 8 },
-    Hold { obstacle: Obstacle { clause_id: 1, behind: 1, lifts_at: 168 }, from: 10, hours: 158 },
+    Hold { obstacle: :block(Block { clause_id: 0, behind: 0, lifts_at: 10 }), from: 2, hours: 8 },
+    Hold {
+      obstacle: :block(Block { clause_id: 1, behind: 1, lifts_at: 168 }),
+      from: 10,
+      hours: 158,
+    },
   ]
 }
 
@@ -109,14 +113,14 @@ test "a cap of nothing outlasts even a gap that runs into April" {
   gap = Clause { id: 1, rule: :gap(336) }
   ban = Clause { id: 2, rule: :cap(0), senders: [:campaign(:flash_sale)] }
   expect play(each([gap, ban], [ban, gap]), customer)[1].holds.map(hold => hold.obstacle)
-    == [Obstacle { clause_id: 2, behind: none, lifts_at: none }]
+    == [:block(Block { clause_id: 2, behind: none, lifts_at: none })]
 }
 
 test "of two emails sent in one hour, a wait is behind the second" {
   customer = owed([(:newsletter, 0, 9), (:win_back, 0, 9), (:flash_sale, 1, 9)])
   first = Clause { id: 9, rule: :priority, senders: [:campaign(:win_back)] }
-  expect play(for_all([:cap(2)]), customer)[2].holds[0].obstacle.behind == 1
-  expect play(for_all([:cap(2)]) + [first], customer)[2].holds[0].obstacle.behind == 0
+  expect play(for_all([:cap(2)]), customer)[2].holds[0].obstacle.behind() == 1
+  expect play(for_all([:cap(2)]) + [first], customer)[2].holds[0].obstacle.behind() == 0
 }
 
 test "in the real month, a trip's holds fill its wait, each behind the latest email that counts" {
@@ -126,12 +130,12 @@ test "in the real month, a trip's holds fill its wait, each behind the latest em
     for trip in trips {
       var hour: Int = trip.email.due
       for hold in trip.holds {
-        clause = book.get(hold.obstacle.clause_id) else panic("a hold names an unknown clause")
+        clause = book.get(hold.obstacle.clause_id()) else panic("a hold names an unknown clause")
         counted = trips.filter(
           other => clause.covers(other.email.campaign) and (other.sent_at() else 744) <= hour
         )
         latest = counted.max_by(other => other.ended_at())?.email.id
-        expect hold.obstacle.behind == if clause.rule is :quiet(_, _) { none } else { latest }
+        expect hold.obstacle.behind() == if clause.rule is :quiet(_, _) { none } else { latest }
         expect hold.from == hour
         hour += hold.hours
       }
@@ -170,14 +174,17 @@ test "a slot takes the blame for an hour unless a clause will hold the email unt
   (until, blamed) = each((9, flash_first.id), (10, 1), (11, 1))
   quiet = Clause { id: 1, rule: :quiet(0, until), senders: [:team(:editorial)] }
   waited = play([flash_first, quiet] + for_all([:gap(20)]), customer)[1]
-  expect waited.holds[0].obstacle.clause_id == blamed
+  expect waited.holds[0].obstacle.clause_id() == blamed
 }
 
 test "of two slots in the same hour, a wait is behind the one further up the line" {
   customer = owed([(:newsletter, 0, 99), (:win_back, 10, 99), (:flash_sale, 10, 25)])
   second = Clause { id: 8, rule: :priority, senders: [:team(:lifecycle)], saves_slots: true }
-  expect play([flash_first, second] + for_all([:gap(20)]), customer)[2].holds[0]
-    == Hold { obstacle: Obstacle { clause_id: 20, behind: 2, lifts_at: 10 }, from: 0, hours: 10 }
+  expect play([flash_first, second] + for_all([:gap(20)]), customer)[2].holds[0] == Hold {
+    obstacle: :slot(Slot { clause_id: 20, email_id: 2, at: 10, ends: 10 }),
+    from: 0,
+    hours: 10,
+  }
 }
 
 const waived_gap = Clause { id: 7, rule: :gap(24), waiver: 6 }
@@ -192,8 +199,9 @@ test "several emails are let through in one hour, and the gap starts afresh from
   customer =
     owed([(:newsletter, 0, 99), (:flash_sale, 1, 16), (:price_drop, 2, 16), (:win_back, 11, 99)])
   expect fates([waived_gap], customer) == [:sent(0), :sent(10), :sent(10), :sent(34)]
-  expect play([waived_gap], customer)[3].holds
-    == [Hold { obstacle: Obstacle { clause_id: 7, behind: 2, lifts_at: 34 }, from: 11, hours: 23 }]
+  expect play([waived_gap], customer)[3].holds == [
+    Hold { obstacle: :block(Block { clause_id: 7, behind: 2, lifts_at: 34 }), from: 11, hours: 23 },
+  ]
 }
 
 test "an email that's let through holds one further down the line, but not one further up" {
@@ -216,14 +224,19 @@ test "a waived gap takes the blame only if it holds the email longest before its
   customer = owed([(:newsletter, 0, 99), (:flash_sale, 1, 16)])
   (until, blamed) = each((9, 7), (10, 7), (11, 0))
   waited = play([waived_gap] + for_all([:quiet(1, until)]), customer)[1]
-  expect waited.holds.map(hold => hold.obstacle.clause_id) == [blamed]
+  expect waited.holds.map(hold => hold.obstacle.clause_id()) == [blamed]
 }
 
 test "an email in its last hours still gives way to a higher rank's slot, and isn't blamed on the gap" {
   customer = owed([(:newsletter, 0, 99), (:price_drop, 1, 20), (:flash_sale, 24, 39)])
   expect fates([flash_first, waived_gap], customer) == [:sent(0), :dropped(20, :expired), :sent(24)]
-  expect play([flash_first, waived_gap], customer)[2].holds
-    == [Hold { obstacle: Obstacle { clause_id: 20, behind: 2, lifts_at: 24 }, from: 1, hours: 19 }]
+  expect play([flash_first, waived_gap], customer)[2].holds == [
+    Hold {
+      obstacle: :slot(Slot { clause_id: 20, email_id: 2, at: 24, ends: 24 }),
+      from: 1,
+      hours: 19,
+    },
+  ]
 }
 
 test "an email that gave way to a slot is let through just after it, if its offer lasts" {

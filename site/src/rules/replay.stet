@@ -28,8 +28,8 @@ pub fn sent_before(clauses: [Clause], customer: Customer, email: Email, end: Hou
     proof turn_matches_month(clauses, customer, month, trips, turns, place, now, end)
     turns[place] = end
     if find_loss(clauses, customer, trips[place].email, now) is not none { continue }
-    if find_obstacle(clauses, customer.segment, trips[place].email, trips, now) is some(obstacle) {
-      turns[place] = obstacle.lifts_at else end
+    if find_block(clauses, customer.segment, trips[place].email, trips, now) is some(block) {
+      turns[place] = block.lifts_at else end
     } else if find_slot_in_the_way(clauses, customer.segment, trips, trips[place], now)
         is not none {
       turns[place] = next_release(trips, trips[place].rank, now) else end

@@ -25,6 +25,7 @@ pub spec fn is_slot_of(found: Slot?, clauses: [Clause], customer: Customer, emai
   }
 
   clauses.get(rank(clauses, customer.segment, email.campaign))?.id == slot.clause_id
+    and slot.email_id == email.id
     and email.due <= slot.ends <= slot.at < email.expires
     and not is_barred(clauses, customer.segment, email, slot.at)
     and (every hour in email.due..slot.at { is_barred(clauses, customer.segment, email, hour) })

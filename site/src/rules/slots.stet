@@ -1,14 +1,15 @@
 // Finds the slots that priorities save for their calendar emails, and who has to give way to them.
-import ./blame { explains_wait, is_in_the_way, is_soonest_slot, names_slot }
+import ./blame { is_soonest_slot }
+import ./blocks { find_block }
 import ./calendar { Hour, week_hours }
-import ./checks { find_loss, find_obstacle, is_within_limit, outlasts }
 import ./clauses { Clause, rank }
 import ./customers { Customer, Email, Segment }
+import ./losses { find_loss }
 import ./promises { standing }
 import ./room {
   gives_way, gives_way_to, is_barred, is_slot_of, lacks_room, stands_above, week_load,
 }
-import ./trips { Obstacle, Slot, Trip }
+import ./trips { Slot, Trip }
 
 part proofs/slots
 
@@ -20,7 +21,7 @@ pub fn find_slot(clauses: [Clause], customer: Customer, email: Email) -> Slot? {
   at = try first_open_hour(clauses, customer.segment, email)
   var ends = email.due
   while ends < at and find_loss(clauses, customer, email, ends) is none { ends += 1 }
-  Slot { clause_id: priority.id, at, ends }
+  Slot { clause_id: priority.id, email_id: email.id, at, ends }
 }
 
 // With nothing sent, only quiet hours and a cap of 0 can hold an email.
@@ -37,8 +38,8 @@ fn first_open_hour(clauses: [Clause], segment: Segment, email: Email) -> Hour? {
   while at < email.expires {
     decreases max(email.expires - at, 0)
 
-    obstacle = find_obstacle(clauses, segment, email, [], at) else return at
-    at = try obstacle.lifts_at
+    block = find_block(clauses, segment, email, [], at) else return at
+    at = try block.lifts_at
   }
 
   none
@@ -64,36 +65,36 @@ pub fn find_slot_in_the_way(
   trips: [Trip],
   trip: Trip,
   now: Hour,
-) -> Obstacle? {
+) -> Slot? {
   proved require is_turn_of(trip, trips, now)
   claim (result is not none) == gives_way(clauses, segment, trips, trip, now)
   claim if result is some(found) {
     any place, owner in trips {
-      is_soonest_slot(clauses, segment, trips, trip, place, now) and names_slot(found, owner)
+      is_soonest_slot(clauses, segment, trips, trip, place, now) and owner.slot == found
     }
   }
 
-  var soonest: Obstacle? = none
+  var soonest: Slot? = none
   spec var first = 0
   for place, other in trips {
     invariant if soonest is some(known) {
       0 <= first < place
-        and names_slot(known, trips[first])
+        and trips[first].slot == known
         and gives_way_to(clauses, segment, trips, trip, trips[first], now)
     }
 
     invariant every i in 0..place {
       if gives_way_to(clauses, segment, trips, trip, trips[i], now)
           and trips[i].slot is some(rival) {
-        soonest?.lifts_at is some(known) and (known < rival.at or known == rival.at and first <= i)
+        soonest?.at is some(known) and (known < rival.at or known == rival.at and first <= i)
       }
     }
 
     slot = slot_above(other, trip.rank, now) else continue
-    if soonest?.lifts_at is some(known) and known <= slot.at { continue }
+    if soonest?.at is some(known) and known <= slot.at { continue }
     if takes_room(clauses, segment, trips, trip, other, slot.at, now) {
       spec first = place
-      soonest = Obstacle { clause_id: slot.clause_id, behind: other.email.id, lifts_at: slot.at }
+      soonest = slot
     }
   }
 
@@ -187,29 +188,4 @@ pub fn next_release(trips: [Trip], rank: Int, now: Hour) -> Hour? {
   }
 
   trips.filter_map(other => slot_above(other, rank, now)?.ends).min()
-}
-
-// What this hour's wait is blamed on, if the email has to wait.
-pub fn find_hold(
-  clauses: [Clause],
-  segment: Segment,
-  trips: [Trip],
-  trip: Trip,
-  now: Hour,
-) -> Obstacle? {
-  proved require is_turn_of(trip, trips, now)
-  proved require every clause in clauses {
-    if clause.is_for(segment) { is_within_limit(clause, trips, now) }
-  }
-
-  spec is_blocked = any clause in clauses {
-    clause.applies(segment, trip.email.campaign) and is_in_the_way(clause, trip.email, trips, now)
-  }
-
-  claim (result is not none) == (is_blocked or gives_way(clauses, segment, trips, trip, now))
-  claim if result is some(found) { explains_wait(found, clauses, segment, trips, trip, now) }
-
-  obstacle = find_obstacle(clauses, segment, trip.email, trips, now)
-  slot = find_slot_in_the_way(clauses, segment, trips, trip, now) else return obstacle
-  if obstacle is some(other) and not outlasts(slot, other) { other } else { slot }
 }

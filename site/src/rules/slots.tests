@@ -5,7 +5,7 @@ import ./examples { flash_first, for_all }
 
 const ticked = Clause { ..flash_first, senders: [] }
 const ann = Customer { name: "Ann", segment: :regular }
-const sale = Email { id: 0, campaign: :flash_sale, subject: "", due: 9, expires: 24 }
+const sale = Email { id: 7, campaign: :flash_sale, subject: "", due: 9, expires: 24 }
 
 test "just the campaigns on the shop's calendar have slots" {
   for campaign in Campaign.all {
@@ -16,7 +16,8 @@ test "just the campaigns on the shop's calendar have slots" {
 
 test "only the priority that ranks an email for this customer can save its slot" {
   plain = Clause { id: 2, rule: :priority }
-  expect find_slot([ticked, plain], ann, sale) == Slot { clause_id: ticked.id, at: 9, ends: 9 }
+  expect find_slot([ticked, plain], ann, sale)
+    == Slot { clause_id: ticked.id, email_id: sale.id, at: 9, ends: 9 }
   expect find_slot([plain, ticked], ann, sale) is none
   expect find_slot([Clause { ..plain, audience: :vip }, ticked], ann, sale) is not none
   expect find_slot([Clause { ..ticked, audience: :vip }], ann, sale) is none
@@ -37,7 +38,7 @@ test "a slot ends early only if its email is dropped, which is never before that
   for (at, ends) in [(8, 20), (9, 9), (16, 16), (21, 20)] {
     events: List<Event> = [Event { activity: :complaint, at }]
     expect find_slot(clauses, Customer { ..ann, events }, sale)
-      == Slot { clause_id: ticked.id, at: 20, ends }
+      == Slot { clause_id: ticked.id, email_id: sale.id, at: 20, ends }
   }
 
   expect find_slot(clauses, Customer { ..ann, unsubscribed_at: 2 }, sale)?.ends == 9

@@ -5,18 +5,35 @@ import ./customers { Activity, Email }
 pub type Loss = unsubscribed | expired | canceled(clause_id: Int, by: Activity)
 pub type Fate = waiting | sent(at: Hour) | dropped(at: Hour, why: Loss)
 
-// What a clause holds against an email. `behind` is the id of the email that took the last slot,
-// and `lifts_at` is when the clause will let go, unless something else is sent first. That's none
-// for a cap of nothing, which never does. For a priority, they're the email that it has saved a
-// slot for, and that slot's hour.
-pub data Obstacle { clause_id: Int, behind: Int?, lifts_at: Int? }
-
-// A run of hours for which an email waited at the same obstacle.
-pub data Hold { obstacle: Obstacle, from: Hour, hours: Int }
+// What a gap, a cap or quiet hours hold against an email. `behind` is the id of the latest email
+// that the clause counts, if it counts any. `lifts_at` is when the clause will let go, unless
+// something else is sent first. That's none for a cap of 0, which never does.
+pub data Block { clause_id: Int, behind: Int?, lifts_at: Int? }
 
 // The hour that a priority saves for an email. It stands in each hour before `ends`, which is that
 // same hour unless the email is dropped sooner. What's sent can't depend on `ends` until it comes.
-pub data Slot { clause_id: Int, at: Hour, ends: Hour } where ends <= at
+pub data Slot { clause_id: Int, email_id: Int, at: Hour, ends: Hour } where ends <= at
+
+// What an hour's wait is blamed on: a clause that forbids sending, or another email's slot.
+pub type Obstacle = block(Block) | slot(Slot)
+
+pub fn Obstacle.clause_id(self) -> Int {
+  match self {
+    :block(block) => block.clause_id
+    :slot(slot) => slot.clause_id
+  }
+}
+
+// The id of the email that a wait at this obstacle is spent behind.
+pub fn Obstacle.behind(self) -> Int? {
+  match self {
+    :block(block) => block.behind
+    :slot(slot) => slot.email_id
+  }
+}
+
+// A run of hours for which an email waited at the same obstacle.
+pub data Hold { obstacle: Obstacle, from: Hour, hours: Int }
 
 pub data Trip {
   email: Email,

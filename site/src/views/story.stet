@@ -40,7 +40,7 @@ view Steps(owner: Run, trip: Trip) {
         at={hold.from}
         title="Held {span_text(hold.hours)} by {obstacle_text(owner, hold.obstacle)}"
       >
-        <Quote owner={owner} clause_id={hold.obstacle.clause_id}/>
+        <Quote owner={owner} clause_id={hold.obstacle.clause_id()}/>
       </Step>
     }
     <Step class="{outcome(trip).name}" at={trip.ended_at()} title={ending(outcome(trip))}>

@@ -138,8 +138,9 @@ proof fn wait_goes_by_sends(
   claim blame.explains_wait(obstacle, clauses, segment, other, twin, now)
 
   gives_way_alike(clauses, segment, one, other, trip, twin, now)
-  if blame.is_to_blame(obstacle, clauses, segment, trip.email, one, now) {
-    blame_goes_by_sends(obstacle, clauses, segment, trip.email, one, other, now)
+  if obstacle is :block(block)
+      and blame.is_to_blame(block, clauses, segment, trip.email, one, now) {
+    blame_goes_by_sends(block, clauses, segment, trip.email, one, other, now)
   }
 
   prove every clause in clauses {
@@ -157,7 +158,7 @@ proof fn wait_goes_by_sends(
 }
 
 proof fn blame_goes_by_sends(
-  obstacle: trips.Obstacle,
+  block: trips.Block,
   clauses: [Clause],
   segment: customers.Segment,
   email: Email,
@@ -166,8 +167,8 @@ proof fn blame_goes_by_sends(
   now: Hour,
 ) {
   require has_same_sends(one, other)
-  require blame.is_to_blame(obstacle, clauses, segment, email, one, now)
-  claim blame.is_to_blame(obstacle, clauses, segment, email, other, now)
+  require blame.is_to_blame(block, clauses, segment, email, one, now)
+  claim blame.is_to_blame(block, clauses, segment, email, other, now)
 
   prove every clause in clauses {
     every hour: Int {

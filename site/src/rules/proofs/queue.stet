@@ -243,6 +243,6 @@ proof fn windows_are_within_limits(
 ) {
   require keeps_caps(clauses, segment, trips)
   claim every clause in clauses {
-    if clause.is_for(segment) { checks.is_within_limit(clause, trips, now) }
+    if clause.is_for(segment) { blocks.is_within_limit(clause, trips, now) }
   }
 }

@@ -199,9 +199,9 @@ proof fn turn_matches_month(
 ) {
   require is_month(clauses, customer, month) and keeps_up(month, trips, turns, end)
   require is_next(turns, place, now) and now < end
-  claim checks.is_past(trips, now) and slots.is_turn_of(trips[place], trips, now)
+  claim blocks.is_past(trips, now) and slots.is_turn_of(trips[place], trips, now)
   claim every clause in clauses {
-    if clause.is_for(customer.segment) { checks.is_within_limit(clause, trips, now) }
+    if clause.is_for(customer.segment) { blocks.is_within_limit(clause, trips, now) }
   } by {
     windows_are_within_limits(clauses, customer.segment, month, now)
   }

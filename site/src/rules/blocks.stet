@@ -1,36 +1,10 @@
-// The two questions that are asked of a waiting email every hour: is it still wanted, and is
-// anything in its way?
+// Finds the gap, cap or quiet hours that forbid sending an email, going by what has been sent.
 import ./blame { describes, is_in_the_way, is_latest, is_to_blame, yields_to }
 import ./calendar { Hour, HourOfDay, day_hours, month_hours, week_hours }
 import ./clauses { Clause, GapHours, WeeklyCap }
-import ./customers { Customer, Email, Segment }
-import ./promises { cancels, has_unsubscribed, is_sent_between, is_wanted, sent_between }
-import ./trips { Loss, Obstacle, Trip }
-
-// Why the email has to be dropped, if it has. What a customer does in an hour comes before that
-// hour's sending.
-pub fn find_loss(clauses: [Clause], customer: Customer, email: Email, now: Hour) -> Loss? {
-  claim match result {
-    none => is_wanted(clauses, customer, email, now)
-    some(:unsubscribed) => has_unsubscribed(customer, now)
-    some(:expired) => now >= email.expires
-    some(:canceled(id, by)) => any clause in clauses {
-      clause.id == id and clause.rule == :cancel(by) and cancels(clause, customer, email, now)
-    }
-  }
-
-  if customer.unsubscribed_at is some(at) and at <= now { return :unsubscribed }
-  if now >= email.expires { return :expired }
-  for clause in clauses {
-    if clause.rule is :cancel(by) and clause.applies(customer.segment, email.campaign) {
-      if customer.events.any(event => event.activity == by and email.due <= event.at <= now) {
-        return :canceled(clause.id, by)
-      }
-    }
-  }
-
-  none
-}
+import ./customers { Email, Segment }
+import ./promises { is_sent_between, sent_between }
+import ./trips { Block, Trip }
 
 // Nothing has been sent after this hour.
 pub spec fn is_past(trips: [Trip], now: Int) -> Bool {
@@ -45,13 +19,13 @@ pub spec fn is_within_limit(clause: Clause, trips: [Trip], now: Int) -> Bool {
 }
 
 // Of the clauses that forbid sending now, this finds the one that will do so for longest.
-pub fn find_obstacle(
+pub fn find_block(
   clauses: [Clause],
   segment: Segment,
   email: Email,
   trips: [Trip],
   now: Hour,
-) -> Obstacle? {
+) -> Block? {
   proved require is_past(trips, now)
   proved require every clause in clauses {
     if clause.is_for(segment) { is_within_limit(clause, trips, now) }
@@ -63,7 +37,7 @@ pub fn find_obstacle(
 
   claim if result is some(found) { is_to_blame(found, clauses, segment, email, trips, now) }
 
-  var longest: Obstacle? = none
+  var longest: Block? = none
   spec var blamed = 0
   for place, clause in clauses {
     invariant every i in 0..place {
@@ -82,22 +56,22 @@ pub fn find_obstacle(
     }
 
     if not clause.applies(segment, email.campaign) { continue }
-    obstacle = obstacle_of(clause, email, trips, now) else continue
-    if longest is some(known) and not outlasts(obstacle, known) { continue }
-    longest = obstacle
+    block = block_of(clause, email, trips, now) else continue
+    if longest is some(known) and not outlasts(block, known) { continue }
+    longest = block
     spec blamed = place
   }
 
   longest
 }
 
-pub fn outlasts(one: Obstacle, other: Obstacle) -> Bool {
+fn outlasts(one: Block, other: Block) -> Bool {
   other_end = other.lifts_at else return false
   end = one.lifts_at else return true
   end > other_end
 }
 
-fn obstacle_of(clause: Clause, email: Email, trips: [Trip], now: Hour) -> Obstacle? {
+fn block_of(clause: Clause, email: Email, trips: [Trip], now: Hour) -> Block? {
   proved require is_past(trips, now) and is_within_limit(clause, trips, now)
   claim (result is not none) == is_in_the_way(clause, email, trips, now)
   claim if result is some(found) { describes(found, clause, email, trips, now) }
@@ -110,25 +84,29 @@ fn obstacle_of(clause: Clause, email: Email, trips: [Trip], now: Hour) -> Obstac
   }
 }
 
-// A gap lifts when its hours have passed since the latest send, or when the offer's last hours begin.
-fn unmet_gap(clause: Clause, hours: GapHours, email: Email, trips: [Trip], now: Hour) -> Obstacle? {
+// A gap lifts when its hours have passed since the latest send, or when the offer's last hours
+// begin.
+fn unmet_gap(clause: Clause, hours: GapHours, email: Email, trips: [Trip], now: Hour) -> Block? {
   proved require is_past(trips, now)
 
   sends = try recent_sends(clause, hours, trips, now)
   var lifts_at = sends.newest + hours
   if clause.waiver is some(last_hours) { lifts_at = min(lifts_at, email.expires - last_hours) }
   if lifts_at <= now { return none }
-  Obstacle { clause_id: clause.id, behind: sends.newest_id, lifts_at }
+  Block { clause_id: clause.id, behind: sends.newest_id, lifts_at }
 }
 
 // A cap lifts when the oldest send leaves its week.
-fn full_week(clause: Clause, most: WeeklyCap, trips: [Trip], now: Hour) -> Obstacle? {
+fn full_week(clause: Clause, most: WeeklyCap, trips: [Trip], now: Hour) -> Block? {
   proved require is_past(trips, now)
 
-  if most == 0 { return Obstacle { clause_id: clause.id, behind: none, lifts_at: none } }
+  if most == 0 {
+    return Block { clause_id: clause.id, behind: none, lifts_at: none }
+  }
+
   sends = try recent_sends(clause, week_hours, trips, now)
   if sends.count < most { return none }
-  Obstacle { clause_id: clause.id, behind: sends.newest_id, lifts_at: sends.oldest + week_hours }
+  Block { clause_id: clause.id, behind: sends.newest_id, lifts_at: sends.oldest + week_hours }
 }
 
 // How many emails there were, the hours of the first and the last, and which was the last.
@@ -141,10 +119,13 @@ fn recent_sends(clause: Clause, hours: Hour, trips: [Trip], now: Hour) -> Sends?
   claim if result is some(sends) {
     now - hours < sends.oldest <= sends.newest <= now
       and (any trip in trips { is_sent_between(clause, trip, sends.oldest, sends.oldest) })
-      and (every trip in trips { not is_sent_between(clause, trip, now - hours + 1, sends.oldest - 1) })
+      and (every trip in trips {
+        not is_sent_between(clause, trip, now - hours + 1, sends.oldest - 1)
+      })
       and any place, trip in trips {
         trip.email.id == sends.newest_id
-          and trip.fate is :sent(at) and at == sends.newest
+          and trip.fate is :sent(at)
+          and at == sends.newest
           and is_latest(clause, trips, place)
       }
   }
@@ -185,8 +166,8 @@ fn recent_sends(clause: Clause, hours: Hour, trips: [Trip], now: Hour) -> Sends?
 }
 
 // Counting from the start of the spell lets it run past midnight.
-fn quiet_spell(clause: Clause, from: HourOfDay, until: HourOfDay, now: Hour) -> Obstacle? {
+fn quiet_spell(clause: Clause, from: HourOfDay, until: HourOfDay, now: Hour) -> Block? {
   hours_left = (until - from).floor_mod(day_hours) - (now - from).floor_mod(day_hours)
   if hours_left <= 0 { return none }
-  Obstacle { clause_id: clause.id, behind: none, lifts_at: now + hours_left }
+  Block { clause_id: clause.id, behind: none, lifts_at: now + hours_left }
 }
