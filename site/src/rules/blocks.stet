@@ -89,11 +89,11 @@ fn block_of(clause: Clause, email: Email, trips: [Trip], now: Hour) -> Block? {
 fn unmet_gap(clause: Clause, hours: GapHours, email: Email, trips: [Trip], now: Hour) -> Block? {
   proved require is_past(trips, now)
 
+  waived_from = if clause.waiver is some(last) { email.expires - last } else { none }
+  if waived_from is some(from) and from <= now { return none }
   sends = try recent_sends(clause, hours, trips, now)
-  var lifts_at = sends.newest + hours
-  if clause.waiver is some(last_hours) { lifts_at = min(lifts_at, email.expires - last_hours) }
-  if lifts_at <= now { return none }
-  Block { clause_id: clause.id, behind: sends.newest_id, lifts_at }
+  end = sends.newest + hours
+  Block { clause_id: clause.id, behind: sends.newest_id, lifts_at: min(end, waived_from else end) }
 }
 
 // A cap lifts when the oldest send leaves its week.
@@ -104,18 +104,23 @@ fn full_week(clause: Clause, most: WeeklyCap, trips: [Trip], now: Hour) -> Block
     return Block { clause_id: clause.id, behind: none, lifts_at: none }
   }
 
-  sends = try recent_sends(clause, week_hours, trips, now)
-  if sends.count < most { return none }
+  sends = try recent_sends(clause, week_hours, trips, now, at_least: most)
   Block { clause_id: clause.id, behind: sends.newest_id, lifts_at: sends.oldest + week_hours }
 }
 
-// How many emails there were, the hours of the first and the last, and which was the last.
-data Sends { count: Int, oldest: Int, newest: Int, newest_id: Int }
+// The hours of the first and the last of some emails, and which was the last.
+data Sends { oldest: Hour, newest: Hour, newest_id: Int }
 
-// What the clause counts in the hours that end with this one, if there's anything.
-fn recent_sends(clause: Clause, hours: Hour, trips: [Trip], now: Hour) -> Sends? {
-  proved require is_past(trips, now)
-  claim (result?.count else 0) == sent_between(clause, trips, now - hours + 1, now)
+// What the clause counts in the hours that end with this one, if it counts enough.
+fn recent_sends(
+  clause: Clause,
+  hours: Hour,
+  trips: [Trip],
+  now: Hour,
+  at_least: Int = 1,
+) -> Sends? {
+  proved require is_past(trips, now) and at_least >= 1
+  claim (result is none) == (sent_between(clause, trips, now - hours + 1, now) < at_least)
   claim if result is some(sends) {
     now - hours < sends.oldest <= sends.newest <= now
       and (any trip in trips { is_sent_between(clause, trip, sends.oldest, sends.oldest) })
@@ -162,7 +167,7 @@ fn recent_sends(clause: Clause, hours: Hour, trips: [Trip], now: Hour) -> Sends?
     }
   }
 
-  if count == 0 { none } else { Sends { count, oldest, newest, newest_id } }
+  if count < at_least { none } else { Sends { oldest, newest, newest_id } }
 }
 
 // Counting from the start of the spell lets it run past midnight.
