@@ -4,6 +4,7 @@ import ../rules/calendar { Hour }
 import ../rules/campaigns { Campaign }
 import ../rules/customers { Customer }
 import ../rules/queue
+import ../rules/room
 import ../rules/trips { Trip }
 import ./runs { Run, outcome }
 import ./squares {
@@ -61,7 +62,7 @@ fn hours_behind(run: Run, trip: Trip, campaign: Campaign) -> Int {
 }
 
 fn had_a_chance(run: Run, trip: Trip) -> Bool {
-  claim result == any hour in trip.email.due..trip.ended_at() { squares.is_open(run, trip, hour) }
+  claim result == not squares.was_hopeless(run, trip)
 
   for hour in trip.email.due..trip.ended_at() {
     if find_block(run.clauses, run.customer.segment, trip.email, [], hour) is none { return true }
@@ -191,7 +192,7 @@ pub proof fn a_rival_made_a_difference(run: Run, alone: Customer, loser: Trip) {
     }
   } by {
     prove every hour in loser.email.due..loser.ended_at() {
-      if squares.is_open(run, loser, hour) {
+      if not room.is_barred(run.clauses, run.customer.segment, loser.email, hour) {
         every trip in queue.play(run.clauses, alone) { trip.fate is :sent(at) and at <= hour }
       }
     } by {

@@ -1,8 +1,8 @@
 // Which emails belong in each square of the crowding table. crowding.stet claims to follow this,
 // and shares with it only helpers that have claims of their own.
 import ../rules/campaigns { Campaign }
-import ../rules/promises { is_quiet }
 import ../rules/queue
+import ../rules/room { is_barred }
 import ../rules/trips { Hold, Trip }
 import ./crowding { Case, Harm, Rival }
 import ./runs { Run }
@@ -40,17 +40,15 @@ pub spec fn comes_before(run: Run, trip: Trip, campaign: Campaign, other: Campai
   at < other_at or at == other_at and (lead > 0 or lead == 0 and Int(campaign) <= Int(other))
 }
 
-// In this hour, only another email could be in this one's way.
-pub spec fn is_open(run: Run, trip: Trip, hour: Int) -> Bool {
-  every clause in run.clauses {
-    if clause.applies(run.customer.segment, trip.email.campaign) {
-      clause.rule != :cap(0) and not is_quiet(clause, hour)
-    }
+// Quiet hours or a cap of 0 would have held the email for its whole wait.
+pub spec fn was_hopeless(run: Run, trip: Trip) -> Bool {
+  every hour in trip.email.due..trip.ended_at() {
+    is_barred(run.clauses, run.customer.segment, trip.email, hour)
   }
 }
 
 pub spec fn is_rival(run: Run, trip: Trip, rival: Rival) -> Bool {
-  had_a_chance = any hour in trip.email.due..trip.ended_at() { is_open(run, trip, hour) }
+  had_a_chance = not was_hopeless(run, trip)
   match rival {
     :nobody => not had_a_chance
     :one(named) => had_a_chance and every other: Campaign { comes_before(run, trip, named, other) }

@@ -15,6 +15,30 @@ pub spec fn is_in_the_way(clause: Clause, email: Email, trips: [Trip], now: Int)
   }
 }
 
+// Some gap, cap or quiet hours forbid sending the email now.
+pub spec fn is_blocked(
+  clauses: [Clause],
+  segment: Segment,
+  email: Email,
+  trips: [Trip],
+  now: Int,
+) -> Bool {
+  any clause in clauses {
+    clause.applies(segment, email.campaign) and is_in_the_way(clause, email, trips, now)
+  }
+}
+
+pub spec fn is_held(
+  clauses: [Clause],
+  segment: Segment,
+  trips: [Trip],
+  trip: Trip,
+  now: Int,
+) -> Bool {
+  is_blocked(clauses, segment, trip.email, trips, now)
+    or gives_way(clauses, segment, trips, trip, now)
+}
+
 // If nothing more were sent, the clause would be in the email's way in all of these hours.
 pub spec fn holds_through(
   clause: Clause,

@@ -1,5 +1,5 @@
 // Finds the gap, cap or quiet hours that forbid sending an email, going by what has been sent.
-import ./blame { describes, is_in_the_way, is_latest, is_to_blame, yields_to }
+import ./blame { describes, is_blocked, is_in_the_way, is_latest, is_to_blame, yields_to }
 import ./calendar { Hour, HourOfDay, day_hours, month_hours, week_hours }
 import ./clauses { Clause, GapHours, WeeklyCap }
 import ./customers { Email, Segment }
@@ -31,10 +31,7 @@ pub fn find_block(
     if clause.is_for(segment) { is_within_limit(clause, trips, now) }
   }
 
-  claim (result is none) == every clause in clauses {
-    not (clause.applies(segment, email.campaign) and is_in_the_way(clause, email, trips, now))
-  }
-
+  claim (result is not none) == is_blocked(clauses, segment, email, trips, now)
   claim if result is some(found) { is_to_blame(found, clauses, segment, email, trips, now) }
 
   var longest: Block? = none

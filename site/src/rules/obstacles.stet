@@ -1,10 +1,9 @@
 // The second question that the queue asks of a waiting email every hour: is anything in its way?
-import ./blame { explains_wait, is_in_the_way }
+import ./blame { explains_wait, is_held }
 import ./blocks { find_block, is_within_limit }
 import ./calendar { Hour }
 import ./clauses { Clause }
 import ./customers { Segment }
-import ./room { gives_way }
 import ./slots { find_slot_in_the_way, is_turn_of }
 import ./trips { Obstacle, Trip }
 
@@ -22,11 +21,7 @@ pub fn find_obstacle(
     if clause.is_for(segment) { is_within_limit(clause, trips, now) }
   }
 
-  spec is_blocked = any clause in clauses {
-    clause.applies(segment, trip.email.campaign) and is_in_the_way(clause, trip.email, trips, now)
-  }
-
-  claim (result is not none) == (is_blocked or gives_way(clauses, segment, trips, trip, now))
+  claim (result is not none) == is_held(clauses, segment, trips, trip, now)
   claim if result is some(found) { explains_wait(found, clauses, segment, trips, trip, now) }
 
   longest = find_block(clauses, segment, trip.email, trips, now)

@@ -108,7 +108,23 @@ pub spec fn is_in_order(trips: [Trip]) -> Bool {
   }
 }
 
-// This leaves out what's sent in the last hour from further back, which is no excuse for a wait.
+// The trip had gone when the email at this spot in the line had its turn in this hour. What's sent
+// in that same hour from further back hadn't, and is no excuse for a wait.
+pub spec fn went_first(trip: Trip, spot: (Int, Int, Int), hour: Int) -> Bool {
+  trip.fate is :sent(at) and (at < hour or at == hour and standing(trip) < spot)
+}
+
+// In the hour `last`, the clause counts the trip against the email at this spot.
+pub spec fn is_sent_ahead(
+  clause: Clause,
+  trip: Trip,
+  spot: (Int, Int, Int),
+  first: Int,
+  last: Int,
+) -> Bool {
+  is_sent_between(clause, trip, first, last) and went_first(trip, spot, last)
+}
+
 pub spec fn sent_ahead(
   clause: Clause,
   trips: [Trip],
@@ -116,14 +132,7 @@ pub spec fn sent_ahead(
   first: Int,
   last: Int,
 ) -> Int {
-  trips.count(
-    trip => is_sent_between(
-      clause,
-      trip,
-      first,
-      if standing(trip) < spot { last } else { last - 1 },
-    )
-  )
+  trips.count(trip => is_sent_ahead(clause, trip, spot, first, last))
 }
 
 pub spec fn forbids(clause: Clause, trips: [Trip], trip: Trip, hour: Int) -> Bool {

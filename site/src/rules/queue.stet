@@ -1,5 +1,5 @@
 // Plays the month through one customer's queue, an hour at a time.
-import ./blame { blames_rightly, holds_fill }
+import ./blame { blames_rightly, holds_fill, is_blocked, is_held }
 import ./blocks { find_block }
 import ./calendar { Hour, month_hours }
 import ./clauses { Clause, rank }

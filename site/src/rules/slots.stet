@@ -5,7 +5,7 @@ import ./calendar { Hour, week_hours }
 import ./clauses { Clause, rank }
 import ./customers { Customer, Email, Segment }
 import ./losses { find_loss }
-import ./promises { standing }
+import ./promises { standing, went_first }
 import ./room {
   gives_way, gives_way_to, is_barred, is_slot_of, lacks_room, stands_above, week_load,
 }
@@ -54,7 +54,7 @@ fn slot_above(other: Trip, rank: Int, now: Hour) -> Slot? {
 // All that has been sent went before this email's turn in this hour.
 pub spec fn is_turn_of(trip: Trip, trips: [Trip], now: Int) -> Bool {
   every other in trips {
-    if other.fate is :sent(at) { at < now or at == now and standing(other) < standing(trip) }
+    if other.fate is :sent(_) { went_first(other, standing(trip), now) }
   }
 }
 

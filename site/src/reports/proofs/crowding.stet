@@ -4,8 +4,7 @@ part of crowding
 import ../../rules/clauses { Clause }
 import ../../rules/customers { Email }
 import ../../rules/promises
-import ../../rules/room
-import ../squares { comes_before, is_open, sooner_without }
+import ../squares { comes_before, sooner_without }
 
 // The rival is the right one, of the campaigns that are left of this column.
 spec fn leads_so_far(run: Run, trip: Trip, rival: Rival, column: Int) -> Bool {
@@ -45,15 +44,15 @@ proof fn silent_campaign_is_not_in_the_way(run: Run, trip: Trip, campaign: Campa
   prove queue.has_own_ids(run.trips)
 }
 
-// Any hour in which the email goes was open to it.
+// An email never goes in an hour that's barred to it.
 proof fn hopeless_email_has_none_in_the_way(run: Run, trip: Trip, campaign: Campaign) {
-  require every hour in trip.email.due..trip.ended_at() { not is_open(run, trip, hour) }
+  require squares.was_hopeless(run, trip)
   claim not stood_in_the_way(run, trip, campaign)
 
   spec replay = queue.play(run.clauses, run.customer.without(campaign, trip.email))
   prove every again in replay {
     if again.email == trip.email and again.fate is :sent(at) {
-      trip.email.due <= at and is_open(run, trip, at)
+      trip.email.due <= at and not room.is_barred(run.clauses, run.customer.segment, trip.email, at)
     }
   } by {
     if again.fate is :sent(hour) {

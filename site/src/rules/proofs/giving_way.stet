@@ -6,7 +6,7 @@ import ../room { gives_way_to, lacks_room, saved_by, stands_above }
 // In two copies of one line, the same emails had gone by the time of this trip's turn.
 spec fn look_alike(one: [Trip], other: [Trip], trip: Trip, hour: Int) -> Bool {
   is_same_line(one, other) and every i in 0..one.size {
-    if went_first(one[i], trip, hour) or went_first(other[i], trip, hour) {
+    if went_first(one[i], standing(trip), hour) or went_first(other[i], standing(trip), hour) {
       one[i].fate == other[i].fate
     }
   }
@@ -56,7 +56,7 @@ proof fn lacks_room_alike(
 // What had gone by this trip's turn in `one` had gone in `other` too.
 spec fn has_sends_of(one: [Trip], other: [Trip], trip: Trip, hour: Int) -> Bool {
   every sent in one {
-    if went_first(sent, trip, hour) {
+    if went_first(sent, standing(trip), hour) {
       any twin in other {
         twin.email == sent.email and twin.rank == sent.rank and twin.fate == sent.fate
       }
@@ -135,8 +135,8 @@ proof fn week_is_no_lighter(
   counts_no_more(
     one,
     other,
-    it => is_sent_between(clause, it, start, if standing(it) < spot { hour } else { hour - 1 }),
-    it => is_sent_between(clause, it, start, if standing(it) < spot { later } else { later - 1 }),
+    it => is_sent_ahead(clause, it, spot, start, hour),
+    it => is_sent_ahead(clause, it, spot, start, later),
   )
   counts_no_more(
     one,

@@ -138,7 +138,7 @@ proof fn goes_in_both(
   claim other[other_place].fate is :sent(at) and at <= now
 
   spec twin = other[other_place]
-  if not went_first(twin, twin, now) {
+  if not went_first(twin, standing(twin), now) {
     prove every owner in other {
       every same in month {
         if same.email == owner.email and stands_above(owner, twin.rank, now) {
@@ -150,7 +150,7 @@ proof fn goes_in_both(
     }
 
     still_gives_way(clauses, customer.segment, other, month, twin, month[place], now, now)
-    spec seen = other.filter(trip => went_first(trip, twin, now))
+    spec seen = other.filter(trip => went_first(trip, standing(twin), now))
     blocked_email_stays(clauses, customer, month, place, seen, now)
     unblocked_email_goes(clauses, double, other, other_place, seen, now)
   }

@@ -85,29 +85,6 @@ spec fn is_step(before: [Trip], after: [Trip], place: Int, now: Int) -> Bool {
     }
 }
 
-spec fn is_blocked(
-  clauses: [Clause],
-  segment: customers.Segment,
-  trips: [Trip],
-  trip: Trip,
-  now: Int,
-) -> Bool {
-  any clause in clauses {
-    clause.applies(segment, trip.email.campaign)
-      and blame.is_in_the_way(clause, trip.email, trips, now)
-  }
-}
-
-spec fn is_held(
-  clauses: [Clause],
-  segment: customers.Segment,
-  trips: [Trip],
-  trip: Trip,
-  now: Int,
-) -> Bool {
-  is_blocked(clauses, segment, trips, trip, now) or gives_way(clauses, segment, trips, trip, now)
-}
-
 spec fn is_turn(
   clauses: [Clause],
   customer: Customer,

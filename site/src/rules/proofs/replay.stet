@@ -2,7 +2,7 @@
 // goes. So a replay that keeps up with the month sends the same emails, in the same hours.
 part of queue
 
-import ../promises { is_sent_between, sent_between, standing }
+import ../promises { is_sent_ahead, is_sent_between, sent_between, standing, went_first }
 
 pub spec fn has_own_ids(trips: [Trip]) -> Bool {
   every j in 0..trips.size {
@@ -33,11 +33,6 @@ pub spec fn has_send(trips: [Trip], email: Email, hour: Int) -> Bool {
   any trip in trips {
     trip.email == email and trip.fate is :sent(at) and at == hour
   }
-}
-
-// Of two emails, `other` had gone by the time that `trip` had its turn in this hour.
-spec fn went_first(other: Trip, trip: Trip, hour: Int) -> Bool {
-  other.fate is :sent(at) and (at < hour or at == hour and standing(other) < standing(trip))
 }
 
 proof fn counts_no_more(
@@ -83,13 +78,13 @@ proof fn blocked_email_stays(
       any twin in month {
         twin.email == other.email
           and twin.fate == other.fate
-          and went_first(twin, month[place], hour)
+          and went_first(twin, standing(month[place]), hour)
       }
     }
   }
 
   require month[place].fate == :sent(hour)
-  claim not is_blocked(clauses, customer.segment, seen, month[place], hour)
+  claim not is_blocked(clauses, customer.segment, month[place].email, seen, hour)
 
   windows_are_within_limits(clauses, customer.segment, month, hour)
   prove every clause in clauses {
@@ -137,13 +132,13 @@ proof fn unblocked_email_goes(
 ) {
   require is_month(clauses, customer, month) and 0 <= place < month.size
   require every other in month {
-    if other.fate is :sent(at) and went_first(other, month[place], hour) {
+    if other.fate is :sent(at) and went_first(other, standing(month[place]), hour) {
       has_send(seen, other.email, at)
     }
   }
 
   require month[place].email.due <= hour and is_wanted(clauses, customer, month[place].email, hour)
-  require not is_blocked(clauses, customer.segment, seen, month[place], hour)
+  require not is_blocked(clauses, customer.segment, month[place].email, seen, hour)
   require not gives_way(clauses, customer.segment, month, month[place], hour)
   claim month[place].fate is :sent(at) and at <= hour
 
@@ -157,12 +152,7 @@ proof fn unblocked_email_goes(
     counts_no_more(
       month,
       seen,
-      trip => is_sent_between(
-        clause,
-        trip,
-        first,
-        if standing(trip) < spot { hour } else { hour - 1 },
-      ),
+      trip => is_sent_ahead(clause, trip, spot, first, hour),
       trip => is_sent_between(clause, trip, first, hour),
     )
   }
@@ -207,7 +197,7 @@ proof fn turn_matches_month(
   }
 
   claim if month[place].fate is :sent(at) {
-    not is_blocked(clauses, customer.segment, trips, trips[place], at)
+    not is_blocked(clauses, customer.segment, trips[place].email, trips, at)
   } by {
     if month[place].fate is :sent(hour) {
       blocked_email_stays(clauses, customer, month, place, trips, hour)

@@ -86,7 +86,7 @@ proof fn gap_leaves_room(
   claim promises.sent_ahead(clause, month, standing(month[place]), now - hours + 1, now) == 0
 
   prove every i, other in month {
-    not is_ahead(clause, other, month[place], now - hours + 1, now)
+    not is_sent_ahead(clause, other, standing(month[place]), now - hours + 1, now)
   } by {
     if other.rank == top {
       spec plan = as_slotted(month, top)
@@ -95,16 +95,6 @@ proof fn gap_leaves_room(
       prove not gives_way_to(clauses, customer.segment, month, other, month[place], at)
     }
   }
-}
-
-// The clause counts `other` against `trip`, in these hours.
-spec fn is_ahead(clause: Clause, other: Trip, trip: Trip, first: Int, last: Int) -> Bool {
-  is_sent_between(
-    clause,
-    other,
-    first,
-    if standing(other) < standing(trip) { last } else { last - 1 },
-  )
 }
 
 proof fn cap_leaves_room(
@@ -134,7 +124,7 @@ proof fn cap_leaves_room(
 }
 
 spec fn is_lower_send(clause: Clause, other: Trip, trip: Trip, now: Int) -> Bool {
-  other.rank > trip.rank and is_ahead(clause, other, trip, now - 167, now)
+  other.rank > trip.rank and is_sent_ahead(clause, other, standing(trip), now - 167, now)
 }
 
 // The place of the last email of a lower rank that the clause counts against the trip.
@@ -182,8 +172,8 @@ proof fn week_was_foreseen(
     <= room.week_load(clause, month, standing(last), at, now - 167)
 
   prove every i, other in month {
-    if is_ahead(clause, other, trip, now - 167, now) and i != index {
-      is_ahead(clause, other, last, now - 167, at)
+    if is_sent_ahead(clause, other, standing(trip), now - 167, now) and i != index {
+      is_sent_ahead(clause, other, standing(last), now - 167, at)
         or room.is_saved_by(clause, other, last.rank, at, now)
     }
   }
@@ -203,7 +193,7 @@ proof fn week_is_all_slots(
   require has_fitting_slots(clauses, customer, month, top) and is_first_miss(month, top, place, now)
   require month.get(place) == trip and clause.covers(trip.email.campaign)
   require every other in month {
-    other.rank == top or not is_ahead(clause, other, trip, now - 167, now)
+    other.rank == top or not is_sent_ahead(clause, other, standing(trip), now - 167, now)
   }
 
   spec start = max(now - 167, 0)
