@@ -14,9 +14,11 @@ import ./trips { Trip }
 part assurances
 part replay
 part waivers
+part proofs/common
 part proofs/giving_way
 part proofs/holds
 part proofs/leaving_out
+part proofs/no_choice
 part proofs/queue
 part proofs/replay
 part proofs/top_rank

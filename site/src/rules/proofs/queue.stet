@@ -2,19 +2,6 @@
 // played, and one more turn keeps each of them.
 part of queue
 
-spec fn is_same_line(before: [Trip], after: [Trip]) -> Bool {
-  after.size == before.size and every i in 0..after.size {
-    after[i].email == before[i].email
-      and after[i].rank == before[i].rank
-      and after[i].slot == before[i].slot
-  }
-}
-
-// The first hour in which the email at `index` hasn't yet had its turn.
-spec fn next_turn(index: Int, now: Int, place: Int) -> Int {
-  if index < place { now + 1 } else { now }
-}
-
 spec fn is_up_to_date(trips: [Trip], now: Int, place: Int) -> Bool {
   every i, trip in trips {
     (trip.fate is :waiting) == (next_turn(i, now, place) <= trip.ended_at())
