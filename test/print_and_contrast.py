@@ -35,7 +35,7 @@ def shape(picture, box):
 
 def check_timeline(tab, picture, way):
     def shapes(selector):
-        return [shape(picture, box) for box in tab.boxes(f"{selector} .dot")]
+        return [shape(picture, box) for box in tab.boxes(f"{selector} .mark")]
 
     expect(f"{way}, the legend", shapes(".legend"), ["disc", "ring", "cross"])
     for outcome, drawn in {"on_time": {"disc": 7}, "late": {"ring": 10}, "lost": {"cross": 6}}.items():

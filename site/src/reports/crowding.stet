@@ -8,7 +8,8 @@ import ../rules/room
 import ../rules/trips { Trip }
 import ./runs { Run, outcome }
 import ./squares {
-  Square, cases_in, emails_in, had_a_slot, is_real, is_rival, stood_in_the_way, was_sent_before,
+  NarrowedSquare, cases_in, emails_in, had_a_slot, is_real, is_rival, stood_in_the_way,
+  was_sent_before,
 }
 
 part proofs/crowding
@@ -114,7 +115,7 @@ pub fn rival_of(run: Run, trip: Trip) -> Rival {
 }
 
 pub fn find_cases(runs: [Run]) -> List<Case> {
-  claim every square: Square {
+  claim every square: NarrowedSquare {
     cases_in(square, result) == runs.sum(run => emails_in(square, run, run.trips))
   }
 
@@ -126,13 +127,13 @@ pub fn find_cases(runs: [Run]) -> List<Case> {
   var cases = List<Case>()
   for customer, run in runs {
     invariant every case in cases { is_real(case, runs) }
-    invariant every square: Square {
+    invariant every square: NarrowedSquare {
       cases_in(square, cases) == runs[..customer].sum(past => emails_in(square, past, past.trips))
     }
 
     spec earlier = cases
     for done, trip in run.trips {
-      invariant every square: Square {
+      invariant every square: NarrowedSquare {
         cases_in(square, cases)
           == cases_in(square, earlier) + emails_in(square, run, run.trips[..done])
       }
@@ -147,18 +148,18 @@ pub fn find_cases(runs: [Run]) -> List<Case> {
 }
 
 // A square of the table, whose row is the campaign that lost out and whose column is its rival.
-pub data Pair { campaign: Campaign, rival: Rival }
+pub data Square { campaign: Campaign, rival: Rival }
 
-pub fn Case.pair(self) -> Pair { Pair { campaign: @campaign, rival: @rival } }
+pub fn Case.square(self) -> Square { Square { campaign: @campaign, rival: @rival } }
 
-pub fn count_pairs(cases: [Case]) -> Map<Pair, Int> {
-  claim every pair: Pair {
-    (result.get(pair) else 0)
-      == cases.count(case => case.campaign == pair.campaign and case.rival == pair.rival)
+pub fn count_squares(cases: [Case]) -> Map<Square, Int> {
+  claim every square: Square {
+    (result.get(square) else 0)
+      == cases.count(case => case.campaign == square.campaign and case.rival == square.rival)
   }
 
-  var counts = Map<Pair, Int>()
-  for case in cases { counts.get_or_insert(case.pair(), 0) += 1 }
+  var counts = Map<Square, Int>()
+  for case in cases { counts.get_or_insert(case.square(), 0) += 1 }
   counts
 }
 

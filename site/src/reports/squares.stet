@@ -33,7 +33,7 @@ pub spec fn stood_in_the_way(run: Run, trip: Trip, campaign: Campaign) -> Bool {
 
 // The campaign stood in the way. If the other did too, then the email would have gone later without
 // that, or as soon but waited behind it less, or the same again and its column isn't further left.
-pub spec fn comes_before(run: Run, trip: Trip, campaign: Campaign, other: Campaign) -> Bool {
+pub spec fn beats_as_rival(run: Run, trip: Trip, campaign: Campaign, other: Campaign) -> Bool {
   at = sooner_without(run, trip, campaign) else return false
   other_at = sooner_without(run, trip, other) else return true
   lead = time_behind(run, trip.holds, campaign) - time_behind(run, trip.holds, other)
@@ -51,20 +51,21 @@ pub spec fn is_rival(run: Run, trip: Trip, rival: Rival) -> Bool {
   had_a_chance = not was_hopeless(run, trip)
   match rival {
     :nobody => not had_a_chance
-    :one(named) => had_a_chance and every other: Campaign { comes_before(run, trip, named, other) }
+    :one(named) => had_a_chance
+      and every other: Campaign { beats_as_rival(run, trip, named, other) }
     :several => had_a_chance
       and every campaign: Campaign { not stood_in_the_way(run, trip, campaign) }
   }
 }
 
 // A square, as it is when the table is narrowed to one harm.
-pub data Square { campaign: Campaign, rival: Rival, harm: Harm }
+pub data NarrowedSquare { campaign: Campaign, rival: Rival, harm: Harm }
 
-spec fn square_of(case: Case) -> Square {
-  Square { campaign: case.campaign, rival: case.rival, harm: case.harm }
+spec fn narrowed_square(case: Case) -> NarrowedSquare {
+  NarrowedSquare { campaign: case.campaign, rival: case.rival, harm: case.harm }
 }
 
-spec fn belongs_in(square: Square, run: Run, trip: Trip) -> Bool {
+spec fn belongs_in(square: NarrowedSquare, run: Run, trip: Trip) -> Bool {
   was_harmed = match square.harm {
     :delayed => trip.fate is :sent(at) and at != trip.email.due
     :expired => trip.fate is :dropped(_, :expired)
@@ -79,11 +80,11 @@ pub spec fn count_late_or_expired(trips: [Trip]) -> Int {
   )
 }
 
-pub spec fn cases_in(square: Square, cases: [Case]) -> Int {
-  cases.count(case => square_of(case) == square)
+pub spec fn cases_in(square: NarrowedSquare, cases: [Case]) -> Int {
+  cases.count(case => narrowed_square(case) == square)
 }
 
-pub spec fn emails_in(square: Square, run: Run, trips: [Trip]) -> Int {
+pub spec fn emails_in(square: NarrowedSquare, run: Run, trips: [Trip]) -> Int {
   trips.count(trip => belongs_in(square, run, trip))
 }
 
@@ -91,7 +92,7 @@ pub spec fn emails_in(square: Square, run: Run, trips: [Trip]) -> Int {
 pub spec fn is_real(case: Case, runs: [Run]) -> Bool {
   run = runs.get(case.customer) else return false
   any trip in run.trips {
-    trip.email.id == case.email_id and belongs_in(square_of(case), run, trip)
+    trip.email.id == case.email_id and belongs_in(narrowed_square(case), run, trip)
   }
 }
 

@@ -10,7 +10,7 @@ pub data Message { at: Hour, content: Content }
 
 // Of two messages in one hour, this says that `first` can come before `second`. Receipts come
 // before the sending, which goes down the line.
-spec fn comes_before(first: Message, second: Message, line: [Trip]) -> Bool {
+spec fn can_arrive_before(first: Message, second: Message, line: [Trip]) -> Bool {
   :marketing(ahead) = first.content else return true
   second.content is :marketing(behind) and any j in 0..line.size {
     line[j].email == behind and any i in 0..j { line[i].email == ahead }
@@ -48,7 +48,7 @@ pub fn messages(customer: Customer, trips: [Trip], now: Hour) -> List<Message> {
   claim every i in 1..result.size { result[i - 1].at >= result[i].at }
   claim every j in 0..result.size {
     every i in 0..j {
-      result[i].at != result[j].at or comes_before(result[j], result[i], trips)
+      result[i].at != result[j].at or can_arrive_before(result[j], result[i], trips)
     }
   }
 
@@ -71,7 +71,7 @@ pub fn messages(customer: Customer, trips: [Trip], now: Hour) -> List<Message> {
   arrived.sort_by(message => message.at)
   prove every j in 0..arrived.size {
     every i in 0..j {
-      arrived[i].at != arrived[j].at or comes_before(arrived[i], arrived[j], trips)
+      arrived[i].at != arrived[j].at or can_arrive_before(arrived[i], arrived[j], trips)
     }
   }
 

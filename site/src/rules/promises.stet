@@ -1,5 +1,5 @@
 // What the queue promises, worded from the customer's side. `queue.play` claims each of these. They
-// are kept apart from checks.stet on purpose, so that one slip can't change both.
+// are kept apart from the code that they judge on purpose, so that one slip can't change both.
 import ./calendar { Hour, month_hours }
 import ./clauses { Clause }
 import ./customers { Activity, Customer, Email, Segment }

@@ -7,7 +7,7 @@ import ../rules/campaigns { Campaign, Team }
 import ../rules/clauses { Sender, highest_cap, longest_gap, longest_waiver }
 import ../rules/customers { Activity, Segment }
 import ../rules/drafts { ClauseDraft }
-import ./marks { TeamMark }
+import ./team_icons { TeamIcon }
 
 pub view ClauseFields(edit draft: ClauseDraft) {
   <div class="fields">
@@ -122,7 +122,7 @@ view SendersField(edit senders: List<Sender>, edit typed: Text) {
       view row(option) {
         if sender_for(option) is some(:team(team)) {
           <span class="team">
-            <TeamMark team={team}/><b>{team.label}</b><small class="muted">"whole team"</small>
+            <TeamIcon team={team}/><b>{team.label}</b><small class="muted">"whole team"</small>
           </span>
         } else {
           <span class="campaign">{option.label}</span>

@@ -14,7 +14,7 @@ import ../rules/model { model }
 
 with test_tabs
 
-// Two of Maya's four slots went on Saturday and Tuesday.
+// Two of the four emails that Maya's cap allows went on Saturday and Tuesday.
 test "with the gap switched off, the cap lets two of Friday's five through, and that's saved" {
   tab = open_tab("/")
   tab.click(gap_switch)
@@ -25,7 +25,7 @@ test "with the gap switched off, the cap lets two of Friday's five through, and 
   expect tab.count(css("#waiting b")) == 4
 }
 
-test "moving a priority to the top gives it Friday's slot, and Escape abandons a move" {
+test "moving a priority to the top sends its email first on Friday, and Escape abandons a move" {
   set_time_limit(120s)
   tab = open_tab("/")
   (last_key, winner) = each(("space", "Flash sale"), ("escape", "Cart reminder"))

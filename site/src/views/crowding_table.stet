@@ -1,14 +1,14 @@
 // The table of which campaigns crowd out which others, and the emails behind any one square of it.
 import fields
 import extra/data_table
-import ../reports/crowding { Case, Harm, Pair, Rival, count_pairs, find_cases }
+import ../reports/crowding { Case, Harm, Rival, Square, count_squares, find_cases }
 import ../reports/runs { outcome }
 import ../reports/wording { fate_text }
 import ../rules/calendar { date_text }
 import ../rules/campaigns { Campaign }
 import ../state/played
 import ../state/player
-import ./marks { CampaignName }
+import ./team_icons { CampaignName }
 
 data Loser { campaign: Campaign, total: Int }
 Loser is fields.Fields
@@ -69,12 +69,12 @@ pub view CrowdingTable() {
 }
 
 view Matrix(cases: List<Case>) {
-  var picked: Pair? = none
-  live counts = count_pairs(cases)
+  var picked: Square? = none
+  live counts = count_squares(cases)
   live most = @counts.values().max() else 0
 
   // The worst square stands in until one is picked, and whenever a change empties that one.
-  live shown = @counts.keys().max_by(pair => (@picked == pair, @counts.get(pair) else 0))
+  live shown = @counts.keys().max_by(square => (@picked == square, @counts.get(square) else 0))
   live rows = Campaign.all.map(campaign => Loser {
     campaign,
     total: cases.count(case => case.campaign == campaign),
@@ -89,17 +89,17 @@ view Matrix(cases: List<Case>) {
     cards={false}
   >
     view cell(row, field) {
-      pair = Pair { campaign: row.campaign, rival: rival_in(field) }
+      square = Square { campaign: row.campaign, rival: rival_in(field) }
       match field {
         "campaign" => <CampaignName campaign={row.campaign}/>
         "total" => <b class="total">{row.total}</b>
-        else => if @counts.get(pair) is some(count) {
-          <Square
-            pair={pair}
+        else => if @counts.get(square) is some(count) {
+          <SquareButton
+            square={square}
             count={count}
             most={@most}
-            aria-pressed={@shown == pair}
-            on.click={@picked = pair}
+            aria-pressed={@shown == square}
+            on.click={@picked = square}
           />
         } else {
           <span class="square"></span>
@@ -107,13 +107,13 @@ view Matrix(cases: List<Case>) {
       }
     }
   </data_table.Table>
-  if @shown is some(pair) {
-    <Cases pair={pair} cases={cases.filter(case => case.pair() == pair)}/>
+  if @shown is some(square) {
+    <Cases square={square} cases={cases.filter(case => case.square() == square)}/>
   }
 }
 
-view Square(pair: Pair, count: Int, most: Int, ...button) {
-  words = pair_text(pair, count)
+view SquareButton(square: Square, count: Int, most: Int, ...button) {
+  words = square_text(square, count)
   <button
     class="plain square heat-{(count * 5).ceil_div(max(most, count))}"
     aria-label={words}
@@ -124,18 +124,18 @@ view Square(pair: Pair, count: Int, most: Int, ...button) {
   </button>
 }
 
-fn pair_text(pair: Pair, count: Int) -> Text {
-  emails = count.with_noun("{pair.campaign.label} email", "{pair.campaign.label} emails")
-  match pair.rival {
+fn square_text(square: Square, count: Int) -> Text {
+  emails = count.with_noun("{square.campaign.label} email", "{square.campaign.label} emails")
+  match square.rival {
     :one(rival) => "{rival.label} crowded out {emails}"
     :several => "Several campaigns together crowded out {emails}"
     :nobody => "Quiet hours or a cap of 0 held {emails}"
   }
 }
 
-view Cases(pair: Pair, cases: List<Case>) {
+view Cases(square: Square, cases: List<Case>) {
   <section class="cases">
-    <h3>{pair_text(pair, cases.size)}</h3>
+    <h3>{square_text(square, cases.size)}</h3>
     <ul>
       for case in cases key (case.customer, case.email_id) {
         owner = played.runs[case.customer]

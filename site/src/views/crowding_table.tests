@@ -84,13 +84,13 @@ test "every square that the page draws has the model's count" {
     ("Late or expired", true, true), ("Only late", true, false), ("Only expired", false, true),
   ]
   for (measure, has_late, has_expired) in measures {
-    pairs = stories
+    places = stories
       .filter(((story, _)) => has_late and story.is_late() or has_expired and story.has_expired())
       .map(((story, rival)) => (story.email.campaign, rival))
     tab.click(measure)
     cells = tab.texts(css("tbody td"))
     for row, loser in Campaign.all {
-      counts = rivals.map(rival => pairs.count(pair => pair == (loser, rival)))
+      counts = rivals.map(rival => places.count(place => place == (loser, rival)))
       squares: List<Text> = counts.map(count => if count == 0 { "" } else { "{count}" })
       expect cells.chunks(14).list()[row].join("|")
         == "{loser.label}|{squares.join("|")}|{counts.sum()}"

@@ -4,8 +4,8 @@ import ../reports/scores { score_campaign, score_customer }
 import ../rules/campaigns { Campaign }
 import ../state/played
 import ../state/player
-import ./marks { TeamMark }
 import ./summary { ShareBar }
+import ./team_icons { TeamIcon }
 
 pub view CampaignTable() {
   live rows = Campaign.all.map(campaign => score_campaign(campaign, played.trips))
@@ -28,7 +28,7 @@ pub view CampaignTable() {
     view cell(row, field) {
       match field {
         "name" => <span class="campaign">
-          <TeamMark team={row.campaign.team}/>
+          <TeamIcon team={row.campaign.team}/>
           <span><b>{row.name}</b><small class="muted">{row.campaign.team.label}</small></span>
         </span>
         "offer_hours" => "{row.offer_hours} h"

@@ -6,7 +6,7 @@ import ../rules/calendar { Hour, moment_text, span_text }
 import ../rules/trips { Trip }
 import ../state/played
 import ../state/player
-import ./marks { CampaignName }
+import ./team_icons { CampaignName }
 
 pub view StoryDialog() {
   (customer, email_id) = player.opened else return

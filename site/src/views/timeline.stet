@@ -7,7 +7,7 @@ import ../rules/campaigns { Campaign }
 import ../rules/customers { Activity, Customer }
 import ../rules/trips { Trip }
 import ../state/player
-import ./marks { CampaignName }
+import ./team_icons { CampaignName }
 
 fn percent(hours: Int) -> F64 { F64(hours) * 100.0 / F64(month_hours) }
 
@@ -48,7 +48,7 @@ view Controls() {
     <strong class="clock">{moment_text(player.now)}</strong>
     <ul class="legend">
       for kind in Outcome.all {
-        <li class="{kind.name}"><span class="dot"></span>{kind.label}</li>
+        <li class="{kind.name}"><span class="mark"></span>{kind.label}</li>
       }
     </ul>
   </div>
@@ -142,7 +142,7 @@ view Lane(campaign: Campaign) {
   </div>
 }
 
-// The bar runs for as long as the email waited, and the dot at its end says what became of it.
+// The bar runs for as long as the email waited, and the mark at its end says what became of it.
 view TripBar(trip: Trip, level: Level) {
   <button
     class="plain trip {outcome(trip).name} {level.name}"
@@ -152,6 +152,6 @@ view TripBar(trip: Trip, level: Level) {
     style.width="{percent(trip.ended_at() - trip.email.due)}%"
     on.click={player.open_email(player.customer, trip.email.id)}
   >
-    <span class="dot"></span>
+    <span class="mark"></span>
   </button>
 }

@@ -78,8 +78,8 @@ test "two emails of one campaign that go in the same hour both have a mark to se
   set_time_limit(120s)
   tab = open_with([Clause { id: 1, rule: :quiet(18, 8) }])
   watch(tab, "Gwen Ivanov")
-  late = tab.bounding_box(css(`[aria-label^="Review request, due Sat 20 Mar"].late .dot`))
-  on_time = tab.bounding_box(css(`[aria-label^="Review request, due Sun 21 Mar"].on_time .dot`))
+  late = tab.bounding_box(css(`[aria-label^="Review request, due Sat 20 Mar"].late .mark`))
+  on_time = tab.bounding_box(css(`[aria-label^="Review request, due Sun 21 Mar"].on_time .mark`))
   expect not late.overlaps(on_time)
 }
 
@@ -120,7 +120,7 @@ test "no mark is half hidden by another, under the clauses that bring a customer
   watch(tab, customer.name)
   for width in [1280, 390] {
     tab.resize(width, 800)
-    marks = tab.bounding_boxes(css(".trip .dot"))
+    marks = tab.bounding_boxes(css(".trip .mark"))
     expect marks.size == customer.emails.size
     for index, one in marks {
       expect marks[..index].all(

@@ -7,7 +7,7 @@ ul { display: grid; gap: .35rem; margin: 0; padding: 0; list-style: none; }
 li { margin: 0; }
 
 .letter {
-  --mark-size: 1.6rem;
+  --team-icon-size: 1.6rem;
   display: grid;
   grid-template-columns: auto minmax(0, 1fr);
   gap: 0 .6rem;
@@ -21,7 +21,7 @@ li { margin: 0; }
   text-align: start;
 }
 button.letter:hover { border-color: var(--primary-text); }
-.letter > :global(.mark) { grid-row: span 4; align-self: start; }
+.letter > :global(.team-icon) { grid-row: span 4; align-self: start; }
 .heading { display: flex; flex-wrap: wrap; align-items: baseline; justify-content: space-between; gap: 0 .5rem; }
 .note { color: var(--tone-text); font-size: .75rem; }
 small { color: var(--muted-foreground); font-size: .75rem; }

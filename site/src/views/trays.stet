@@ -5,7 +5,7 @@ import ../rules/calendar { Hour, moment_text, span_text }
 import ../rules/inbox { Message }
 import ../rules/trips { Trip }
 import ../state/player
-import ./marks { ReceiptMark, TeamMark }
+import ./team_icons { ReceiptIcon, TeamIcon }
 
 pub view Trays() {
   live waiting = player.watched.trips.filter(trip => trip.is_waiting_at(player.now))
@@ -61,7 +61,7 @@ view Waiting(trip: Trip) {
 view Delivered(message: Message) {
   match message.content {
     :receipt => <li class="letter">
-      <ReceiptMark/>
+      <ReceiptIcon/>
       <Heading sender="Receipt" subject="Thank you for your order" at={message.at}/>
       <span class="note on_time">"Never held"</span>
     </li>
@@ -76,7 +76,7 @@ view Delivered(message: Message) {
 view Letter(trip: Trip, at: Hour, children: view()) {
   <li>
     <button class="plain letter" on.click={player.open_email(player.customer, trip.email.id)}>
-      <TeamMark team={trip.email.campaign.team}/>
+      <TeamIcon team={trip.email.campaign.team}/>
       <Heading sender={trip.email.campaign.label} subject={trip.email.subject} at={at}/>
       children()
     </button>

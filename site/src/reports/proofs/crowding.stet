@@ -4,13 +4,13 @@ part of crowding
 import ../../rules/clauses { Clause }
 import ../../rules/customers { Email }
 import ../../rules/promises
-import ../squares { comes_before, sooner_without }
+import ../squares { beats_as_rival, sooner_without }
 
 // The rival is the right one, of the campaigns that are left of this column.
 spec fn leads_so_far(run: Run, trip: Trip, rival: Rival, column: Int) -> Bool {
   match rival {
     :one(named) => Int(named) < column and every other: Campaign {
-      Int(other) >= column or comes_before(run, trip, named, other)
+      Int(other) >= column or beats_as_rival(run, trip, named, other)
     }
     :several => every other: Campaign {
       Int(other) >= column or not stood_in_the_way(run, trip, other)

@@ -1,15 +1,15 @@
-.mark {
+.team-icon {
   --team: var(--muted-foreground);
   display: inline-grid;
   flex: none;
   place-items: center;
-  width: var(--mark-size, 1.35rem);
-  height: var(--mark-size, 1.35rem);
+  width: var(--team-icon-size, 1.35rem);
+  height: var(--team-icon-size, 1.35rem);
   border-radius: 28%;
   background: color-mix(in srgb, var(--team) 15%, transparent);
   color: var(--team);
 }
-.mark :global(svg) { width: 60%; height: 60%; }
+.team-icon :global(svg) { width: 60%; height: 60%; }
 
 .team-promotions { --team: light-dark(#c02679, #f58cc3); }
 .team-lifecycle { --team: light-dark(#2260d4, #8ab4ff); }
