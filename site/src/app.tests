@@ -4,6 +4,31 @@ import ./month/people
 
 with test_tabs
 
+test "the README's example gets Maya her three flash sales" {
+  set_time_limit(120s)
+  sales_on_time = css(`.on_time[aria-label^="Flash sale"]`)
+  tab = open_tab("/")
+  expect totals_in(tab) == ["962", "557", "383"]
+  tab.click("Flash sale, due Fri 12 Mar, 09:00. Its offer expired while it waited.")
+  expect tab.is_visible("Without Cart reminder, it would have gone on Fri 12 Mar, 09:00.")
+  tab.click("Close")
+  tab.click("Flash sale, due Mon 22 Mar, 09:00. Its offer expired while it waited.")
+  expect tab.is_visible("Held 15 hours by the cap of 4 a week, behind Review request")
+  tab.click("Close")
+  expect tab.count(sales_on_time) == 0
+
+  tab.click("Edit: Give priority to Promotions emails")
+  tab.click("Save slots for its calendar emails")
+  tab.click("Save")
+  expect totals_in(tab) == ["1,154", "314", "434"] and tab.count(sales_on_time) == 2
+
+  tab.drag(
+    "Move Give priority to Promotions emails, and save their slots",
+    "Move Give priority to Cart reminder emails",
+  )
+  expect totals_in(tab) == ["1,176", "292", "434"] and tab.count(sales_on_time) == 3
+}
+
 test "with no clauses only unsubscribing stops an email, and the totals say what changed" {
   wanted = people.everyone().sum(customer => customer.emails.size)
   unwanted = people.everyone().sum(
