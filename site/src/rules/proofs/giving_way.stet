@@ -25,32 +25,10 @@ proof fn gives_way_alike(
   claim every i in 0..one.size {
     gives_way_to(clauses, segment, one, trip, one[i], hour)
       == gives_way_to(clauses, segment, other, twin, other[i], hour)
-  } by {
-    if one[i].slot is some(slot) {
-      prove every clause in clauses {
-        lacks_room(clause, one, standing(trip), hour, slot.at)
-          == lacks_room(clause, other, standing(trip), hour, slot.at)
-      } by {
-        lacks_room_alike(clause, one, other, trip, hour, slot.at)
-      }
-    }
   }
 
   claim gives_way(clauses, segment, one, trip, hour)
     == gives_way(clauses, segment, other, twin, hour)
-}
-
-proof fn lacks_room_alike(
-  clause: Clause,
-  one: [Trip],
-  other: [Trip],
-  trip: Trip,
-  hour: Int,
-  at: Int,
-) {
-  require look_alike(one, other, trip, hour)
-  claim lacks_room(clause, one, standing(trip), hour, at)
-    == lacks_room(clause, other, standing(trip), hour, at)
 }
 
 // What had gone by this trip's turn in `one` had gone in `other` too.

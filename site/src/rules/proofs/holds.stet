@@ -149,12 +149,6 @@ proof fn wait_goes_by_sends(
         == blame.is_in_the_way(clause, trip.email, other, hour)
     }
   }
-
-  prove every i in 0..one.size {
-    if blame.is_soonest_slot(clauses, segment, one, trip, i, now) {
-      blame.is_soonest_slot(clauses, segment, other, twin, i, now)
-    }
-  }
 }
 
 proof fn blame_goes_by_sends(
